@@ -1,0 +1,23 @@
+# Notes
+
+## Open questions about the spec
+- **What does "the user's choice of rotation" cover?** I took it to be which turns are allowed: none,
+  half turns, quarter turns or any angle. With no options, any turn is allowed, and flipping and
+  scaling are not.
+- **Which flip is meant when turns are restricted?** Left to right. Top to bottom is that and a half
+  turn, so `--flip --turns none` doesn't allow it.
+- **Should an outline that crosses itself, or a hole that strays outside, be refused?** The spec
+  doesn't say. They're accepted, and matched exactly as they're drawn.
+
+## Rules that must always hold
+1. The motion that's shown for a copy lands every corner and every hole exactly on its
+   representative.
+2. No motion does what I forbade. Without flipping, a piece and its mirror image stay separate,
+   unless turning alone matches them.
+3. Two outlines that an allowed motion matches are never listed as different pieces.
+4. The corner that an outline starts at never affects its group. Nor do its direction, its needless
+   corners or the order of its holes.
+5. Every outline is counted exactly once.
+6. The symmetries that are shown for a piece are real, and none is missing.
+
+## Other rules
