@@ -1,0 +1,129 @@
+// Whole numbers of any size. Signatures multiply coordinates together, so no fixed width would do.
+//
+// Unlike big.Integer, a Whole allocates nothing while it fits in an Int, and it has a `<`, so that
+// whatever is built from it can be sorted.
+import big { Integer, Nat }
+
+// A number that fits in an Int is `small`, and has no limbs. Any other keeps its sign in `small`
+// and its magnitude in `limbs`. So each number has one form, and `==` compares values.
+pub type Whole { small: Int, limbs: List<u64> }
+  claim @limbs.is_empty() or (@limbs[@limbs.size - 1] != 0 and (@small == 1 or @small == -1))
+  claim @limbs.is_empty() or not Int.min_value() <= @value() <= Int.max_value()
+
+// This is a fixed order for choosing canonical forms. It's only numeric among small numbers.
+Whole is Ordered
+
+pub Whole is Shown {
+  fn text(self) -> Text {
+    if @limbs.is_empty() { "{@small}" } else { @widened().decimal() }
+  }
+}
+
+pub spec fn Whole.value(self) -> Int {
+  if @limbs.is_empty() or @limbs[@limbs.size - 1] == 0 { return @small }
+  magnitude = Nat { limbs: @limbs }.value()
+  if @small < 0 { -magnitude } else { magnitude }
+}
+
+pub fn Whole.new(number: Int) -> Whole {
+  claim result.value() == number
+
+  Whole { small: number, limbs: [] }
+}
+
+// Reads an optional sign and then any number of digits.
+pub fn Whole.parse(text: Str) -> Whole? {
+  if text.to_int() is some(number) { return Whole(number) }
+  narrowed(try Integer.parse_decimal(text, max_digits: text.size))
+}
+
+fn narrowed(number: Integer) -> Whole {
+  claim result.value() == number.value()
+
+  if number.to_int() is some(small) { return Whole(small) }
+  Whole { small: if number.negative { -1 } else { 1 }, limbs: number.magnitude.limbs }
+}
+
+fn Whole.widened(self) -> Integer {
+  claim result.value() == @value()
+
+  if @limbs.is_empty() { return Integer.from_int(@small) }
+  Integer { negative: @small < 0, magnitude: Nat { limbs: @limbs } }
+}
+
+pub fn Whole.sign(self) -> Int {
+  claim result == if @value() < 0 { -1 } else if @value() == 0 { 0 } else { 1 }
+
+  @small.sign()
+}
+
+pub fn Whole.is_zero(self) -> Bool {
+  claim result == (@value() == 0)
+
+  @sign() == 0
+}
+
+pub fn Whole.plus(self, other: Whole) -> Whole {
+  claim result.value() == @value() + other.value()
+
+  if are_small(self, other) and @small.checked_add(other.small) is some(sum) { return Whole(sum) }
+  narrowed(@widened().add(other.widened()))
+}
+
+pub fn Whole.minus(self, other: Whole) -> Whole {
+  claim result.value() == @value() - other.value()
+
+  if are_small(self, other) and @small.checked_sub(other.small) is some(gap) { return Whole(gap) }
+  narrowed(@widened().sub(other.widened()))
+}
+
+pub fn Whole.times(self, other: Whole) -> Whole {
+  claim result.value() == @value() * other.value()
+
+  if are_small(self, other) and @small.checked_mul(other.small) is some(product) {
+    return Whole(product)
+  }
+
+  narrowed(@widened().mul(other.widened()))
+}
+
+pub fn Whole.negated(self) -> Whole {
+  claim result.value() == -@value()
+
+  Whole(0).minus(self)
+}
+
+pub fn Whole.abs(self) -> Whole {
+  if @sign() < 0 { @negated() } else { self }
+}
+
+// Returns none unless the divisor is positive and leaves no remainder.
+pub fn Whole.divided_exactly(self, divisor: Whole) -> Whole? {
+  claim if result is some(quotient) { quotient.value() * divisor.value() == @value() }
+
+  if divisor.sign() <= 0 { return none }
+  if are_small(self, divisor) {
+    return if @small % divisor.small == 0 { Whole(@small / divisor.small) } else { none }
+  }
+
+  division = try @widened().div_rem_truncated(divisor.widened())
+  if division.remainder.is_zero() { narrowed(division.quotient) } else { none }
+}
+
+// Divides by a positive number that's known to be a factor, such as a greatest common divisor.
+pub fn Whole.without_factor(self, factor: Whole) -> Whole {
+  claim result.value() * factor.value() == @value()
+
+  @divided_exactly(factor) else panic("a common divisor is positive, and leaves no remainder")
+}
+
+// The result is never negative, and is zero only if both numbers are.
+pub fn Whole.gcd(self, other: Whole) -> Whole {
+  if are_small(self, other) and min(@small, other.small) > Int.min_value() {
+    return Whole(@small.gcd(other.small))
+  }
+
+  narrowed(@widened().magnitude.gcd(other.widened().magnitude).to_integer())
+}
+
+fn are_small(a: Whole, b: Whole) -> Bool { a.limbs.is_empty() and b.limbs.is_empty() }
