@@ -1,0 +1,19 @@
+// Short ways to write shapes in tests.
+import ./shape { Ring, Shape }
+import ./vector { Vector }
+
+// Reads points such as "0 0, 4 0, 0 3".
+pub fn points(text: Str) -> List<Vector> {
+  text.split(',').map(pair => {
+    [x, y] = pair.words().list() else panic("a point has two coordinates")
+    Vector(x.to_int() else panic("x is a number"), y.to_int() else panic("y is a number"))
+  })
+}
+
+pub fn ring(text: Str) -> Ring { Ring.through(points(text)) else panic("the ring has a bend") }
+
+// Reads an outline and then its holes, with a slash before each hole.
+pub fn polygon(text: Str) -> Shape {
+  rings = text.split('/').map(part => ring(part))
+  Shape(rings[0], rings[1..])
+}

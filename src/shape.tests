@@ -1,0 +1,48 @@
+import ./helpers { points, polygon, ring }
+
+test "repeated points and points along an edge are dropped" {
+  expect ring("2 0, 3 0, 4 0, 4 0, 4 2, 2 1, 2 1, 0 0, 1 0, 2 0").corners == points("0 0, 4 0, 4 2")
+}
+
+test "the tip of a slit is kept" {
+  expect ring("0 0, 2 0, 2 1, 2 2, 2 0, 4 0, 4 4").corners == points("0 0, 2 0, 2 2, 2 0, 4 0, 4 4")
+}
+
+test "points on one line make no ring" {
+  expect Ring.through([]) is none
+  expect Ring.through(points(each("1 1", "1 1, 1 1, 1 1", "0 0, 2 2", "0 0, 3 3, 1 1, 2 2")))
+    is none
+}
+
+test "the order of the holes is forgotten" {
+  expect polygon("0 0, 9 0, 0 9 / 1 1, 2 1, 1 2 / 3 3, 4 3, 3 4")
+    == polygon("0 0, 9 0, 0 9 / 3 3, 4 3, 3 4 / 1 1, 2 1, 1 2")
+}
+
+// On so small a grid, points often repeat and line up.
+type Coordinate = Int where 0 <= it <= 3
+
+test "a ring forgets its start and its direction" (pairs: List<(Coordinate, Coordinate)>) {
+  drawn = pairs.map(((x, y)) => Vector(x, y))
+  for start in 0..drawn.size {
+    restarted = drawn[start..] + drawn[..start]
+    expect Ring.through(restarted) == Ring.through(drawn)
+    expect Ring.through(restarted.reversed()) == Ring.through(drawn)
+  }
+}
+
+test "a ring forgets points added to its edges" (pairs: List<(Coordinate, Coordinate)>) {
+  var padded = List<Vector>()
+  for at, (x, y) in pairs {
+    (next_x, next_y) = pairs[(at + 1) % pairs.size]
+    padded.extend([Vector(2 * x, 2 * y), Vector(2 * x, 2 * y), Vector(x + next_x, y + next_y)])
+  }
+
+  expect Ring.through(padded) == Ring.through(pairs.map(((x, y)) => Vector(2 * x, 2 * y)))
+}
+
+test "no needless corner is left" (pairs: List<(Coordinate, Coordinate)>) {
+  if Ring.through(pairs.map(((x, y)) => Vector(x, y))) is some(cleaned) {
+    expect without_straight_corners(without_repeats(cleaned.corners)) == cleaned.corners
+  }
+}
