@@ -21,3 +21,9 @@
 6. The symmetries that are shown for a piece are real, and none is missing.
 
 ## Other rules
+- A ring may run in either direction, and needn't repeat its first point at the end.
+- A needless corner is a repeated point, or one where the line goes straight on. The tip of a slit,
+  where the line doubles back, is a real corner.
+- A ring whose points are all on one line is refused.
+- The first mistake in a drawing stops the run, and no parts list is printed.
+- A name is whatever comes before the line's first colon. Names may repeat.

@@ -1,0 +1,91 @@
+// Reads a drawing. Each line has an optional name, and a polygon in well-known text (WKT):
+//
+//     washer: POLYGON ((0 0, 6 0, 6 6, 0 6), (2 2, 4 2, 4 4, 2 4))
+import scan { Scanner }
+import ./shape { Ring, Shape }
+import ./vector { Vector }
+import ./whole { Whole }
+
+// The name is empty if the line gave none.
+pub data Outline { name: Text, line: Int, shape: Shape }
+
+pub data Mistake { line: Int, column: Int, message: Text }
+
+const letters = ascii_set_where(byte => byte.is_letter())
+const number_ends = ascii_set(" \t,()")
+
+pub fn parse(input: [u8]) -> List<Outline> {
+  var outlines = List<Outline>()
+  without_mark = input.strip_prefix("\u{feff}") else input
+  for index, bytes in without_mark.split('\n').list() {
+    line = index + 1
+    text = bytes.utf8() else fail Mistake { line, column: 1, message: "the line isn't UTF-8" }
+    if text.is_blank() or text.trim_start().starts_with("#") { continue }
+    outline = parse_outline(text.trim_end(), line) catch e {
+      fail Mistake { line, column: e.column, message: e.message }
+    }
+
+    outlines.push(outline)
+  }
+
+  outlines
+}
+
+fn parse_outline(text: Str, line: Int) -> Outline {
+  var scanner = scan.new(text)
+  name = if text.contains(":") { parse_name(edit scanner) } else { "" }
+  shape = parse_polygon(edit scanner)
+  scanner.expect_end()
+  Outline { name, line, shape }
+}
+
+fn parse_name(edit scanner: Scanner) -> Text {
+  name = copy scanner.eat_until(':').trim()
+  scanner.expect_token(":")
+  name
+}
+
+fn parse_polygon(edit scanner: Scanner) -> Shape {
+  start = next_offset(edit scanner)
+  if not scanner.eat_word(letters).equals_no_case_ascii("POLYGON") {
+    fail scanner.error_at(start, "expected POLYGON, or a name and a colon before it")
+  }
+
+  scanner.expect_token("(")
+  outline = parse_ring(edit scanner)
+  var holes = List<Ring>()
+  while has_more(edit scanner) { holes.push(parse_ring(edit scanner)) }
+  Shape(outline, holes)
+}
+
+fn parse_ring(edit scanner: Scanner) -> Ring {
+  start = next_offset(edit scanner)
+  scanner.expect_token("(")
+  var points: List<Vector> = [parse_point(edit scanner)]
+  while has_more(edit scanner) { points.push(parse_point(edit scanner)) }
+  Ring.through(points) else fail scanner.error_at(start, "the ring's points are all on one line")
+}
+
+// Reads the comma after an item, or the parenthesis that ends the list.
+fn has_more(edit scanner: Scanner) -> Bool {
+  if scanner.eat_token(",") { return true }
+  if scanner.eat_token(")") { return false }
+  fail scanner.error("expected a comma or a closing parenthesis")
+}
+
+fn parse_point(edit scanner: Scanner) -> Vector {
+  x = parse_coordinate(edit scanner)
+  y = parse_coordinate(edit scanner)
+  Vector { x, y }
+}
+
+fn parse_coordinate(edit scanner: Scanner) -> Whole {
+  start = next_offset(edit scanner)
+  number = Whole.parse(scanner.eat_until_one_of(number_ends))
+  number else fail scanner.error_at(start, "expected a whole number")
+}
+
+fn next_offset(edit scanner: Scanner) -> Size {
+  _ = scanner.skip_to_token()
+  scanner.offset()
+}

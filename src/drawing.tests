@@ -1,0 +1,50 @@
+import ./helpers { polygon }
+
+test "reads names and holes, and skips comments and blank lines" {
+  drawing = """
+    # A comment: with a colon
+
+     left plate : POLYGON ((0 0, 9 0, 0 9, 0 0), (1 1, 2 1, 1 2, 1 1))
+    polygon((-1 -1,+1 -1,0 5))
+    """
+  expect parse(drawing) == [
+    Outline { name: "left plate", line: 3, shape: polygon("0 0, 9 0, 0 9 / 1 1, 2 1, 1 2") },
+    Outline { name: "", line: 4, shape: polygon("-1 -1, 1 -1, 0 5") },
+  ]
+}
+
+test "reads a file that was saved on Windows" {
+  expect parse("\u{feff}a: POLYGON ((0 0, 1 0, 0 1))\r\n\r\n")
+    == [Outline { name: "a", line: 1, shape: polygon("0 0, 1 0, 0 1") }]
+}
+
+fn mistake(drawing: [u8]) -> Text {
+  _ = parse(drawing) catch e { return "{e.line}:{e.column} {e.message}" }
+  "no mistake"
+}
+
+test "a mistake is reported with its place" {
+  expect mistake("\nLINESTRING (0 0, 1 1)")
+    == "2:1 expected POLYGON, or a name and a colon before it"
+  expect mistake("POLYGON ((0 0, 1.5 0, 0 1))") == "1:16 expected a whole number"
+  expect mistake("POLYGON ((0 0, 1, 0 1))") == "1:17 expected a whole number"
+  expect mistake("POLYGON ((0 0 0, 1 0 0))") == "1:15 expected a comma or a closing parenthesis"
+  expect mistake("POLYGON ((0 0, 1 0, 0 1)") == "1:25 expected a comma or a closing parenthesis"
+  expect mistake("POLYGON ((0 0, 1 1, 2 2))") == "1:10 the ring's points are all on one line"
+  expect mistake("POLYGON ((0 0, 9 0, 0 9), (1 1))") == "1:27 the ring's points are all on one line"
+  expect mistake([0xff]) == "1:1 the line isn't UTF-8"
+}
+
+test "a second polygon on a line isn't silently lost" {
+  expect parse("POLYGON ((0 0, 1 0, 0 1)) POLYGON ((0 0, 2 0, 0 2))") fails Mistake {
+    column: 27,
+    ..,
+  }
+}
+
+test "damaged input is read or refused, and never panics" (position: u16, new_byte: u8?) {
+  var input = copy "# é\né: POLYGON ((0 0, 9 0, -1 9), (1 1, 2 1, 1 2))\n".bytes
+  index = Int(position) % input.size
+  if new_byte is some(byte) { input[index] = byte } else { input.truncate(index) }
+  _ = mistake(input)
+}
