@@ -1,4 +1,5 @@
 // Short ways to write shapes in tests.
+import ./motion { Frame, Motion }
 import ./shape { Ring, Shape }
 import ./vector { Vector }
 
@@ -16,4 +17,13 @@ pub fn ring(text: Str) -> Ring { Ring.through(points(text)) else panic("the ring
 pub fn polygon(text: Str) -> Shape {
   rings = text.split('/').map(part => ring(part))
   Shape(rings[0], rings[1..])
+}
+
+// Returns the motion that takes one edge to another, each written as its two ends.
+pub fn edge_motion(from: Str, to: Str, flips: Bool = false) -> Motion {
+  (source, target) = (points(from), points(to))
+  Motion.between(
+    Frame { start: source[0], end: source[1], is_mirrored: flips },
+    Frame { start: target[0], end: target[1], is_mirrored: false },
+  )
 }

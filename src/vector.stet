@@ -7,6 +7,10 @@ Vector is Ordered
 
 pub fn Vector.new(x: Int, y: Int) -> Vector { Vector { x: Whole(x), y: Whole(y) } }
 
+pub fn Vector.plus(self, other: Vector) -> Vector {
+  Vector { x: @x.plus(other.x), y: @y.plus(other.y) }
+}
+
 pub fn Vector.minus(self, other: Vector) -> Vector {
   Vector { x: @x.minus(other.x), y: @y.minus(other.y) }
 }
@@ -15,3 +19,30 @@ pub fn Vector.dot(self, other: Vector) -> Whole { @x.times(other.x).plus(@y.time
 
 // This is positive if `other` points to the left of this vector, and zero if they're parallel.
 pub fn Vector.cross(self, other: Vector) -> Whole { @x.times(other.y).minus(@y.times(other.x)) }
+
+pub fn Vector.squared_length(self) -> Whole { @dot(self) }
+
+pub fn Vector.scaled(self, by: Whole) -> Vector { Vector { x: @x.times(by), y: @y.times(by) } }
+
+// Multiplies the two as complex numbers, which adds their angles and multiplies their lengths.
+pub fn Vector.times(self, other: Vector) -> Vector {
+  Vector {
+    x: @x.times(other.x).minus(@y.times(other.y)),
+    y: @x.times(other.y).plus(@y.times(other.x)),
+  }
+}
+
+// The exact turn from this direction to the other: its cosine and sine, times both lengths.
+pub fn Vector.turn_to(self, other: Vector) -> Vector { Vector { x: @dot(other), y: @cross(other) } }
+
+// Swaps left and right.
+pub fn Vector.flipped_if(self, flips: Bool) -> Vector {
+  if flips { Vector { x: @x.negated(), y: @y } } else { self }
+}
+
+// The greatest common divisor of x and y.
+pub fn Vector.common_factor(self) -> Whole { @x.gcd(@y) }
+
+pub fn Vector.without_factor(self, factor: Whole) -> Vector {
+  Vector { x: @x.without_factor(factor), y: @y.without_factor(factor) }
+}
