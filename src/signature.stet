@@ -1,0 +1,102 @@
+// Describes a shape in a way that no move, turn, flip or scaling changes.
+//
+// The outline is read as a cycle of squared edge lengths and exact turns: in both directions, both
+// directly and in a mirror, and from every corner. The least reading is kept. The holes are then
+// measured from that reading's first edge, and break any tie.
+import ./cycle
+import ./motion { Frame }
+import ./shape { Ring, Shape, in_standard_order }
+import ./vector { Vector }
+import ./whole { Whole }
+
+// An edge, and the turn at its end.
+type Step { squared_length: Whole, turn: Vector }
+
+Step is Ordered
+
+// The corners of each hole, where the frame's edge runs from (0, 0) to (edge_length, 0).
+type HoleLayout { edge_length: Whole, holes: List<List<Vector>> }
+
+HoleLayout is Ordered
+
+// Two shapes have the same signature exactly when some motion lands one on the other.
+pub type Signature { steps: List<Step>, layout: HoleLayout }
+
+// The shape reads as its signature from each of `frames`. So if two shapes have the same signature,
+// the motions between their frames are all the motions that land one on the other.
+pub data Description { signature: Signature, frames: List<Frame> }
+
+// The outline's least steps in one direction, and the frames from which it reads that way.
+type Reading { steps: List<Step>, frames: List<Frame> }
+
+pub fn describe(shape: Shape) -> Description {
+  var readings = List<Reading>()
+  for corners in [shape.outline.corners, shape.outline.corners.reversed()] {
+    for is_mirrored in [false, true] { readings.push(read_outline(corners, is_mirrored)) }
+  }
+
+  least = readings.min_by(reading => reading.steps[..]) else panic("there are four readings")
+  tied = readings.filter(reading => reading.steps == least.steps).flat_map(tie => tie.frames)
+  layouts = tied.map(frame => hole_layout(shape.holes, frame))
+  layout = layouts.min() else panic("a reading has a frame")
+
+  var frames = List<Frame>()
+  for at, frame in tied {
+    if layouts[at] == layout { frames.push(frame) }
+  }
+
+  Description { signature: Signature { steps: least.steps, layout }, frames }
+}
+
+fn read_outline(corners: [Vector], is_mirrored: Bool) -> Reading {
+  frame_at = List.filled_by(corners.size, at => {
+    Frame { start: corners[at], end: cycle.item_after(corners, at), is_mirrored }
+  })
+
+  steps = steps_along(frame_at.map(frame => frame.edge()))
+  starts = cycle.least_starts(steps)
+
+  // An outline that's traced several times repeats its frames. The grid has room for at most four
+  // different ones, since only half and quarter turns can take a ring on it to itself.
+  var frames = List<Frame>()
+  for at in starts.first..steps.size by starts.period { frames.push_unique(frame_at[at]) }
+
+  Reading { steps: cycle.rotated(steps, starts.first), frames }
+}
+
+// Scaling a shape multiplies all of these numbers alike, so their common factor is taken out.
+fn steps_along(edges: [Vector]) -> List<Step> {
+  var steps = List<Step>(), common = Whole(0)
+  for at, edge in edges {
+    turn = edge.turn_to(cycle.item_after(edges, at))
+    squared_length = edge.squared_length()
+    common = common.gcd(squared_length).gcd(turn.x).gcd(turn.y)
+    steps.push(Step { squared_length, turn })
+  }
+
+  steps.map(step => Step {
+    squared_length: step.squared_length.without_factor(common),
+    turn: step.turn.without_factor(common),
+  })
+}
+
+fn hole_layout(holes: [Ring], frame: Frame) -> HoleLayout {
+  edge = frame.edge()
+  measured = holes.map(hole => {
+    hole.corners.map(
+      corner => edge.turn_to(corner.minus(frame.start).flipped_if(frame.is_mirrored))
+    )
+  })
+
+  // As with the steps, taking out the common factor takes out the scale.
+  var common = edge.squared_length()
+  for corners in measured {
+    for corner in corners { common = common.gcd(corner.x).gcd(corner.y) }
+  }
+
+  reduced = measured.map(corners => {
+    in_standard_order(corners.map(corner => corner.without_factor(common)))
+  })
+
+  HoleLayout { edge_length: edge.squared_length().without_factor(common), holes: reduced.sorted() }
+}
