@@ -27,3 +27,5 @@
 - A ring whose points are all on one line is refused.
 - The first mistake in a drawing stops the run, and no parts list is printed.
 - A name is whatever comes before the line's first colon. Names may repeat.
+- If several allowed motions fit a copy, the one shown has no flip if that's possible, then the
+  smallest turn, and then the counterclockwise one.
