@@ -39,6 +39,8 @@ fn Motion.in_lowest_terms(self) -> Motion {
   }
 }
 
+pub fn Motion.keeps_size(self) -> Bool { @factor.squared_length() == @divisor.times(@divisor) }
+
 // Returns none if the point lands between grid points.
 fn Motion.moved_point(self, point: Vector) -> Vector? {
   image = @factor.times(point.flipped_if(@flips)).plus(@shift)

@@ -8,8 +8,9 @@ pub type Turns = no | half | quarter | any
 pub data Rules { turns: Turns, may_flip: Bool, may_scale: Bool }
 
 pub fn Rules.allows(self, motion: Motion) -> Bool {
-  keeps_size = motion.factor.squared_length() == motion.divisor.times(motion.divisor)
-  (@may_flip or not motion.flips) and (@may_scale or keeps_size) and @turns.allows(motion.factor)
+  (@may_flip or not motion.flips)
+    and (@may_scale or motion.keeps_size())
+    and @turns.allows(motion.factor)
 }
 
 fn Turns.allows(self, direction: Vector) -> Bool {

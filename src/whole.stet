@@ -126,4 +126,13 @@ pub fn Whole.gcd(self, other: Whole) -> Whole {
   narrowed(@widened().magnitude.gcd(other.widened().magnitude).to_integer())
 }
 
+// Returns none unless the number is a perfect square.
+pub fn Whole.exact_root(self) -> Whole? {
+  root = narrowed(@widened().magnitude.sqrt().to_integer())
+  if root.times(root) == self { root } else { none }
+}
+
+// The nearest float to this number divided by `divisor`, or none if there's no finite one.
+pub fn Whole.ratio(self, divisor: Whole) -> F64? { @widened().divide_to_float(divisor.widened()) }
+
 fn are_small(a: Whole, b: Whole) -> Bool { a.limbs.is_empty() and b.limbs.is_empty() }
