@@ -5,7 +5,7 @@
   half turns, quarter turns or any angle. With no options, any turn is allowed, and flipping and
   scaling are not.
 - **Which flip is meant when turns are restricted?** Left to right. Top to bottom is that and a half
-  turn, so `--flip --turns none` doesn't allow it.
+  turn, so `--flip --turns no` doesn't allow it.
 - **Should an outline that crosses itself, or a hole that strays outside, be refused?** The spec
   doesn't say. They're accepted, and matched exactly as they're drawn.
 
@@ -29,3 +29,4 @@
 - A name is whatever comes before the line's first colon. Names may repeat.
 - If several allowed motions fit a copy, the one shown has no flip if that's possible, then the
   smallest turn, and then the counterclockwise one.
+- A piece's representative is its first outline in the drawing, and pieces are listed in that order.

@@ -3,14 +3,21 @@ import cli
 import io
 import system
 import ./drawing
+import ./report
+import ./rules { Rules, Turns }
 
 // Groups the polygons in FILE, or in standard input, that are the same piece.
 //
 // Each line holds one polygon on whole numbers, with an optional name and any holes:
 //   washer: POLYGON ((0 0, 6 0, 6 6, 0 6), (2 2, 4 2, 4 4, 2 4))
-data Options { file: cli.FileOrDash? }
+data Options {
+  file: cli.FileOrDash?,
+  turns: Turns = :any,  // how far a copy may be turned
+  flip: Bool,           // match mirror images
+  scale: Bool,          // match larger and smaller copies
+}
 
-Options is cli.Cli { file as "FILE" }
+Options is cli.Cli { file as "FILE", turns as "--turns TURNS" }
 
 fn read_input(file: cli.FileOrDash?) -> List<u8> {
   reader = io.reader_or_stdin(file?.path())
@@ -25,7 +32,8 @@ fn main() -> u8 {
     return io.report(1, "match-shapes: line {e.line}, column {e.column}: {message}")
   }
 
-  output = "{outlines.size.with_noun("outline", "outlines")}\n"
+  rules = Rules { turns: options.turns, may_flip: options.flip, may_scale: options.scale }
+  output = report.parts_list(outlines, rules)
   io.with_stdout(add => add(output)) catch e {
     return io.report(3, "match-shapes: the output is incomplete: {e}")
   }

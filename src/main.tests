@@ -16,6 +16,61 @@ test "reads a file or standard input" with scenarios {
   })
 }
 
+const shelf: [u8] = embed "../examples/shelf.txt"
+
+fn shelf_list(options: Str) -> Text { run_command(options, input: shelf.utf8_lossy()).stdout }
+
+test "prints the parts list, with a motion for every copy" with scenarios {
+  with_tool(() => {
+    expect shelf_list("--flip --scale") == """
+      7 outlines, 2 different pieces (any turn, flipping, scaling)
+
+      Piece  Quantity  Representative    Corners  Holes
+          1         4  bracket (line 2)        6      0
+          2         3  plate (line 6)          4      1
+
+      Piece 1: bracket (line 2)
+        upright (line 3)   turn -90°, move by (0, 30)             (x, y) -> (y, -x + 30)
+        tilted (line 4)    turn about -53.13°, move by (-24, 32)  (x, y) -> ((3x + 4y - 120)/5, (-4x + 3y + 160)/5)
+        mirrored (line 5)  flip, move by (70, 0)                  (x, y) -> (-x + 70, y)
+
+      Piece 2: plate (line 6)
+        spare (line 7)  turn 90°, move by (28, 10)       (x, y) -> (-y + 28, x + 10)
+        large (line 8)  scale by 1/2, move by (-10, 10)  (x, y) -> ((x - 20)/2, (y + 20)/2)
+
+      """
+  })
+}
+
+test "each option changes what matches" with scenarios {
+  (options, heading) = each(
+    ("", "4 different pieces (any turn, no flipping, no scaling)"),
+    ("--flip", "3 different pieces (any turn, flipping, no scaling)"),
+    ("--scale", "3 different pieces (any turn, no flipping, scaling)"),
+    ("--turns quarter", "5 different pieces (quarter turns, no flipping, no scaling)"),
+    ("--turns half", "7 different pieces (half turns, no flipping, no scaling)"),
+    ("--turns no --flip", "6 different pieces (no turning, flipping, no scaling)"),
+  )
+  with_tool(() => {
+    expect shelf_list(options).lines()[0] == "7 outlines, {heading}"
+  })
+}
+
+test "an empty drawing has no pieces" with scenarios {
+  with_tool(() => {
+    expect run_command("", input: "") == CommandResult {
+      stdout: "0 outlines, 0 different pieces (any turn, no flipping, no scaling)\n",
+    }
+  })
+}
+
+test "a name can't send commands to the terminal" with scenarios {
+  with_tool(() => {
+    listed = run_command("", input: "a\u{1b}[2J: {triangle}".repeat(2)).stdout
+    expect listed.contains("[2J (line 2)") and not listed.contains("\u{1b}")
+  })
+}
+
 test "a mistake in the drawing exits with 1, and prints no list" with scenarios {
   with_tool(() => {
     expect run_command("", input: triangle + "POLYGON ((0 0, 0.5 0, 0 1))") == CommandResult {

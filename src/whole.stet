@@ -48,7 +48,7 @@ fn Whole.widened(self) -> Integer {
   claim result.value() == @value()
 
   if @limbs.is_empty() { return Integer.from_int(@small) }
-  Integer { negative: @small < 0, magnitude: Nat { limbs: @limbs } }
+  Integer { negative: @small < 0, magnitude: Nat { limbs: copy @limbs } }
 }
 
 pub fn Whole.sign(self) -> Int {
