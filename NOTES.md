@@ -30,3 +30,4 @@
 - If several allowed motions fit a copy, the one shown has no flip if that's possible, then the
   smallest turn, and then the counterclockwise one.
 - A piece's representative is its first outline in the drawing, and pieces are listed in that order.
+- A piece's symmetries include its holes, and are listed whatever the options allow.

@@ -25,9 +25,9 @@ test "prints the parts list, with a motion for every copy" with scenarios {
     expect shelf_list("--flip --scale") == """
       7 outlines, 2 different pieces (any turn, flipping, scaling)
 
-      Piece  Quantity  Representative    Corners  Holes
-          1         4  bracket (line 2)        6      0
-          2         3  plate (line 6)          4      1
+      Piece  Quantity  Representative    Corners  Holes  Symmetry
+          1         4  bracket (line 2)        6      0  none
+          2         3  plate (line 6)          4      1  half turn, 2 mirror lines
 
       Piece 1: bracket (line 2)
         upright (line 3)   turn -90°, move by (0, 30)             (x, y) -> (y, -x + 30)
@@ -35,6 +35,9 @@ test "prints the parts list, with a motion for every copy" with scenarios {
         mirrored (line 5)  flip, move by (70, 0)                  (x, y) -> (-x + 70, y)
 
       Piece 2: plate (line 6)
+        symmetry        turn 180° around (4, 23)         (x, y) -> (-x + 8, -y + 46)
+        symmetry        mirror in the line x = 4         (x, y) -> (-x + 8, y)
+        symmetry        mirror in the line y = 23        (x, y) -> (x, -y + 46)
         spare (line 7)  turn 90°, move by (28, 10)       (x, y) -> (-y + 28, x + 10)
         large (line 8)  scale by 1/2, move by (-10, 10)  (x, y) -> ((x - 20)/2, (y + 20)/2)
 

@@ -2,7 +2,6 @@
 import printf
 import unicode
 import ./drawing { Outline }
-import ./motion { Motion }
 import ./parts { Piece }
 import ./rules { Rules, Turns }
 import ./wording
@@ -31,7 +30,8 @@ table turning(turns: Turns) -> Str {
 }
 
 fn summary(pieces: [Piece], outlines: [Outline]) -> Text {
-  var rows: List<List<Text>> = [["Piece", "Quantity", "Representative", "Corners", "Holes"]]
+  titles: List<Text> = ["Piece", "Quantity", "Representative", "Corners", "Holes", "Symmetry"]
+  var rows: List<List<Text>> = [titles]
   for at, piece in pieces {
     outline = outlines[piece.representative]
     rows.push([
@@ -40,6 +40,7 @@ fn summary(pieces: [Piece], outlines: [Outline]) -> Text {
       label(outline),
       "{outline.shape.outline.corners.size}",
       "{outline.shape.holes.size}",
+      wording.symmetry_summary(piece.symmetries),
     ])
   }
 
@@ -48,13 +49,18 @@ fn summary(pieces: [Piece], outlines: [Outline]) -> Text {
 
 // This is empty if the summary has said all that there is to say.
 fn details(number: Int, piece: Piece, outlines: [Outline]) -> Text {
-  rows = piece.copies.map(member => motion_row(label(outlines[member.index]), member.motion))
+  var rows = List<List<Text>>()
+  for motion in piece.symmetries[1..] {
+    rows.push(["  symmetry", wording.symmetry(motion), wording.formula(motion)])
+  }
+
+  for member in piece.copies {
+    title = "  {label(outlines[member.index])}"
+    rows.push([title, wording.steps(member.motion), wording.formula(member.motion)])
+  }
+
   if rows.is_empty() { return "" }
   "\nPiece {number}: {label(outlines[piece.representative])}\n{unicode.format_table(rows, [])}"
-}
-
-fn motion_row(title: Str, motion: Motion) -> List<Text> {
-  ["  {title}", wording.steps(motion), wording.formula(motion)]
 }
 
 // Names may repeat or be missing, so the line is always given.

@@ -18,15 +18,62 @@ pub fn steps(motion: Motion) -> Text {
 
 // Such as "(x, y) -> (-y + 4, x)".
 pub fn formula(motion: Motion) -> Text {
-  x_axis = motion.factor.times(Vector(1, 0).flipped_if(motion.flips))
-  y_axis = motion.factor.times(Vector(0, 1))
-  new_x = coordinate(Linear { x: x_axis.x, y: y_axis.x, constant: motion.shift.x }, motion.divisor)
-  new_y = coordinate(Linear { x: x_axis.y, y: y_axis.y, constant: motion.shift.y }, motion.divisor)
-  "(x, y) -> ({new_x}, {new_y})"
+  (new_x, new_y) = numerators(motion)
+  "(x, y) -> ({coordinate(new_x, motion.divisor)}, {coordinate(new_y, motion.divisor)})"
+}
+
+// Sums up all of a piece's symmetries, such as "half turn, 2 mirror lines".
+pub fn symmetry_summary(symmetries: [Motion]) -> Text {
+  var kinds = List<Text>()
+  match symmetries.count(motion => not motion.flips) {
+    1 => {}
+    2 => kinds.push("half turn")
+    4 => kinds.push("quarter turns")
+    else => panic("only half and quarter turns can take a shape on the grid to itself")
+  }
+
+  mirrors = symmetries.count(motion => motion.flips)
+  if mirrors > 0 { kinds.push(mirrors.with_noun("mirror line", "mirror lines")) }
+  if kinds.is_empty() { "none" } else { kinds.join(", ") }
+}
+
+// Names a symmetry by what it leaves in place. It mustn't be the one that does nothing.
+pub fn symmetry(motion: Motion) -> Text {
+  if motion.flips { return "mirror in the line {mirror_line(motion)}" }
+  "turn {angle(motion.factor)} around {center(motion)}"
+}
+
+// Solves (factor * p + shift) / divisor = p.
+fn center(turn: Motion) -> Text {
+  gap = Vector { x: turn.divisor, y: Whole(0) }.minus(turn.factor)
+  point(gap.turn_to(turn.shift), gap.squared_length())
+}
+
+// The line's points keep their x. If the line is level, so does every point, and y has to tell.
+fn mirror_line(mirror: Motion) -> Text {
+  (new_x, new_y) = numerators(mirror)
+  keeps_x = Linear { ..new_x, x: new_x.x.minus(mirror.divisor) }
+  keeps_y = Linear { ..new_y, y: new_y.y.minus(mirror.divisor) }
+  line = if keeps_x.x.is_zero() { keeps_y } else { keeps_x }
+
+  // A mirror reverses the direction across its line, so the first coefficient is negative.
+  common = line.x.gcd(line.y)
+  left = Linear { x: line.x.negated(), y: line.y.negated(), constant: Whole(0) }
+  "{left.without_factor(common).written()} = {fraction(line.constant, common)}"
 }
 
 // The coefficients of an expression such as 3x - 4y + 1.
 type Linear { x: Whole, y: Whole, constant: Whole }
+
+// A point's new x and its new y, before they're divided by the motion's divisor.
+fn numerators(motion: Motion) -> (Linear, Linear) {
+  x_axis = motion.factor.times(Vector(1, 0).flipped_if(motion.flips))
+  y_axis = motion.factor.times(Vector(0, 1))
+  (
+    Linear { x: x_axis.x, y: y_axis.x, constant: motion.shift.x },
+    Linear { x: x_axis.y, y: y_axis.y, constant: motion.shift.y },
+  )
+}
 
 fn Linear.common_factor(self) -> Whole { @x.gcd(@y).gcd(@constant) }
 
@@ -78,8 +125,8 @@ fn scale(motion: Motion) -> Text {
   "sqrt({fraction(squared, motion.divisor.times(motion.divisor))})"
 }
 
-fn point(numerators: Vector, divisor: Whole) -> Text {
-  "({fraction(numerators.x, divisor)}, {fraction(numerators.y, divisor)})"
+fn point(scaled: Vector, divisor: Whole) -> Text {
+  "({fraction(scaled.x, divisor)}, {fraction(scaled.y, divisor)})"
 }
 
 fn fraction(numerator: Whole, divisor: Whole) -> Text {

@@ -1,4 +1,6 @@
-import ./helpers { edge_motion }
+import ./helpers { edge_motion, polygon }
+import ./parts
+import ./rules { Rules }
 
 fn worded(from: Str, to: Str, flips: Bool = false) -> Text {
   motion = edge_motion(from, to, flips)
@@ -32,4 +34,32 @@ test "a scale is a fraction, or the root of one" {
 test "an angle can be told when its sides are too long for floats" {
   long = Whole.parse("1" + "0".repeat(400)) else panic("it's a number")
   expect angle(Vector(-3, 4).scaled(long)) == "about 126.87°"
+}
+
+// The summary, and then each symmetry. The strictest rules don't hide any.
+fn symmetries_of(text: Str) -> List<Text> {
+  rules = Rules { turns: :no, may_flip: false, may_scale: false }
+  motions = parts.group([polygon(text)], rules)[0].symmetries
+  var lines: List<Text> = [symmetry_summary(motions)]
+  for motion in motions[1..] { lines.push(symmetry(motion)) }
+  lines
+}
+
+test "a square has three turns and four mirror lines" {
+  expect symmetries_of("1 0, 4 0, 4 3, 1 3") == [
+    "quarter turns, 4 mirror lines",
+    "turn 90° around (5/2, 3/2)",
+    "turn -90° around (5/2, 3/2)",
+    "turn 180° around (5/2, 3/2)",
+    "mirror in the line x = 5/2",
+    "mirror in the line x + y = 4",
+    "mirror in the line x - y = 1",
+    "mirror in the line y = 3/2",
+  ]
+}
+
+test "a shape may have only turns, only a mirror line, or neither" {
+  expect symmetries_of("0 0, 3 0, 4 1, 1 1") == ["half turn", "turn 180° around (2, 1/2)"]
+  expect symmetries_of("1 0, 6 0, 4 4") == ["1 mirror line", "mirror in the line x - 2y = 1"]
+  expect symmetries_of("0 0, 4 0, 0 3") == ["none"]
 }
