@@ -192,3 +192,30 @@ test "the pieces, motions and symmetries agree with the model" (seed: u64, rules
     expect piece.symmetries.all(symmetry => matrix_of(symmetry).takes_polygon(target, target))
   }
 }
+
+// Whole's order isn't numeric for large numbers, so a choice that relied on it would show up here.
+test "enlarging some copies past an Int changes no group" (
+  seed: u64,
+  turns: Turns,
+  may_flip: Bool,
+) {
+  rules = Rules { turns, may_flip, may_scale: true }
+  drawn = random_drawing(seed)
+  var enlarged = List<Shape>()
+  for at, polygon in drawn {
+    size = Whole(Int.max_value() >> (4 * at)).times(Whole(3))
+    rings = polygon.map(points => {
+      Ring.through(points.map(((x, y)) => Vector(x, y).scaled(size))) else panic("it isn't flat")
+    })
+
+    enlarged.push(Shape(rings[0], rings[1..]))
+  }
+
+  expect memberships(enlarged, rules) == memberships(drawn.map(polygon => shape_of(polygon)), rules)
+}
+
+fn memberships(shapes: [Shape], rules: Rules) -> List<(Size, List<Size>)> {
+  parts.group(shapes, rules).map(piece => {
+    (piece.representative, piece.copies.map(member => member.index))
+  })
+}
