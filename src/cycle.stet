@@ -1,4 +1,5 @@
 // Lists whose last item is followed by their first, such as the corners of an outline.
+part proofs/cycle
 
 pub fn item_after<T>(items: [T], at: Int) -> read T {
   require 0 <= at < items.size
@@ -12,9 +13,14 @@ pub fn item_before<T>(items: [T], at: Int) -> read T {
   items[if at == 0 { items.size - 1 } else { at - 1 }]
 }
 
+pub spec fn read_from<T: Exact>(items: [T], start: Int) -> [T] {
+  if 0 <= start <= items.size { items[start..] + items[..start] } else { items }
+}
+
 // Returns the same cycle, read from `start`.
 pub fn rotated<T: Copy>(items: [T], start: Int) -> List<T> {
   require 0 <= start <= items.size
+  claim result == read_from(items, start)
 
   items[start..] + items[..start]
 }
@@ -27,30 +33,46 @@ pub data LeastStarts { first: Int, period: Int }
 // items, so does each start among those items, to the one that's as far past the winner.
 pub fn least_starts<T: Ordered>(items: [T]) -> LeastStarts {
   require items.size > 0
+  claim 0 <= result.first < items.size
+  claim every start in 0..items.size { read_from(items, result.first) <= read_from(items, start) }
 
   size = items.size
+  spec winner = first_least_start(items, size)
   var best = 0, rival = 1, matched = 0
   while rival < size and matched < size {
-    ours = items[(best + matched) % size]
-    theirs = items[(rival + matched) % size]
+    invariant 0 <= best < rival and 0 <= matched <= size
+    invariant winner == best or winner >= rival
+    invariant agree(items, best, rival, matched)
+
+    ours = items[wrapped(best + matched, size)]
+    theirs = items[wrapped(rival + matched, size)]
     if ours == theirs {
       matched += 1
     } else if ours < theirs {
+      proof loser_is_not_least(items, best, rival, matched, winner)
       rival += matched + 1
       matched = 0
     } else {
+      proof loser_is_not_least(items, rival, best, matched, winner)
       best = max(best + matched + 1, rival)
       rival = best + 1
       matched = 0
     }
   }
 
+  proof if rival <= winner { repeats_earlier(items, best, rival, winner) }
   LeastStarts { first: best, period: if matched == size { rival - best } else { size } }
+}
+
+fn wrapped(at: Int, size: Int) -> Int {
+  if at < size { at } else { at - size }
 }
 
 // Returns the same list wherever the cycle was cut open.
 pub fn least_rotation<T: Ordered + Copy>(items: [T]) -> List<T> {
   require items.size > 0
+  claim any start in 0..items.size { result == read_from(items, start) }
+  claim every start in 0..items.size { result <= read_from(items, start) }
 
   rotated(items, least_starts(items).first)
 }

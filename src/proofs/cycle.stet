@@ -1,0 +1,91 @@
+// Why `least_starts` never skips the least start.
+part of cycle
+
+// The item at a position on the first or the second time around.
+spec fn item_at<T: Exact>(items: [T], at: Int) -> T {
+  require 0 <= at < 2 * items.size
+
+  items[if at < items.size { at } else { at - items.size }]
+}
+
+// The first `count` items from two starts are the same.
+spec fn agree<T: Exact + Equal>(items: [T], a: Int, b: Int, count: Int) -> Bool {
+  every step in 0..count {
+    if 0 <= a < items.size and 0 <= b < items.size and step < items.size {
+      item_at(items, a + step) == item_at(items, b + step)
+    }
+  }
+}
+
+// Of the first `count` starts, the earliest from which the cycle reads least.
+spec fn first_least_start<T: Exact + Ordered>(items: [T], count: Int) -> Int {
+  claim 0 <= result < max(count, 1)
+  claim every start in 0..count { read_from(items, result) <= read_from(items, start) }
+  claim every start in 0..result { read_from(items, result) < read_from(items, start) }
+
+  if count <= 1 { return 0 }
+  earlier = first_least_start(items, count - 1)
+  if read_from(items, count - 1) < read_from(items, earlier) { count - 1 } else { earlier }
+}
+
+proof fn items_read_from<T: Exact>(items: [T], start: Int) {
+  require 0 <= start < items.size
+  claim read_from(items, start).size == items.size
+  claim every step in 0..items.size {
+    identical(read_from(items, start)[step], item_at(items, start + step))
+  }
+}
+
+proof fn reads_less<T: Exact + Ordered>(items: [T], a: Int, b: Int, matched: Int) {
+  require 0 <= a < items.size, 0 <= b < items.size, 0 <= matched < items.size
+  require agree(items, a, b, matched), item_at(items, a + matched) < item_at(items, b + matched)
+  claim read_from(items, a) < read_from(items, b)
+
+  items_read_from(items, a)
+  items_read_from(items, b)
+  prove read_from(items, a)[..matched] == read_from(items, b)[..matched]
+  prove read_from(items, a)[matched] < read_from(items, b)[matched]
+}
+
+// A start among the loser's matched items is beaten by the one that's as far past the winner.
+proof fn loser_is_not_least<T: Exact + Ordered>(
+  items: [T],
+  winner: Int,
+  loser: Int,
+  matched: Int,
+  least: Int,
+) {
+  require 0 <= winner < items.size, 0 <= loser < items.size, 0 <= matched < items.size
+  require agree(items, winner, loser, matched)
+  require item_at(items, winner + matched) < item_at(items, loser + matched)
+  require least == first_least_start(items, items.size)
+  claim not loser <= least <= loser + matched
+
+  if loser <= least <= loser + matched {
+    past = least - loser
+    better = if winner + past < items.size { winner + past } else { winner + past - items.size }
+    prove every step in 0..matched - past {
+      item_at(items, better + step) == item_at(items, least + step)
+    } by {
+      prove item_at(items, winner + (past + step)) == item_at(items, loser + (past + step))
+    }
+
+    reads_less(items, better, least, matched - past)
+  }
+}
+
+// If two starts read alike all the way around, any later start reads like an earlier one.
+proof fn repeats_earlier<T: Exact + Ordered>(items: [T], a: Int, b: Int, later: Int) {
+  require 0 <= a < b <= later < items.size, agree(items, a, b, items.size)
+  claim read_from(items, later - (b - a)) == read_from(items, later)
+
+  past = later - b
+  items_read_from(items, a + past)
+  items_read_from(items, later)
+  prove every step in 0..items.size {
+    item_at(items, a + past + step) == item_at(items, later + step)
+  } by {
+    around = if past + step < items.size { past + step } else { past + step - items.size }
+    prove item_at(items, a + around) == item_at(items, b + around)
+  }
+}
