@@ -13,6 +13,19 @@ pub fn item_before<T>(items: [T], at: Int) -> read T {
   items[if at == 0 { items.size - 1 } else { at - 1 }]
 }
 
+// Each item, with the one before it and the one after it.
+pub spec fn neighborhoods<T: Exact>(items: [T]) -> [(T, T, T)] {
+  claim result.size == items.size
+  claim every at in 0..items.size {
+    identical(result[at].0, items[if at == 0 { items.size - 1 } else { at - 1 }])
+      and identical(result[at].1, items[at])
+      and identical(result[at].2, items[if at == items.size - 1 { 0 } else { at + 1 }])
+  }
+
+  around = items.last_items(1) + items + items.first_items(1)
+  range_list(0, items.size).map(at => (around[at], around[at + 1], around[at + 2]))
+}
+
 pub spec fn read_from<T: Exact>(items: [T], start: Int) -> [T] {
   if 0 <= start <= items.size { items[start..] + items[..start] } else { items }
 }

@@ -1,6 +1,8 @@
 // Polygons with holes, in a standard form. The form forgets where each ring started, which way it
 // ran, its needless corners and the order of the holes, so nothing later can depend on those.
-import ./cycle
+part proofs/shape
+
+import ./cycle { neighborhoods, read_from }
 import ./vector { Vector }
 
 // The outline of a shape, or of one of its holes.
@@ -11,13 +13,39 @@ Ring is Ordered
 // Returns none if the points are all on one line.
 pub fn Ring.through(points: [Vector]) -> Ring? {
   corners = without_straight_corners(without_repeats(points))
-  if not has_bend(corners) { return none }
-  Ring { corners: in_standard_order(corners) }
+  if corners.size < 3 { return none }
+  ring = Ring { corners: in_standard_order(corners) }
+  if ring.has_bend() { ring } else { none }
+}
+
+// The corner that an outline starts at makes no difference to its Ring.
+pub proof fn start_is_forgotten(points: [Vector], restarted: [Vector], start: Int) {
+  require 0 <= start <= points.size, restarted == points[start..] + points[..start]
+  claim Ring.through(restarted) == Ring.through(points)
+
+  distinct_points_ignore_start(points, start)
+  real_corners_ignore_start(distinct_points(points), distinct_before(points, start))
+  corners = without_straight_corners(without_repeats(points))
+  restarted_corners = without_straight_corners(without_repeats(restarted))
+  new_start = corners_before(distinct_points(points), distinct_before(points, start))
+  if corners.size >= 3 { order_ignores_start(corners, restarted_corners, new_start) }
+}
+
+// Nor does it matter whether that corner is repeated at the end.
+pub proof fn closing_point_is_forgotten(points: [Vector], closed: [Vector]) {
+  require points.size > 0, closed == points + [points[0]]
+  claim Ring.through(closed) == Ring.through(points)
+
+  closing_point_is_dropped(points)
 }
 
 fn without_repeats(points: [Vector]) -> List<Vector> {
+  claim result == distinct_points(points)
+
   var kept = List<Vector>()
   for at, point in points {
+    invariant kept == unrepeated(neighborhoods(points)[..at])
+
     if point != cycle.item_after(points, at) { kept.push(point) }
   }
 
@@ -25,8 +53,12 @@ fn without_repeats(points: [Vector]) -> List<Vector> {
 }
 
 fn without_straight_corners(points: [Vector]) -> List<Vector> {
+  claim result == real_corners(points)
+
   var kept = List<Vector>()
   for at, point in points {
+    invariant kept == bends(neighborhoods(points)[..at])
+
     if not goes_straight(cycle.item_before(points, at), point, cycle.item_after(points, at)) {
       kept.push(point)
     }
@@ -37,15 +69,16 @@ fn without_straight_corners(points: [Vector]) -> List<Vector> {
 
 // A line that doubles back doesn't go straight, so the tip of a slit counts as a corner.
 fn goes_straight(from: Vector, corner: Vector, to: Vector) -> Bool {
+  claim result == lies_between(from, corner, to)
+
   arriving = corner.minus(from)
   leaving = to.minus(corner)
   arriving.cross(leaving).is_zero() and arriving.dot(leaving).sign() > 0
 }
 
-fn has_bend(corners: [Vector]) -> Bool {
-  if corners.size < 3 { return false }
-  first_edge = corners[1].minus(corners[0])
-  corners.any(corner => not first_edge.cross(corner.minus(corners[0])).is_zero())
+fn Ring.has_bend(self) -> Bool {
+  first_edge = @corners[1].minus(@corners[0])
+  @corners.any(corner => not first_edge.cross(corner.minus(@corners[0])).is_zero())
 }
 
 // Returns the same list for a ring of corners, whatever its start and its direction.
@@ -53,7 +86,7 @@ pub fn in_standard_order(corners: [Vector]) -> List<Vector> {
   require corners.size > 0
 
   forward = cycle.least_rotation(corners)
-  backward = cycle.least_rotation(forward.reversed())
+  backward = cycle.least_rotation(corners.reversed())
   if backward < forward { backward } else { forward }
 }
 

@@ -1,4 +1,4 @@
-// Why `least_starts` never skips the least start.
+// Why `least_starts` never skips the least start, and what reading from another start preserves.
 part of cycle
 
 // The item at a position on the first or the second time around.
@@ -88,4 +88,29 @@ proof fn repeats_earlier<T: Exact + Ordered>(items: [T], a: Int, b: Int, later: 
     around = if past + step < items.size { past + step } else { past + step - items.size }
     prove item_at(items, a + around) == item_at(items, b + around)
   }
+}
+
+// A cycle that was cut open elsewhere has no new readings.
+proof fn no_lesser_reading<T: Exact + Ordered>(items: [T], start: Int, least: [T]) {
+  require 0 <= start <= items.size, every from in 0..items.size { least <= read_from(items, from) }
+  claim every next in 0..items.size { least <= read_from(read_from(items, start), next) } by {
+    sum = if start + next < items.size { start + next } else { start + next - items.size }
+    prove identical(read_from(read_from(items, start), next), read_from(items, sum))
+  }
+}
+
+pub proof fn least_rotation_ignores_start<T: Ordered + Copy>(items: [T], other: [T], start: Int) {
+  require 0 <= start <= items.size, items.size > 0, other == read_from(items, start)
+  claim least_rotation(other) == least_rotation(items)
+
+  no_lesser_reading(items, start, least_rotation(items))
+  prove least_rotation(items) <= least_rotation(other)
+  prove items == read_from(other, items.size - start)
+  no_lesser_reading(other, items.size - start, least_rotation(other))
+  prove least_rotation(other) <= least_rotation(items)
+}
+
+pub proof fn neighbors_ignore_start<T: Exact>(items: [T], start: Int) {
+  require 0 <= start <= items.size
+  claim identical(neighborhoods(read_from(items, start)), read_from(neighborhoods(items), start))
 }
