@@ -15,6 +15,19 @@ pub data Piece { representative: Size, copies: List<Member>, symmetries: List<Mo
 
 pub fn Piece.quantity(self) -> Int { @copies.size + 1 }
 
+// Every copy lands on the representative by an allowed motion, and every symmetry is a real one.
+spec fn Piece.is_right(self, shapes: [Shape], rules: Rules) -> Bool {
+  @representative < shapes.size
+    and (every member in @copies {
+      member.index < shapes.size
+        and member.motion.takes_shape(shapes[member.index], shapes[@representative])
+        and rules.allows(member.motion)
+    })
+    and (every motion in @symmetries {
+      motion.takes_shape(shapes[@representative], shapes[@representative])
+    })
+}
+
 // Two shapes have the same key exactly when an allowed motion lands one on the other.
 type PieceKey { signature: Signature, stance: Stance }
 
@@ -23,8 +36,12 @@ type Found { position: Size, frame: Frame }
 
 // Returns the pieces in the order in which they first appear.
 pub fn group(shapes: [Shape], rules: Rules) -> List<Piece> {
+  claim every piece in result { piece.is_right(shapes, rules) }
+
   var pieces = List<Piece>(), seen = Map<PieceKey, Found>()
   for index, shape in shapes {
+    invariant every piece in pieces { piece.is_right(shapes, rules) }
+
     description = signature.describe(shape)
     frames = description.frames
     stance = frames.map(frame => rules.stance(frame)).min() else panic("a shape has a frame")
@@ -47,6 +64,8 @@ pub fn group(shapes: [Shape], rules: Rules) -> List<Piece> {
 // Returns the motions from a shape's frames to one of the target's, simplest first. Each one is
 // checked corner by corner, so a fault in the signatures can't lead to a wrong report.
 fn motions_onto(goal: Frame, frames: [Frame], shape: Shape, target: Shape) -> List<Motion> {
+  claim every motion in result { motion.takes_shape(shape, target) }
+
   var motions = List<Motion>()
   for frame in frames {
     motion = Motion.between(frame, goal)
@@ -58,6 +77,8 @@ fn motions_onto(goal: Frame, frames: [Frame], shape: Shape, target: Shape) -> Li
 }
 
 fn simplest_allowed(motions: [Motion], rules: Rules) -> Motion {
+  claim motions.has(result) and rules.allows(result)
+
   motions.first_where(motion => rules.allows(motion))
     else panic("frames with the same stance have an allowed motion")
 }

@@ -84,6 +84,9 @@ fn Ring.has_bend(self) -> Bool {
 // Returns the same list for a ring of corners, whatever its start and its direction.
 pub fn in_standard_order(corners: [Vector]) -> List<Vector> {
   require corners.size > 0
+  claim any start in 0..corners.size {
+    result == read_from(corners, start) or result == read_from(corners.reversed(), start)
+  }
 
   forward = cycle.least_rotation(corners)
   backward = cycle.least_rotation(corners.reversed())

@@ -99,7 +99,9 @@ pub fn Whole.abs(self) -> Whole {
 
 // Returns none unless the divisor is positive and leaves no remainder.
 pub fn Whole.divided_exactly(self, divisor: Whole) -> Whole? {
-  claim if result is some(quotient) { quotient.value() * divisor.value() == @value() }
+  claim if result is some(quotient) {
+    divisor.value() > 0 and quotient.value() * divisor.value() == @value()
+  }
 
   if divisor.sign() <= 0 { return none }
   if are_small(self, divisor) {
