@@ -15,6 +15,10 @@ pub data Piece { representative: Size, copies: List<Member>, symmetries: List<Mo
 
 pub fn Piece.quantity(self) -> Int { @copies.size + 1 }
 
+spec fn Piece.times_listed(self, index: Int) -> Int {
+  @copies.count(member => member.index == index) + if @representative == index { 1 } else { 0 }
+}
+
 // Every copy lands on the representative by an allowed motion, and every symmetry is a real one.
 spec fn Piece.is_right(self, shapes: [Shape], rules: Rules) -> Bool {
   @representative < shapes.size
@@ -37,10 +41,17 @@ type Found { position: Size, frame: Frame }
 // Returns the pieces in the order in which they first appear.
 pub fn group(shapes: [Shape], rules: Rules) -> List<Piece> {
   claim every piece in result { piece.is_right(shapes, rules) }
+  claim every index in 0..shapes.size { result.sum(piece => piece.times_listed(index)) == 1 }
+  claim result.sum(piece => piece.quantity()) == shapes.size
 
   var pieces = List<Piece>(), seen = Map<PieceKey, Found>()
   for index, shape in shapes {
     invariant every piece in pieces { piece.is_right(shapes, rules) }
+    invariant every other in 0..shapes.size {
+      pieces.sum(piece => piece.times_listed(other)) == if other < index { 1 } else { 0 }
+    }
+
+    invariant pieces.sum(piece => piece.quantity()) == index
 
     description = signature.describe(shape)
     frames = description.frames

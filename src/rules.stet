@@ -1,4 +1,6 @@
 // The user's choice of which motions count as a match.
+part proofs/rules
+
 import ./motion { Frame, Motion }
 import ./vector { Vector }
 import ./whole { Whole }
@@ -20,6 +22,62 @@ fn Turns.allows(self, direction: Vector) -> Bool {
     :quarter => direction.y.is_zero() or direction.x.is_zero()
     :any => true
   }
+}
+
+// The next three claims say what an allowed motion never does to a part, in terms of its points.
+
+// Without flipping, three points that run counterclockwise never land clockwise.
+pub proof fn keeps_sides(rules: Rules, motion: Motion, from: [Vector; 3], to: [Vector; 3]) {
+  require rules.allows(motion), not rules.may_flip
+  require every at in 0..3 { motion.takes(from[at], to[at]) }
+  claim if signed_area(from) > 0 { signed_area(to) >= 0 }
+
+  displacement_is_multiplied(motion, from[0], from[1], to[0], to[1])
+  displacement_is_multiplied(motion, from[0], from[2], to[0], to[2])
+  area_keeps_its_sign(
+    motion,
+    (run(from[0], from[1]), rise(from[0], from[1])),
+    (run(from[0], from[2]), rise(from[0], from[2])),
+    (run(to[0], to[1]), rise(to[0], to[1])),
+    (run(to[0], to[2]), rise(to[0], to[2])),
+  )
+}
+
+// Without scaling, no distance changes.
+pub proof fn keeps_distances(rules: Rules, motion: Motion, from: [Vector; 2], to: [Vector; 2]) {
+  require rules.allows(motion), not rules.may_scale
+  require every at in 0..2 { motion.takes(from[at], to[at]) }
+  claim squared_distance(to) == squared_distance(from)
+
+  displacement_is_multiplied(motion, from[0], from[1], to[0], to[1])
+  across = if motion.flips { -run(from[0], from[1]) } else { run(from[0], from[1]) }
+  length_is_kept(motion, (across, rise(from[0], from[1])), (run(to[0], to[1]), rise(to[0], to[1])))
+}
+
+// An edge that points straight up, like the grain of a board, only lands the ways that were chosen.
+pub proof fn keeps_grain(rules: Rules, motion: Motion, from: [Vector; 2], to: [Vector; 2]) {
+  require rules.allows(motion), run(from[0], from[1]) == 0, rise(from[0], from[1]) > 0
+  require every at in 0..2 { motion.takes(from[at], to[at]) }
+  claim match rules.turns {
+    :no => run(to[0], to[1]) == 0 and rise(to[0], to[1]) > 0
+    :half => run(to[0], to[1]) == 0
+    :quarter => run(to[0], to[1]) == 0 or rise(to[0], to[1]) == 0
+    :any => true
+  }
+}
+
+spec fn run(from: Vector, to: Vector) -> Int { to.x.value() - from.x.value() }
+
+spec fn rise(from: Vector, to: Vector) -> Int { to.y.value() - from.y.value() }
+
+spec fn squared_distance(ends: [Vector; 2]) -> Int {
+  run(ends[0], ends[1]) * run(ends[0], ends[1]) + rise(ends[0], ends[1]) * rise(ends[0], ends[1])
+}
+
+// Twice the triangle's area, which is positive if its corners run counterclockwise.
+spec fn signed_area(corners: [Vector; 3]) -> Int {
+  run(corners[0], corners[1]) * rise(corners[0], corners[2])
+    - rise(corners[0], corners[1]) * run(corners[0], corners[2])
 }
 
 // What no allowed motion can change about a frame. Two frames have the same stance exactly when the
