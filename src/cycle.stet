@@ -50,30 +50,30 @@ pub fn least_starts<T: Ordered>(items: [T]) -> LeastStarts {
   claim every start in 0..items.size { read_from(items, result.first) <= read_from(items, start) }
 
   size = items.size
-  spec winner = first_least_start(items, size)
+  spec least = first_least_start(items, size)
   var best = 0, rival = 1, matched = 0
   while rival < size and matched < size {
     invariant 0 <= best < rival and 0 <= matched <= size
-    invariant winner == best or winner >= rival
-    invariant agree(items, best, rival, matched)
+    invariant least == best or least >= rival
+    invariant agree(items, best, rival, matched)  // This is what `matched` counts.
 
     ours = items[wrapped(best + matched, size)]
     theirs = items[wrapped(rival + matched, size)]
     if ours == theirs {
       matched += 1
     } else if ours < theirs {
-      proof loser_is_not_least(items, best, rival, matched, winner)
+      proof loser_is_not_least(items, best, rival, matched, least)
       rival += matched + 1
       matched = 0
     } else {
-      proof loser_is_not_least(items, rival, best, matched, winner)
+      proof loser_is_not_least(items, rival, best, matched, least)
       best = max(best + matched + 1, rival)
       rival = best + 1
       matched = 0
     }
   }
 
-  proof if rival <= winner { repeats_earlier(items, best, rival, winner) }
+  proof if rival <= least { repeats_earlier(items, best, rival, least) }
   LeastStarts { first: best, period: if matched == size { rival - best } else { size } }
 }
 

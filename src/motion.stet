@@ -96,14 +96,6 @@ fn Motion.moved_corners(self, ring: Ring) -> List<Vector>? {
     corners.push(try @moved_point(corner))
   }
 
-  prove every start in 0..corners.size {
-    @takes_in_order(read_from(ring.corners, start), read_from(corners, start))
-      and @takes_in_order(
-        read_from(ring.corners.reversed(), start),
-        read_from(corners.reversed(), start),
-      )
-  }
-
   in_standard_order(corners)
 }
 

@@ -32,8 +32,6 @@ pub proof fn keeps_sides(rules: Rules, motion: Motion, from: [Vector; 3], to: [V
   require every at in 0..3 { motion.takes(from[at], to[at]) }
   claim if signed_area(from) > 0 { signed_area(to) >= 0 }
 
-  displacement_is_multiplied(motion, from[0], from[1], to[0], to[1])
-  displacement_is_multiplied(motion, from[0], from[2], to[0], to[2])
   area_keeps_its_sign(
     motion,
     (run(from[0], from[1]), rise(from[0], from[1])),
@@ -49,7 +47,6 @@ pub proof fn keeps_distances(rules: Rules, motion: Motion, from: [Vector; 2], to
   require every at in 0..2 { motion.takes(from[at], to[at]) }
   claim squared_distance(to) == squared_distance(from)
 
-  displacement_is_multiplied(motion, from[0], from[1], to[0], to[1])
   across = if motion.flips { -run(from[0], from[1]) } else { run(from[0], from[1]) }
   length_is_kept(motion, (across, rise(from[0], from[1])), (run(to[0], to[1]), rise(to[0], to[1])))
 }

@@ -42,9 +42,6 @@ proof fn reads_less<T: Exact + Ordered>(items: [T], a: Int, b: Int, matched: Int
   claim read_from(items, a) < read_from(items, b)
 
   items_read_from(items, a)
-  items_read_from(items, b)
-  prove read_from(items, a)[..matched] == read_from(items, b)[..matched]
-  prove read_from(items, a)[matched] < read_from(items, b)[matched]
 }
 
 // A start among the loser's matched items is beaten by the one that's as far past the winner.
@@ -64,12 +61,6 @@ proof fn loser_is_not_least<T: Exact + Ordered>(
   if loser <= least <= loser + matched {
     past = least - loser
     better = if winner + past < items.size { winner + past } else { winner + past - items.size }
-    prove every step in 0..matched - past {
-      item_at(items, better + step) == item_at(items, least + step)
-    } by {
-      prove item_at(items, winner + (past + step)) == item_at(items, loser + (past + step))
-    }
-
     reads_less(items, better, least, matched - past)
   }
 }
@@ -80,8 +71,6 @@ proof fn repeats_earlier<T: Exact + Ordered>(items: [T], a: Int, b: Int, later: 
   claim read_from(items, later - (b - a)) == read_from(items, later)
 
   past = later - b
-  items_read_from(items, a + past)
-  items_read_from(items, later)
   prove every step in 0..items.size {
     item_at(items, a + past + step) == item_at(items, later + step)
   } by {

@@ -10,27 +10,16 @@ spec fn multiplies(motion: Motion, from: (Int, Int), to: (Int, Int)) -> Bool {
     and to.1 * divisor == sine * from.0 + cosine * from.1
 }
 
-proof fn displacement_is_multiplied(motion: Motion, a: Vector, b: Vector, c: Vector, d: Vector) {
-  require motion.takes(a, c), motion.takes(b, d)
-  claim multiplies(
-    motion,
-    (if motion.flips { -run(a, b) } else { run(a, b) }, rise(a, b)),
-    (run(c, d), rise(c, d)),
-  )
-}
-
 proof fn length_is_kept(motion: Motion, from: (Int, Int), to: (Int, Int)) {
   require multiplies(motion, from, to), motion.keeps_size()
   claim to.0 * to.0 + to.1 * to.1 == from.0 * from.0 + from.1 * from.1
 
   (cosine, sine, divisor) =
     (motion.factor.x.value(), motion.factor.y.value(), motion.divisor.value())
-  prove cosine * cosine + sine * sine == divisor * divisor
   prove (to.0 * divisor) * (to.0 * divisor) + (to.1 * divisor) * (to.1 * divisor)
     == (cosine * cosine + sine * sine) * (from.0 * from.0 + from.1 * from.1)
   prove (divisor * divisor) * (to.0 * to.0 + to.1 * to.1)
     == (divisor * divisor) * (from.0 * from.0 + from.1 * from.1)
-  prove divisor * divisor > 0
 }
 
 proof fn area_keeps_its_sign(
@@ -46,8 +35,6 @@ proof fn area_keeps_its_sign(
   (cosine, sine, divisor) =
     (motion.factor.x.value(), motion.factor.y.value(), motion.divisor.value())
   prove (c.0 * divisor) * (d.1 * divisor) - (c.1 * divisor) * (d.0 * divisor)
-    == (cosine * cosine + sine * sine) * (a.0 * b.1 - a.1 * b.0)
-  prove (divisor * divisor) * (c.0 * d.1 - c.1 * d.0)
     == (cosine * cosine + sine * sine) * (a.0 * b.1 - a.1 * b.0)
   prove cosine * cosine + sine * sine >= 0 and divisor * divisor > 0
 }

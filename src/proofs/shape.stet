@@ -40,10 +40,6 @@ proof fn distinct_points_ignore_start(points: [Vector], start: Int) {
     == read_from(distinct_points(points), distinct_before(points, start))
 
   cycle.neighbors_ignore_start(points, start)
-  (head, tail) = (neighborhoods(points)[..start], neighborhoods(points)[start..])
-  prove neighborhoods(points) == head + tail
-  prove unrepeated(head + tail) == unrepeated(head) + unrepeated(tail)
-  prove unrepeated(tail + head) == unrepeated(tail) + unrepeated(head)
 }
 
 proof fn real_corners_ignore_start(points: [Vector], start: Int) {
@@ -55,8 +51,6 @@ proof fn real_corners_ignore_start(points: [Vector], start: Int) {
   cycle.neighbors_ignore_start(points, start)
   (head, tail) = (neighborhoods(points)[..start], neighborhoods(points)[start..])
   prove neighborhoods(points) == head + tail
-  prove bends(head + tail) == bends(head) + bends(tail)
-  prove bends(tail + head) == bends(tail) + bends(head)
 }
 
 proof fn order_ignores_start(corners: [Vector], restarted: [Vector], start: Int) {
@@ -64,7 +58,6 @@ proof fn order_ignores_start(corners: [Vector], restarted: [Vector], start: Int)
   claim in_standard_order(restarted) == in_standard_order(corners)
 
   cycle.least_rotation_ignores_start(corners, restarted, start)
-  prove restarted.reversed() == read_from(corners.reversed(), corners.size - start)
   cycle.least_rotation_ignores_start(corners.reversed(), restarted.reversed(), corners.size - start)
 }
 
