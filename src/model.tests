@@ -49,8 +49,23 @@ fn Matrix.takes_polygon(self, from: Polygon, to: Polygon) -> Bool {
   unused.is_empty()
 }
 
+fn Matrix.determinant(self) -> Int { @xx * @yy - @xy * @yx }
+
+// Two matrices in lowest terms are equal if they move points alike.
+fn Matrix.in_lowest_terms(self) -> Matrix {
+  common = @divisor.gcd(@xx).gcd(@xy).gcd(@dx).gcd(@yx).gcd(@yy).gcd(@dy)
+  Matrix {
+    xx: @xx / common,
+    xy: @xy / common,
+    dx: @dx / common,
+    yx: @yx / common,
+    yy: @yy / common,
+    dy: @dy / common,
+    divisor: @divisor / common,
+  }
+}
+
 fn Matrix.obeys(self, rules: Rules) -> Bool {
-  determinant = @xx * @yy - @xy * @yx
   turn_is_allowed = match rules.turns {
     :no => @xy == 0 and @yy > 0  // Up stays up.
     :half => @xy == 0
@@ -59,8 +74,8 @@ fn Matrix.obeys(self, rules: Rules) -> Bool {
   }
 
   turn_is_allowed
-    and (rules.may_flip or determinant > 0)
-    and (rules.may_scale or determinant.abs() == @divisor * @divisor)
+    and (rules.may_flip or @determinant() > 0)
+    and (rules.may_scale or @determinant().abs() == @divisor * @divisor)
 }
 
 // Tries the first edge of `from` on each edge of `to`, both ways round and both sides up.
@@ -85,6 +100,15 @@ fn every_match(from: Polygon, to: Polygon) -> List<Matrix> {
   matches
 }
 
+// No flip if that's possible, then the smallest turn, and then the counterclockwise one. The
+// matches share a scale and a divisor, so that's the one that leaves "up" highest, and then
+// furthest left.
+fn simplest_match(from: Polygon, to: Polygon, rules: Rules) -> Matrix? {
+  allowed = every_match(from, to).filter(matrix => matrix.obeys(rules))
+  simplest = try allowed.min_by(matrix => (matrix.determinant() < 0, -matrix.yy, matrix.xy))
+  simplest.in_lowest_terms()
+}
+
 // Removes one needless point at a time, until there's none.
 fn needed_corners(ring: [Point]) -> List<Point> {
   for at, b in ring {
@@ -96,6 +120,35 @@ fn needed_corners(ring: [Point]) -> List<Point> {
   }
 
   copy ring
+}
+
+// `polygon` is the representative without its needless corners. A copy is an index and a motion.
+data ModelPiece {
+  representative: Int,
+  polygon: Polygon,
+  copies: List<(Int, Matrix)>,
+  symmetries: Set<Matrix>,
+}
+
+fn expected_pieces(drawn: [Polygon], rules: Rules) -> List<ModelPiece> {
+  var pieces = List<ModelPiece>()
+  for index, rings in drawn {
+    add_to_its_piece(edit pieces, index, rings.map(ring => needed_corners(ring)), rules)
+  }
+
+  pieces
+}
+
+fn add_to_its_piece(edit pieces: List<ModelPiece>, index: Int, polygon: Polygon, rules: Rules) {
+  for edit piece in pieces {
+    if simplest_match(polygon, piece.polygon, rules) is some(matrix) {
+      piece.copies.push((index, matrix))
+      return
+    }
+  }
+
+  symmetries = Set.of(every_match(polygon, polygon).map(matrix => matrix.in_lowest_terms()))
+  pieces.push(ModelPiece { representative: index, polygon, copies: [], symmetries })
 }
 
 fn int(number: Whole) -> Int {
@@ -165,31 +218,18 @@ fn random_drawing(seed: u64) -> List<Polygon> {
 
 test "the pieces, motions and symmetries agree with the model" (seed: u64, rules: Rules) {
   drawn = random_drawing(seed)
-  cleaned = drawn.map(polygon => polygon.map(ring => needed_corners(ring)))
-  var expected = List<List<Int>>()
-  for index, polygon in cleaned {
-    home = expected.find_where(members => {
-      every_match(polygon, cleaned[members[0]]).any(matrix => matrix.obeys(rules))
-    })
-
-    if home is some(at) { expected[at].push(index) } else { expected.push([index]) }
-  }
-
+  expected = expected_pieces(drawn, rules)
   pieces = parts.group(drawn.map(polygon => shape_of(polygon)), rules)
   expect pieces.size == expected.size
   for at, piece in pieces {
-    expect piece.representative == expected[at][0]
-    expect piece.copies.map(member => Int(member.index)) == expected[at][1..]
+    expect piece.representative == expected[at].representative
+    expect piece.copies.map(member => (Int(member.index), matrix_of(member.motion)))
+      == expected[at].copies
 
-    target = cleaned[piece.representative]
-    for member in piece.copies {
-      expect matrix_of(member.motion).takes_polygon(cleaned[member.index], target)
-      expect matrix_of(member.motion).obeys(rules)
-    }
-
-    expect Set.of(piece.symmetries).size == piece.symmetries.size
-    expect piece.symmetries.size == every_match(target, target).size
-    expect piece.symmetries.all(symmetry => matrix_of(symmetry).takes_polygon(target, target))
+    symmetries = piece.symmetries.map(motion => matrix_of(motion))
+    expect symmetries[0] == similarity(1, 0, false)
+    expect symmetries.size == expected[at].symmetries.size
+    expect Set.of(symmetries) == expected[at].symmetries
   }
 }
 
