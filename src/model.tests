@@ -8,22 +8,22 @@ import ./shape { Ring, Shape }
 import ./vector { Vector }
 import ./whole { Whole }
 
-type Point = (Int, Int)
+pub type Point = (Int, Int)
 
 // The outline, and then the holes.
-type Polygon = List<List<Point>>
+pub type Polygon = List<List<Point>>
 
 // Takes (x, y) to ((xx * x + xy * y + dx) / divisor, (yx * x + yy * y + dy) / divisor).
-data Matrix { xx: Int, xy: Int, dx: Int, yx: Int, yy: Int, dy: Int, divisor: Int }
+pub data Matrix { xx: Int, xy: Int, dx: Int, yx: Int, yy: Int, dy: Int, divisor: Int }
 
 // Turns and scales by (cosine, sine), after any flip.
-fn similarity(cosine: Int, sine: Int, flips: Bool) -> Matrix {
+pub fn similarity(cosine: Int, sine: Int, flips: Bool) -> Matrix {
   side = if flips { -1 } else { 1 }
   Matrix { xx: side * cosine, xy: -sine, dx: 0, yx: side * sine, yy: cosine, dy: 0, divisor: 1 }
 }
 
 // The image of a point, times the divisor.
-fn Matrix.image(self, point: Point) -> Point {
+pub fn Matrix.image(self, point: Point) -> Point {
   (@xx * point.0 + @xy * point.1 + @dx, @yx * point.0 + @yy * point.1 + @dy)
 }
 
@@ -49,10 +49,10 @@ fn Matrix.takes_polygon(self, from: Polygon, to: Polygon) -> Bool {
   unused.is_empty()
 }
 
-fn Matrix.determinant(self) -> Int { @xx * @yy - @xy * @yx }
+pub fn Matrix.determinant(self) -> Int { @xx * @yy - @xy * @yx }
 
 // Two matrices in lowest terms are equal if they move points alike.
-fn Matrix.in_lowest_terms(self) -> Matrix {
+pub fn Matrix.in_lowest_terms(self) -> Matrix {
   common = @divisor.gcd(@xx).gcd(@xy).gcd(@dx).gcd(@yx).gcd(@yy).gcd(@dy)
   Matrix {
     xx: @xx / common,
@@ -123,14 +123,14 @@ fn needed_corners(ring: [Point]) -> List<Point> {
 }
 
 // `polygon` is the representative without its needless corners. A copy is an index and a motion.
-data ModelPiece {
+pub data ModelPiece {
   representative: Int,
   polygon: Polygon,
   copies: List<(Int, Matrix)>,
   symmetries: Set<Matrix>,
 }
 
-fn expected_pieces(drawn: [Polygon], rules: Rules) -> List<ModelPiece> {
+pub fn expected_pieces(drawn: [Polygon], rules: Rules) -> List<ModelPiece> {
   var pieces = List<ModelPiece>()
   for index, rings in drawn {
     add_to_its_piece(edit pieces, index, rings.map(ring => needed_corners(ring)), rules)
@@ -198,7 +198,7 @@ fn random_copy(edit rng: random.Rng, polygon: Polygon) -> Polygon {
   moved
 }
 
-fn random_drawing(seed: u64) -> List<Polygon> {
+pub fn random_drawing(seed: u64) -> List<Polygon> {
   var rng = random.new(seed), drawing = List<Polygon>()
   outlines = List.filled_by(2, _ => random_ring(edit rng))
   holes = List.filled_by(2, _ => random_ring(edit rng))
