@@ -1,5 +1,6 @@
 // Exact motions of the plane. One that takes grid points to grid points only needs fractions, even
 // when its angle or its scale is irrational.
+import ./complex
 import ./cycle { read_from }
 import ./shape { Ring, Shape, in_standard_order }
 import ./vector { Vector }
@@ -13,6 +14,8 @@ pub type Motion {
   pub readonly shift: Vector,
   pub readonly divisor: Whole,
 }
+  // No motion shrinks the plane to a point.
+  claim @divisor.value() > 0 and not @factor.value().is_zero()
 
 pub spec fn Motion.takes(self, from: Vector, to: Vector) -> Bool {
   opaque
@@ -57,9 +60,14 @@ pub fn Frame.edge(self) -> Vector { @end.minus(@start).flipped_if(@is_mirrored) 
 
 // Returns the one motion that takes the first frame to the second.
 pub fn Motion.between(from: Frame, to: Frame) -> Motion {
+  require from.start != from.end, to.start != to.end
+
+  proof from.start.equals_by_value(from.end)
+  proof to.start.equals_by_value(to.end)
   flips = from.is_mirrored != to.is_mirrored
   edge = from.end.minus(from.start).flipped_if(flips)
   factor = edge.turn_to(to.end.minus(to.start))
+  proof complex.product_is_not_zero(edge.value(), to.end.value().minus(to.start.value()))
   divisor = edge.squared_length()
   shift = to.start.scaled(divisor).minus(factor.times(from.start.flipped_if(flips)))
   Motion { flips, factor, shift, divisor }.in_lowest_terms()

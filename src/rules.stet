@@ -26,11 +26,11 @@ fn Turns.allows(self, direction: Vector) -> Bool {
 
 // The next three claims say what an allowed motion never does to a part, in terms of its points.
 
-// Without flipping, three points that run counterclockwise never land clockwise.
+// Without flipping, three points that run counterclockwise still do when they land.
 pub proof fn keeps_sides(rules: Rules, motion: Motion, from: [Vector; 3], to: [Vector; 3]) {
   require rules.allows(motion), not rules.may_flip
   require every at in 0..3 { motion.takes(from[at], to[at]) }
-  claim if signed_area(from) > 0 { signed_area(to) >= 0 }
+  claim if signed_area(from) > 0 { signed_area(to) > 0 }
 
   area_keeps_its_sign(
     motion,

@@ -1,31 +1,63 @@
 // Points and displacements on the grid. x points right and y points up.
+import ./complex { Complex }
 import ./whole { Whole }
 
 pub data Vector { x: Whole, y: Whole }
 
 Vector is Ordered
 
+pub spec fn Vector.value(self) -> Complex { Complex { x: @x.value(), y: @y.value() } }
+
+pub proof fn Vector.equals_by_value(self, other: Vector) {
+  claim (self == other) == (@value() == other.value())
+
+  @x.equals_by_value(other.x)
+  @y.equals_by_value(other.y)
+}
+
 pub fn Vector.new(x: Int, y: Int) -> Vector { Vector { x: Whole(x), y: Whole(y) } }
 
 pub fn Vector.plus(self, other: Vector) -> Vector {
+  claim result.value() == @value().plus(other.value())
+
   Vector { x: @x.plus(other.x), y: @y.plus(other.y) }
 }
 
 pub fn Vector.minus(self, other: Vector) -> Vector {
+  claim result.value() == @value().minus(other.value())
+
   Vector { x: @x.minus(other.x), y: @y.minus(other.y) }
 }
 
-pub fn Vector.dot(self, other: Vector) -> Whole { @x.times(other.x).plus(@y.times(other.y)) }
+pub fn Vector.dot(self, other: Vector) -> Whole {
+  claim result.value() == @value().turn_to(other.value()).x
+
+  @x.times(other.x).plus(@y.times(other.y))
+}
 
 // This is positive if `other` points to the left of this vector, and zero if they're parallel.
-pub fn Vector.cross(self, other: Vector) -> Whole { @x.times(other.y).minus(@y.times(other.x)) }
+pub fn Vector.cross(self, other: Vector) -> Whole {
+  claim result.value() == @value().turn_to(other.value()).y
 
-pub fn Vector.squared_length(self) -> Whole { @dot(self) }
+  @x.times(other.y).minus(@y.times(other.x))
+}
 
-pub fn Vector.scaled(self, by: Whole) -> Vector { Vector { x: @x.times(by), y: @y.times(by) } }
+pub fn Vector.squared_length(self) -> Whole {
+  claim result.value() == @value().squared_length()
+
+  @dot(self)
+}
+
+pub fn Vector.scaled(self, by: Whole) -> Vector {
+  claim result.value() == @value().scaled(by.value())
+
+  Vector { x: @x.times(by), y: @y.times(by) }
+}
 
 // Multiplies the two as complex numbers, which adds their angles and multiplies their lengths.
 pub fn Vector.times(self, other: Vector) -> Vector {
+  claim result.value() == @value().times(other.value())
+
   Vector {
     x: @x.times(other.x).minus(@y.times(other.y)),
     y: @x.times(other.y).plus(@y.times(other.x)),
@@ -33,10 +65,16 @@ pub fn Vector.times(self, other: Vector) -> Vector {
 }
 
 // The exact turn from this direction to the other: its cosine and sine, times both lengths.
-pub fn Vector.turn_to(self, other: Vector) -> Vector { Vector { x: @dot(other), y: @cross(other) } }
+pub fn Vector.turn_to(self, other: Vector) -> Vector {
+  claim result.value() == @value().turn_to(other.value())
+
+  Vector { x: @dot(other), y: @cross(other) }
+}
 
 // Swaps left and right.
 pub fn Vector.flipped_if(self, flips: Bool) -> Vector {
+  claim result.value() == @value().flipped_if(flips)
+
   if flips { Vector { x: @x.negated(), y: @y } } else { self }
 }
 
@@ -44,5 +82,7 @@ pub fn Vector.flipped_if(self, flips: Bool) -> Vector {
 pub fn Vector.common_factor(self) -> Whole { @x.gcd(@y) }
 
 pub fn Vector.without_factor(self, factor: Whole) -> Vector {
+  claim factor.value() > 0 and result.value().scaled(factor.value()) == @value()
+
   Vector { x: @x.without_factor(factor), y: @y.without_factor(factor) }
 }

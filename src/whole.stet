@@ -25,6 +25,12 @@ pub spec fn Whole.value(self) -> Int {
   if @small < 0 { -magnitude } else { magnitude }
 }
 
+pub proof fn Whole.equals_by_value(self, other: Whole) {
+  claim (self == other) == (@value() == other.value())
+
+  Nat { limbs: @limbs }.equals_by_value(Nat { limbs: other.limbs })
+}
+
 pub fn Whole.new(number: Int) -> Whole {
   claim result.value() == number
 
@@ -114,7 +120,7 @@ pub fn Whole.divided_exactly(self, divisor: Whole) -> Whole? {
 
 // Divides by a positive number that's known to be a factor, such as a greatest common divisor.
 pub fn Whole.without_factor(self, factor: Whole) -> Whole {
-  claim result.value() * factor.value() == @value()
+  claim factor.value() > 0 and result.value() * factor.value() == @value()
 
   @divided_exactly(factor) else panic("a common divisor is positive, and leaves no remainder")
 }

@@ -30,11 +30,11 @@ proof fn area_keeps_its_sign(
   d: (Int, Int),
 ) {
   require multiplies(motion, a, c), multiplies(motion, b, d)
-  claim if a.0 * b.1 - a.1 * b.0 > 0 { c.0 * d.1 - c.1 * d.0 >= 0 }
+  claim if a.0 * b.1 - a.1 * b.0 > 0 { c.0 * d.1 - c.1 * d.0 > 0 }
 
   (cosine, sine, divisor) =
     (motion.factor.x.value(), motion.factor.y.value(), motion.divisor.value())
   prove (c.0 * divisor) * (d.1 * divisor) - (c.1 * divisor) * (d.0 * divisor)
     == (cosine * cosine + sine * sine) * (a.0 * b.1 - a.1 * b.0)
-  prove cosine * cosine + sine * sine >= 0 and divisor * divisor > 0
+  prove cosine * cosine + sine * sine > 0 and divisor * divisor > 0
 }
