@@ -30,6 +30,34 @@ pub spec fn read_from<T: Exact>(items: [T], start: Int) -> [T] {
   if 0 <= start <= items.size { items[start..] + items[..start] } else { items }
 }
 
+// A way to go once around a cycle.
+pub spec data Route { start: Int, is_backward: Bool }
+
+pub spec fn walked<T: Exact>(items: [T], route: Route) -> [T] {
+  opaque
+
+  claim result.size == items.size
+  claim every step in 0..items.size {
+    identical(result[step], items[route.position(step, items.size)])
+  }
+
+  read_from(if route.is_backward { items.reversed() } else { items }, route.start)
+}
+
+pub spec fn Route.position(self, step: Int, size: Int) -> Int {
+  claim if 0 <= step < size { 0 <= result < size }
+
+  unwrapped = if 0 <= @start <= size { @start + step } else { step }
+  forward = if unwrapped < size { unwrapped } else { unwrapped - size }
+  if @is_backward { size - 1 - forward } else { forward }
+}
+
+// The walk has all of the items and no others, in their order, from some start and in some
+// direction.
+pub spec fn is_walk_of<T: Exact>(walk: [T], items: [T]) -> Bool {
+  any route: Route { identical(walk, walked(items, route)) }
+}
+
 // Returns the same cycle, read from `start`.
 pub fn rotated<T: Copy>(items: [T], start: Int) -> List<T> {
   require 0 <= start <= items.size

@@ -1,8 +1,8 @@
 // Exact motions of the plane. One that takes grid points to grid points only needs fractions, even
 // when its angle or its scale is irrational.
 import ./complex
-import ./cycle { read_from }
 import ./shape { Ring, Shape, in_standard_order }
+import ./similarity { Similarity }
 import ./vector { Vector }
 import ./whole { Whole }
 
@@ -17,39 +17,13 @@ pub type Motion {
   // No motion shrinks the plane to a point.
   claim @divisor.value() > 0 and not @factor.value().is_zero()
 
-pub spec fn Motion.takes(self, from: Vector, to: Vector) -> Bool {
-  opaque
-  (x, y) = (if @flips { -from.x.value() } else { from.x.value() }, from.y.value())
-  (cosine, sine, divisor) = (@factor.x.value(), @factor.y.value(), @divisor.value())
-  divisor > 0
-    and cosine * x - sine * y + @shift.x.value() == to.x.value() * divisor
-    and sine * x + cosine * y + @shift.y.value() == to.y.value() * divisor
-}
-
-spec fn Motion.takes_in_order(self, from: [Vector], to: [Vector]) -> Bool {
-  from.size == to.size and every at in 0..from.size { @takes(from[at], to[at]) }
-}
-
-// The corners land one for one, in order around the ring, from some start and in some direction.
-spec fn Motion.takes_ring(self, from: [Vector], to: [Vector]) -> Bool {
-  opaque
-  any start in 0..from.size {
-    @takes_in_order(read_from(from, start), to)
-      or @takes_in_order(read_from(from.reversed(), start), to)
+pub spec fn Motion.value(self) -> Similarity {
+  Similarity {
+    flips: @flips,
+    factor: @factor.value(),
+    shift: @shift.value(),
+    divisor: @divisor.value(),
   }
-}
-
-// The outline lands on the outline, every hole lands on a hole, and no hole is left uncovered.
-pub spec fn Motion.takes_shape(self, from: Shape, to: Shape) -> Bool {
-  opaque
-  @takes_ring(from.outline.corners, to.outline.corners)
-    and from.holes.size == to.holes.size
-    and (every hole in from.holes {
-      to.holes.any(goal => @takes_ring(hole.corners, goal.corners))
-    })
-    and (every goal in to.holes {
-      from.holes.any(hole => @takes_ring(hole.corners, goal.corners))
-    })
 }
 
 // A way to look at a shape: along one of its edges, and either directly or in a mirror.
@@ -87,7 +61,7 @@ pub fn Motion.keeps_size(self) -> Bool { @factor.squared_length() == @divisor.ti
 
 // Returns none if the point lands between grid points.
 fn Motion.moved_point(self, point: Vector) -> Vector? {
-  claim if result is some(landed) { @takes(point, landed) }
+  claim if result is some(landed) { @value().takes(point.value(), landed.value()) }
 
   image = @factor.times(point.flipped_if(@flips)).plus(@shift)
   Vector { x: try image.x.divided_exactly(@divisor), y: try image.y.divided_exactly(@divisor) }
@@ -95,11 +69,11 @@ fn Motion.moved_point(self, point: Vector) -> Vector? {
 
 // Returns the corners in standard order, or none if one lands between grid points.
 fn Motion.moved_corners(self, ring: Ring) -> List<Vector>? {
-  claim if result is some(landed) { @takes_ring(ring.corners, landed) }
+  claim if result is some(landed) { @value().takes_ring(ring.corners, landed) }
 
   var corners = List<Vector>()
   for at, corner in ring.corners {
-    invariant @takes_in_order(ring.corners[..at], corners)
+    invariant @value().takes_in_order(ring.corners[..at], corners)
 
     corners.push(try @moved_point(corner))
   }
@@ -110,16 +84,19 @@ fn Motion.moved_corners(self, ring: Ring) -> List<Vector>? {
 // Moves every corner, and compares the result with the target. This doesn't rely on signatures, so
 // it can check them.
 pub fn Motion.lands(self, shape: Shape, target: Shape) -> Bool {
-  claim if result { @takes_shape(shape, target) }
+  claim if result { @value().takes_shape(shape, target) }
 
   if @moved_corners(shape.outline) != target.outline.corners { return false }
   var holes = List<List<Vector>>()
   for at, hole in shape.holes {
     invariant holes.size == at
-    invariant every done in 0..at { @takes_ring(shape.holes[done].corners, holes[done]) }
+    invariant every done in 0..at { @value().takes_ring(shape.holes[done].corners, holes[done]) }
 
     holes.push(@moved_corners(hole) else return false)
   }
 
-  holes.sorted() == target.holes.map(hole => hole.corners)
+  spec landed = holes
+  if holes.sorted() != target.holes.map(hole => hole.corners) { return false }
+  proof @value().holes_land_in_this_order(shape.hole_corners(), landed, target.hole_corners())
+  true
 }

@@ -38,3 +38,17 @@ test "landing needs every corner, edge and hole to be in place" {
   )
   expect not flip.lands(plate, polygon(wrong))
 }
+
+test "holes land one for one" {
+  (plate, a, b) = ("0 0, 9 0, 9 6, 0 6", "1 1, 2 1, 1 2", "5 1, 7 1, 5 2")
+  stay = edge_motion("0 0, 1 0", "0 0, 1 0")
+  expect stay.lands(polygon("{plate} / {a} / {a} / {b}"), polygon("{plate} / {a} / {b} / {a}"))
+  expect not stay.lands(polygon("{plate} / {a} / {a} / {b}"), polygon("{plate} / {a} / {b} / {b}"))
+}
+
+test "a hole that falls between grid points doesn't land" {
+  halve = edge_motion("0 0, 2 0", "0 0, 1 0")
+  small = polygon("0 0, 9 0, 0 6 / 1 1, 2 1, 1 2")
+  expect halve.lands(polygon("0 0, 18 0, 0 12 / 2 2, 4 2, 2 4"), small)
+  expect not halve.lands(polygon("0 0, 18 0, 0 12 / 2 2, 5 2, 2 4"), small)
+}

@@ -24,11 +24,11 @@ spec fn Piece.is_right(self, shapes: [Shape], rules: Rules) -> Bool {
   @representative < shapes.size
     and (every member in @copies {
       member.index < shapes.size
-        and member.motion.takes_shape(shapes[member.index], shapes[@representative])
+        and member.motion.value().takes_shape(shapes[member.index], shapes[@representative])
         and rules.allows(member.motion)
     })
     and (every motion in @symmetries {
-      motion.takes_shape(shapes[@representative], shapes[@representative])
+      motion.value().takes_shape(shapes[@representative], shapes[@representative])
     })
 }
 
@@ -75,7 +75,7 @@ pub fn group(shapes: [Shape], rules: Rules) -> List<Piece> {
 // Returns the motions from a shape's frames to one of the target's, simplest first. Each one is
 // checked corner by corner, so a fault in the signatures can't lead to a wrong report.
 fn motions_onto(goal: Frame, frames: [Frame], shape: Shape, target: Shape) -> List<Motion> {
-  claim every motion in result { motion.takes_shape(shape, target) }
+  claim every motion in result { motion.value().takes_shape(shape, target) }
 
   var motions = List<Motion>()
   for frame in frames {

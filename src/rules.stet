@@ -29,7 +29,7 @@ fn Turns.allows(self, direction: Vector) -> Bool {
 // Without flipping, three points that run counterclockwise still do when they land.
 pub proof fn keeps_sides(rules: Rules, motion: Motion, from: [Vector; 3], to: [Vector; 3]) {
   require rules.allows(motion), not rules.may_flip
-  require every at in 0..3 { motion.takes(from[at], to[at]) }
+  require every at in 0..3 { motion.value().takes(from[at].value(), to[at].value()) }
   claim if signed_area(from) > 0 { signed_area(to) > 0 }
 
   area_keeps_its_sign(
@@ -44,7 +44,7 @@ pub proof fn keeps_sides(rules: Rules, motion: Motion, from: [Vector; 3], to: [V
 // Without scaling, no distance changes.
 pub proof fn keeps_distances(rules: Rules, motion: Motion, from: [Vector; 2], to: [Vector; 2]) {
   require rules.allows(motion), not rules.may_scale
-  require every at in 0..2 { motion.takes(from[at], to[at]) }
+  require every at in 0..2 { motion.value().takes(from[at].value(), to[at].value()) }
   claim squared_distance(to) == squared_distance(from)
 
   across = if motion.flips { -run(from[0], from[1]) } else { run(from[0], from[1]) }
@@ -54,7 +54,7 @@ pub proof fn keeps_distances(rules: Rules, motion: Motion, from: [Vector; 2], to
 // An edge that points straight up, like the grain of a board, only lands the ways that were chosen.
 pub proof fn keeps_grain(rules: Rules, motion: Motion, from: [Vector; 2], to: [Vector; 2]) {
   require rules.allows(motion), run(from[0], from[1]) == 0, rise(from[0], from[1]) > 0
-  require every at in 0..2 { motion.takes(from[at], to[at]) }
+  require every at in 0..2 { motion.value().takes(from[at].value(), to[at].value()) }
   claim match rules.turns {
     :no => run(to[0], to[1]) == 0 and rise(to[0], to[1]) > 0
     :half => run(to[0], to[1]) == 0

@@ -2,7 +2,7 @@
 // ran, its needless corners and the order of the holes, so nothing later can depend on those.
 part proofs/shape
 
-import ./cycle { neighborhoods, read_from }
+import ./cycle { Route, is_walk_of, neighborhoods, read_from, walked }
 import ./vector { Vector }
 
 // The outline of a shape, or of one of its holes.
@@ -84,16 +84,17 @@ fn Ring.has_bend(self) -> Bool {
 // Returns the same list for a ring of corners, whatever its start and its direction.
 pub fn in_standard_order(corners: [Vector]) -> List<Vector> {
   require corners.size > 0
-  claim any start in 0..corners.size {
-    result == read_from(corners, start) or result == read_from(corners.reversed(), start)
-  }
+  claim is_walk_of(result, corners)
 
+  proof cycle.readings_are_walks(corners)
   forward = cycle.least_rotation(corners)
   backward = cycle.least_rotation(corners.reversed())
   if backward < forward { backward } else { forward }
 }
 
 pub type Shape { pub readonly outline: Ring, pub readonly holes: List<Ring> }
+
+pub spec fn Shape.hole_corners(self) -> [List<Vector>] { @holes.map(hole => hole.corners) }
 
 pub fn Shape.new(take outline: Ring, take holes: List<Ring>) -> Shape {
   Shape { outline, holes: holes.sorted() }

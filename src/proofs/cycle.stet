@@ -103,3 +103,16 @@ pub proof fn neighbors_ignore_start<T: Exact>(items: [T], start: Int) {
   require 0 <= start <= items.size
   claim identical(neighborhoods(read_from(items, start)), read_from(neighborhoods(items), start))
 }
+
+pub proof fn readings_are_walks<T: Exact>(items: [T]) {
+  claim every start in 0..=items.size {
+    is_walk_of(read_from(items, start), items)
+      and is_walk_of(read_from(items.reversed(), start), items)
+  } by {
+    prove identical(walked(items, Route { start, is_backward: false }), read_from(items, start))
+    prove identical(
+      walked(items, Route { start, is_backward: true }),
+      read_from(items.reversed(), start),
+    )
+  }
+}
