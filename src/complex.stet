@@ -45,3 +45,50 @@ pub proof fn product_is_not_zero(a: Complex, b: Complex) {
   lengths_multiply(a, b)
   prove a.squared_length() * b.squared_length() > 0
 }
+
+// Neither is zero, and they point the same way.
+pub spec fn Complex.points_like(self, other: Complex) -> Bool {
+  opaque
+  @turn_to(other).y == 0 and @turn_to(other).x > 0
+}
+
+pub proof fn points_like_itself(a: Complex) {
+  claim a.points_like(a) == not a.is_zero()
+
+  prove a.turn_to(a).x == a.squared_length()
+}
+
+pub proof fn pointing_is_mutual(a: Complex, b: Complex) {
+  claim a.points_like(b) == b.points_like(a)
+  claim if a.points_like(b) { not a.is_zero() and not b.is_zero() }
+}
+
+pub proof fn pointing_carries_over(a: Complex, b: Complex, c: Complex) {
+  require a.points_like(b), b.points_like(c)
+  claim a.points_like(c)
+
+  (first, second) = (a.turn_to(b), b.turn_to(c))
+  prove a.turn_to(c).scaled(b.squared_length()) == first.times(second)
+  prove first.times(second).x > 0 and first.times(second).y == 0
+}
+
+// So either can stand in for the other.
+pub proof fn point_like_the_same(a: Complex, b: Complex, other: Complex) {
+  require a.points_like(b)
+  claim a.points_like(other) == b.points_like(other)
+    and other.points_like(a) == other.points_like(b)
+
+  pointing_is_mutual(a, b)
+  pointing_is_mutual(a, other)
+  pointing_is_mutual(b, other)
+  if b.points_like(other) { pointing_carries_over(a, b, other) }
+  if a.points_like(other) { pointing_carries_over(b, a, other) }
+}
+
+pub proof fn sum_points_like_both(a: Complex, b: Complex) {
+  require a.points_like(b)
+  claim a.plus(b).points_like(a) and a.plus(b).points_like(b)
+
+  prove a.plus(b).turn_to(a).x == a.squared_length() + a.turn_to(b).x
+  prove a.plus(b).turn_to(b).x == b.squared_length() + a.turn_to(b).x
+}

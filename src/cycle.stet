@@ -26,6 +26,18 @@ pub spec fn neighborhoods<T: Exact>(items: [T]) -> [(T, T, T)] {
   range_list(0, items.size).map(at => (around[at], around[at + 1], around[at + 2]))
 }
 
+pub spec fn next_position(at: Int, size: Int) -> Int {
+  if at + 1 < size { at + 1 } else { 0 }
+}
+
+// No item is the same as the one after it.
+pub spec fn has_no_repeats<T: Exact>(items: [T]) -> Bool {
+  opaque
+  every at in 0..items.size {
+    not identical(items[at], items[next_position(at, items.size)])
+  }
+}
+
 pub spec fn read_from<T: Exact>(items: [T], start: Int) -> [T] {
   if 0 <= start <= items.size { items[start..] + items[..start] } else { items }
 }

@@ -2,20 +2,29 @@
 // ran, its needless corners and the order of the holes, so nothing later can depend on those.
 part proofs/shape
 
-import ./cycle { Route, is_walk_of, neighborhoods, read_from, walked }
+import ./complex { Complex }
+import ./cycle { Route, has_no_repeats, is_walk_of, neighborhoods, read_from, walked }
 import ./vector { Vector }
 
 // The outline of a shape, or of one of its holes.
 pub type Ring { pub readonly corners: List<Vector> }
+  claim @corners.size >= 3 and has_no_repeats(@corners)
 
 Ring is Ordered
 
 // Returns none if the points are all on one line.
 pub fn Ring.through(points: [Vector]) -> Ring? {
+  // A ring has all of the real corners that were drawn, in their order, and no others.
+  claim if result is some(ring) {
+    is_walk_of(ring.corners, real_corners(distinct_points(points)))
+  }
+
+  claim (result is none) == are_in_line(real_corners(distinct_points(points)))
+
   corners = without_straight_corners(without_repeats(points))
-  if corners.size < 3 { return none }
-  ring = Ring { corners: in_standard_order(corners) }
-  if ring.has_bend() { ring } else { none }
+  proof corners_are_apart(points)
+  if not has_bend(corners) { return none }
+  Ring { corners: in_standard_order(corners) }
 }
 
 // The corner that an outline starts at makes no difference to its Ring.
@@ -28,6 +37,8 @@ pub proof fn start_is_forgotten(points: [Vector], restarted: [Vector], start: In
   corners = without_straight_corners(without_repeats(points))
   restarted_corners = without_straight_corners(without_repeats(restarted))
   new_start = corners_before(distinct_points(points), distinct_before(points, start))
+  cycle.readings_are_walks(corners)
+  walk_is_as_flat(restarted_corners, corners)
   if corners.size >= 3 { order_ignores_start(corners, restarted_corners, new_start) }
 }
 
@@ -76,15 +87,29 @@ fn goes_straight(from: Vector, corner: Vector, to: Vector) -> Bool {
   arriving.cross(leaving).is_zero() and arriving.dot(leaving).sign() > 0
 }
 
-fn Ring.has_bend(self) -> Bool {
-  first_edge = @corners[1].minus(@corners[0])
-  @corners.any(corner => not first_edge.cross(corner.minus(@corners[0])).is_zero())
+fn has_bend(corners: [Vector]) -> Bool {
+  proved require has_no_repeats(corners)
+  claim result == not are_in_line(corners)
+  claim if result { corners.size >= 3 }
+
+  proof first_edge_tells(corners)
+  if corners.size < 3 { return false }
+  corners.any(corner => makes_triangle(corners[0], corners[1], corner))
+}
+
+fn makes_triangle(a: Vector, b: Vector, c: Vector) -> Bool {
+  claim result == not is_flat(a.value(), b.value(), c.value())
+
+  not b.minus(a).cross(c.minus(a)).is_zero()
 }
 
 // Returns the same list for a ring of corners, whatever its start and its direction.
 pub fn in_standard_order(corners: [Vector]) -> List<Vector> {
   require corners.size > 0
   claim is_walk_of(result, corners)
+  claim if has_no_repeats(corners) { has_no_repeats(result) } by {
+    cycle.walk_has_no_repeats(result, corners)
+  }
 
   proof cycle.readings_are_walks(corners)
   forward = cycle.least_rotation(corners)

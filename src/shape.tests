@@ -46,3 +46,14 @@ test "no needless corner is left" (pairs: List<(Coordinate, Coordinate)>) {
     expect without_straight_corners(without_repeats(cleaned.corners)) == cleaned.corners
   }
 }
+
+test "a ring is refused just when every point that was drawn is on one line" {
+  for size in 1..=5 {
+    for code in 0..9.pow(size) {
+      pairs = List.filled_by(size, at => (code / 9.pow(at) % 3, code / 9.pow(at) / 3 % 3))
+      (x, y) = pairs[0]
+      is_line = pairs.all(a => pairs.all(b => (a.0 - x) * (b.1 - y) == (a.1 - y) * (b.0 - x)))
+      expect (Ring.through(pairs.map(pair => Vector(pair.0, pair.1))) is none) == is_line
+    }
+  }
+}

@@ -116,3 +116,76 @@ pub proof fn readings_are_walks<T: Exact>(items: [T]) {
     )
   }
 }
+
+pub proof fn differs_from_next<T: Exact>(items: [T], at: Int) {
+  require has_no_repeats(items), 0 <= at < items.size
+  claim not identical(items[at], items[next_position(at, items.size)])
+}
+
+pub proof fn walk_has_no_repeats<T: Exact>(walk: [T], items: [T]) {
+  require is_walk_of(walk, items), has_no_repeats(items)
+  claim has_no_repeats(walk)
+
+  prove every route: Route {
+    if identical(walk, walked(items, route)) { has_no_repeats(walk) }
+  } by {
+    prove every at in 0..walk.size {
+      not identical(walk[at], walk[next_position(at, walk.size)])
+    } by {
+      differs_from_next(items, route.position(at, walk.size))
+      differs_from_next(items, route.position(next_position(at, walk.size), walk.size))
+    }
+  }
+}
+
+// The one route that does what this one and then the other do.
+pub spec fn Route.then(self, other: Route, size: Int) -> Route {
+  first = @position(other.position(0, size), size)
+  is_backward = @is_backward != other.is_backward
+  Route { start: if is_backward { size - 1 - first } else { first }, is_backward }
+}
+
+pub spec fn Route.undone(self, size: Int) -> Route {
+  if @is_backward { self } else { Route { start: size - @start, is_backward: false } }
+}
+
+pub proof fn routes_join<T: Exact>(items: [T], first: Route, second: Route) {
+  claim identical(
+    walked(walked(items, first), second),
+    walked(items, first.then(second, items.size)),
+  )
+
+  size = items.size
+  prove every step in 0..size {
+    first.then(second, size).position(step, size)
+      == first.position(second.position(step, size), size)
+  }
+}
+
+pub proof fn route_is_undone<T: Exact>(items: [T], route: Route) {
+  claim identical(walked(walked(items, route), route.undone(items.size)), items)
+
+  size = items.size
+  prove every step in 0..size {
+    route.position(route.undone(size).position(step, size), size) == step
+  }
+}
+
+pub proof fn walks_back<T: Exact>(walk: [T], items: [T]) {
+  require is_walk_of(walk, items)
+  claim is_walk_of(items, walk)
+
+  prove every route: Route {
+    if identical(walk, walked(items, route)) { is_walk_of(items, walk) }
+  } by {
+    route_is_undone(items, route)
+  }
+}
+
+pub proof fn walk_has_no_others<T: Exact>(walk: [T], items: [T]) {
+  require is_walk_of(walk, items)
+  claim walk.size == items.size
+  claim every met in walk {
+    any item in items { identical(met, item) }
+  }
+}
