@@ -8,7 +8,7 @@ import ./vector { Vector }
 
 // The outline of a shape, or of one of its holes.
 pub type Ring { pub readonly corners: List<Vector> }
-  claim @corners.size >= 3 and has_no_repeats(@corners)
+  claim @corners.size >= 3 and has_no_repeats(@corners) and is_standard(@corners)
 
 Ring is Ordered
 
@@ -34,12 +34,8 @@ pub proof fn start_is_forgotten(points: [Vector], restarted: [Vector], start: In
 
   distinct_points_ignore_start(points, start)
   real_corners_ignore_start(distinct_points(points), distinct_before(points, start))
-  corners = without_straight_corners(without_repeats(points))
-  restarted_corners = without_straight_corners(without_repeats(restarted))
-  new_start = corners_before(distinct_points(points), distinct_before(points, start))
-  cycle.readings_are_walks(corners)
-  walk_is_as_flat(restarted_corners, corners)
-  if corners.size >= 3 { order_ignores_start(corners, restarted_corners, new_start) }
+  cycle.readings_are_walks(real_corners(distinct_points(points)))
+  only_corners_count(restarted, points)
 }
 
 // Nor does it matter whether that corner is repeated at the end.
@@ -48,6 +44,47 @@ pub proof fn closing_point_is_forgotten(points: [Vector], closed: [Vector]) {
   claim Ring.through(closed) == Ring.through(points)
 
   closing_point_is_dropped(points)
+}
+
+// Nor which way the outline runs.
+pub proof fn direction_is_forgotten(points: [Vector], backward: [Vector]) {
+  require backward == points.reversed()
+  claim Ring.through(backward) == Ring.through(points)
+
+  corners_ignore_direction(points)
+  only_corners_count(backward, points)
+}
+
+// Nor does a needless corner, wherever it's put: a repeated point, or one along an edge.
+pub proof fn needless_corner_is_forgotten(
+  points: [Vector],
+  padded: [Vector],
+  at: Int,
+  extra: Vector,
+) {
+  require 0 <= at < points.size, padded == points[..at] + [extra] + points[at..]
+  require extra == points[at] or lies_between(neighborhoods(points)[at].0, extra, points[at])
+  claim Ring.through(padded) == Ring.through(points)
+
+  // Start both just after the extra point, so that it comes last.
+  restarted = read_from(points, at)
+  prove read_from(padded, at + 1) == restarted + [extra]
+  if extra == points[at] {
+    closing_point_is_dropped(restarted)
+  } else {
+    point_on_last_edge_is_dropped(restarted, extra)
+  }
+
+  corners_ignore_start(points, at)
+  corners_ignore_start(padded, at + 1)
+  corners = real_corners(distinct_points(restarted))
+  cycle.walks_back(corners, real_corners(distinct_points(padded)))
+  cycle.walks_join(
+    real_corners(distinct_points(padded)),
+    corners,
+    real_corners(distinct_points(points)),
+  )
+  only_corners_count(padded, points)
 }
 
 fn without_repeats(points: [Vector]) -> List<Vector> {
@@ -103,10 +140,17 @@ fn makes_triangle(a: Vector, b: Vector, c: Vector) -> Bool {
   not b.minus(a).cross(c.minus(a)).is_zero()
 }
 
+// No other start or direction makes the corners read less.
+pub spec fn is_standard(corners: [Vector]) -> Bool {
+  opaque
+  every route: Route { corners <= walked(corners, route) }
+}
+
 // Returns the same list for a ring of corners, whatever its start and its direction.
 pub fn in_standard_order(corners: [Vector]) -> List<Vector> {
   require corners.size > 0
   claim is_walk_of(result, corners)
+  claim is_standard(result)
   claim if has_no_repeats(corners) { has_no_repeats(result) } by {
     cycle.walk_has_no_repeats(result, corners)
   }
@@ -114,13 +158,31 @@ pub fn in_standard_order(corners: [Vector]) -> List<Vector> {
   proof cycle.readings_are_walks(corners)
   forward = cycle.least_rotation(corners)
   backward = cycle.least_rotation(corners.reversed())
+  proof lesser_walk_is_standard(forward, backward, corners)
   if backward < forward { backward } else { forward }
 }
 
 pub type Shape { pub readonly outline: Ring, pub readonly holes: List<Ring> }
+  claim is_in_order(@holes)
+
+pub spec fn is_in_order<T: Exact + Ordered>(items: [T]) -> Bool {
+  every later in 0..items.size {
+    every earlier in 0..later { not items[later] < items[earlier] }
+  }
+}
 
 pub spec fn Shape.hole_corners(self) -> [List<Vector>] { @holes.map(hole => hole.corners) }
 
 pub fn Shape.new(take outline: Ring, take holes: List<Ring>) -> Shape {
+  claim result.outline == old outline and is_permutation(result.holes, old holes)
+
   Shape { outline, holes: holes.sorted() }
+}
+
+// The order in which the holes are drawn makes no difference to a Shape.
+pub proof fn hole_order_is_forgotten(outline: Ring, holes: List<Ring>, shuffled: List<Ring>) {
+  require is_permutation(shuffled, holes)
+  claim Shape(outline, shuffled) == Shape(outline, holes)
+
+  sorted_order_is_unique(Shape(outline, shuffled).holes, Shape(outline, holes).holes)
 }

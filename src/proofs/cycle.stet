@@ -79,26 +79,6 @@ proof fn repeats_earlier<T: Exact + Ordered>(items: [T], a: Int, b: Int, later: 
   }
 }
 
-// A cycle that was cut open elsewhere has no new readings.
-proof fn no_lesser_reading<T: Exact + Ordered>(items: [T], start: Int, least: [T]) {
-  require 0 <= start <= items.size, every from in 0..items.size { least <= read_from(items, from) }
-  claim every next in 0..items.size { least <= read_from(read_from(items, start), next) } by {
-    sum = if start + next < items.size { start + next } else { start + next - items.size }
-    prove identical(read_from(read_from(items, start), next), read_from(items, sum))
-  }
-}
-
-pub proof fn least_rotation_ignores_start<T: Ordered + Copy>(items: [T], other: [T], start: Int) {
-  require 0 <= start <= items.size, items.size > 0, other == read_from(items, start)
-  claim least_rotation(other) == least_rotation(items)
-
-  no_lesser_reading(items, start, least_rotation(items))
-  prove least_rotation(items) <= least_rotation(other)
-  prove items == read_from(other, items.size - start)
-  no_lesser_reading(other, items.size - start, least_rotation(other))
-  prove least_rotation(other) <= least_rotation(items)
-}
-
 pub proof fn neighbors_ignore_start<T: Exact>(items: [T], start: Int) {
   require 0 <= start <= items.size
   claim identical(neighborhoods(read_from(items, start)), read_from(neighborhoods(items), start))
@@ -182,10 +162,28 @@ pub proof fn walks_back<T: Exact>(walk: [T], items: [T]) {
   }
 }
 
+pub proof fn walks_join<T: Exact>(outer: [T], inner: [T], items: [T]) {
+  require is_walk_of(outer, inner), is_walk_of(inner, items)
+  claim is_walk_of(outer, items)
+
+  prove every first: Route, second: Route {
+    if identical(inner, walked(items, first)) and identical(outer, walked(inner, second)) {
+      is_walk_of(outer, items)
+    }
+  } by {
+    routes_join(items, first, second)
+  }
+}
+
 pub proof fn walk_has_no_others<T: Exact>(walk: [T], items: [T]) {
   require is_walk_of(walk, items)
   claim walk.size == items.size
   claim every met in walk {
     any item in items { identical(met, item) }
   }
+}
+
+pub proof fn order_carries_over<T: Exact + Ordered>(a: [T], b: [T], c: [T]) {
+  require a <= b, b <= c
+  claim a <= c
 }

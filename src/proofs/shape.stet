@@ -66,12 +66,70 @@ proof fn real_corners_ignore_start(points: [Vector], start: Int) {
   prove neighborhoods(points) == head + tail
 }
 
-proof fn order_ignores_start(corners: [Vector], restarted: [Vector], start: Int) {
-  require corners.size > 0, 0 <= start <= corners.size, restarted == read_from(corners, start)
-  claim in_standard_order(restarted) == in_standard_order(corners)
+proof fn corners_ignore_start(points: [Vector], start: Int) {
+  require 0 <= start <= points.size
+  claim is_walk_of(
+    real_corners(distinct_points(read_from(points, start))),
+    real_corners(distinct_points(points)),
+  )
 
-  cycle.least_rotation_ignores_start(corners, restarted, start)
-  cycle.least_rotation_ignores_start(corners.reversed(), restarted.reversed(), corners.size - start)
+  distinct_points_ignore_start(points, start)
+  real_corners_ignore_start(distinct_points(points), distinct_before(points, start))
+  cycle.readings_are_walks(real_corners(distinct_points(points)))
+}
+
+proof fn lesser_walk_is_standard(forward: [Vector], backward: [Vector], corners: [Vector]) {
+  require is_walk_of(forward, corners), is_walk_of(backward, corners), corners.size > 0
+  require every start in 0..corners.size { forward <= read_from(corners, start) }
+  require every start in 0..corners.size { backward <= read_from(corners.reversed(), start) }
+
+  spec least = if backward < forward { backward } else { forward }
+  claim is_standard(least)
+
+  prove least <= forward and least <= backward
+  prove every route: Route { least <= walked(corners, route) } by {
+    start = if 0 <= route.start < corners.size { route.start } else { 0 }
+    prove walked(corners, route)
+      == read_from(if route.is_backward { corners.reversed() } else { corners }, start)
+    cycle.order_carries_over(
+      least,
+      if route.is_backward { backward } else { forward },
+      walked(corners, route),
+    )
+  }
+
+  prove every route: Route { least <= walked(least, route) } by {
+    cycle.walks_join(walked(least, route), least, corners)
+  }
+}
+
+pub proof fn standard_order_is_unique(a: [Vector], b: [Vector]) {
+  require is_walk_of(a, b), is_standard(a), is_standard(b)
+  claim a == b
+
+  cycle.walks_back(a, b)
+  prove a <= b and b <= a
+}
+
+pub proof fn sorted_order_is_unique<T: Exact + Ordered>(a: [T], b: [T]) {
+  require is_permutation(a, b), is_in_order(a), is_in_order(b)
+  claim a == b
+
+  permutation_sorted(a, b, (first, second) => first < second)
+}
+
+proof fn only_corners_count(a: [Vector], b: [Vector]) {
+  require is_walk_of(real_corners(distinct_points(a)), real_corners(distinct_points(b)))
+  claim Ring.through(a) == Ring.through(b)
+
+  (ours, theirs) = (real_corners(distinct_points(a)), real_corners(distinct_points(b)))
+  walk_is_as_flat(ours, theirs)
+  if Ring.through(a) is some(our_ring) and Ring.through(b) is some(their_ring) {
+    cycle.walks_join(our_ring.corners, ours, theirs)
+    cycle.walks_back(their_ring.corners, theirs)
+    cycle.walks_join(our_ring.corners, theirs, their_ring.corners)
+    standard_order_is_unique(our_ring.corners, their_ring.corners)
+  }
 }
 
 proof fn closing_point_is_dropped(points: [Vector]) {
@@ -218,4 +276,130 @@ proof fn walk_is_as_flat(walk: [Vector], corners: [Vector]) {
   cycle.walks_back(walk, corners)
   prove if are_in_line(corners) { are_in_line(walk) } by { cycle.walk_has_no_others(walk, corners) }
   prove if are_in_line(walk) { are_in_line(corners) } by { cycle.walk_has_no_others(corners, walk) }
+}
+
+spec fn seen_backward(around: [(Vector, Vector, Vector)]) -> [(Vector, Vector, Vector)] {
+  around.map(three => (three.2, three.1, three.0)).reversed()
+}
+
+// The first point of each run of repeats, where `unrepeated` has the last.
+spec fn run_starts(around: [(Vector, Vector, Vector)]) -> [Vector] {
+  around.filter(three => three.0 != three.1).map(three => three.1)
+}
+
+proof fn kept_backward(around: [(Vector, Vector, Vector)]) {
+  claim bends(seen_backward(around)) == bends(around).reversed()
+  claim unrepeated(seen_backward(around)) == run_starts(around).reversed()
+
+  if around.size > 0 {
+    (from, point, to) = around[0]
+    kept_backward(around[1..])
+    prove around == [(from, point, to)] + around[1..]
+    prove seen_backward(around) == seen_backward(around[1..]) + [(to, point, from)]
+    prove lies_between(to, point, from) == lies_between(from, point, to)
+  }
+}
+
+// The starts of the runs and their ends are the same points, unless a run spans the cut.
+proof fn runs_start_and_end(points: [Vector], count: Int) {
+  require 1 <= count <= points.size
+
+  spec around = neighborhoods(points)
+  spec opening = if around[0].0 == points[0] { [points[0]] } else { points[..0] }
+  spec closing = if around[count - 1].2 == points[count - 1] {
+    [points[count - 1]]
+  } else {
+    points[..0]
+  }
+
+  claim opening + run_starts(around[..count]) == unrepeated(around[..count]) + closing
+
+  if count > 1 { runs_start_and_end(points, count - 1) }
+  prove around[..count] == around[..count - 1] + [around[count - 1]]
+}
+
+proof fn neighbors_backward(points: [Vector]) {
+  claim neighborhoods(points.reversed()) == seen_backward(neighborhoods(points))
+}
+
+proof fn corners_ignore_direction(points: [Vector]) {
+  claim is_walk_of(
+    real_corners(distinct_points(points.reversed())),
+    real_corners(distinct_points(points)),
+  )
+
+  (starts, ends) = (run_starts(neighborhoods(points)), distinct_points(points))
+  cut = if ends.size > 0 and points[0] == points[points.size - 1] { 1 } else { 0 }
+  prove starts == read_from(ends, cut) by {
+    if points.size > 0 { runs_start_and_end(points, points.size) }
+  }
+
+  prove is_walk_of(real_corners(starts), real_corners(ends)) by {
+    real_corners_ignore_start(ends, cut)
+    cycle.readings_are_walks(real_corners(ends))
+  }
+
+  prove distinct_points(points.reversed()) == starts.reversed() by {
+    neighbors_backward(points)
+    kept_backward(neighborhoods(points))
+  }
+
+  prove real_corners(starts.reversed()) == real_corners(starts).reversed() by {
+    neighbors_backward(starts)
+    kept_backward(neighborhoods(starts))
+  }
+
+  prove real_corners(starts).reversed()
+    == walked(real_corners(starts), Route { start: 0, is_backward: true })
+  cycle.walks_join(real_corners(starts).reversed(), real_corners(starts), real_corners(ends))
+}
+
+proof fn straight_last_point_is_dropped(points: [Vector], extra: Vector) {
+  require points.size > 1, lies_between(points[points.size - 1], extra, points[0])
+  claim real_corners(points + [extra]) == real_corners(points)
+
+  last = points.size - 1
+  (arriving, leaving, edge) =
+    (way(points[last], extra), way(extra, points[0]), way(points[last], points[0]))
+  (plain, padded) = (neighborhoods(points), neighborhoods(points + [extra]))
+  complex.sum_points_like_both(arriving, leaving)
+  prove plain == [plain[0]] + plain[1..last] + [plain[last]]
+  prove padded == [padded[0]] + plain[1..last] + [padded[last]] + [padded[last + 1]]
+  prove bends([padded[0]]) == bends([plain[0]]) by {
+    complex.point_like_the_same(edge, leaving, way(points[0], points[1]))
+  }
+
+  prove bends([padded[last]]) == bends([plain[last]]) by {
+    complex.point_like_the_same(edge, arriving, way(points[last - 1], points[last]))
+  }
+
+  prove bends([padded[last + 1]]).is_empty()
+}
+
+proof fn new_last_point_is_kept(points: [Vector], extra: Vector) {
+  require points.size > 1, points[points.size - 1] != points[0]
+  require extra != points[0], extra != points[points.size - 1]
+  claim distinct_points(points + [extra]) == distinct_points(points) + [extra]
+  claim distinct_points(points).last() == points[points.size - 1]
+
+  last = points.size - 1
+  (plain, padded) = (neighborhoods(points), neighborhoods(points + [extra]))
+  prove plain == [plain[0]] + plain[1..last] + [plain[last]]
+  prove padded == [padded[0]] + plain[1..last] + [padded[last]] + [padded[last + 1]]
+  prove unrepeated([padded[0]]) == unrepeated([plain[0]])
+  prove unrepeated([padded[last]]) == [points[last]] and unrepeated([plain[last]]) == [points[last]]
+  prove unrepeated([padded[last + 1]]) == [extra]
+}
+
+proof fn point_on_last_edge_is_dropped(points: [Vector], extra: Vector) {
+  require points.size > 0, lies_between(points[points.size - 1], extra, points[0])
+  claim real_corners(distinct_points(points + [extra])) == real_corners(distinct_points(points))
+
+  (arriving, leaving) = (way(points[points.size - 1], extra), way(extra, points[0]))
+  complex.sum_points_like_both(arriving, leaving)
+  complex.pointing_is_mutual(arriving, leaving)
+  complex.pointing_is_mutual(arriving.plus(leaving), leaving)
+  new_last_point_is_kept(points, extra)
+  prove distinct_points(points)[0] == points[0] by { repeats_are_dropped(points, points.size) }
+  straight_last_point_is_dropped(distinct_points(points), extra)
 }
