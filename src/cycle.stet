@@ -78,23 +78,33 @@ pub fn rotated<T: Copy>(items: [T], start: Int) -> List<T> {
   items[start..] + items[..start]
 }
 
+pub spec fn is_least_start<T: Exact + Ordered>(items: [T], start: Int) -> Bool {
+  opaque
+  0 <= start < items.size
+    and every other in 0..items.size { read_from(items, start) <= read_from(items, other) }
+}
+
 // The positions from which a cycle reads least in dictionary order. They are `first`, and every
 // `period` items after that.
 pub data LeastStarts { first: Int, period: Int }
+
+pub spec fn LeastStarts.has(self, start: Int) -> Bool {
+  @period > 0 and start >= @first and (start - @first) % @period == 0
+}
 
 // Compares the best start so far with a rival, in linear time. When one loses after `matched` equal
 // items, so does each start among those items, to the one that's as far past the winner.
 pub fn least_starts<T: Ordered>(items: [T]) -> LeastStarts {
   require items.size > 0
-  claim 0 <= result.first < items.size
-  claim every start in 0..items.size { read_from(items, result.first) <= read_from(items, start) }
+  claim 0 <= result.first < items.size and result.period > 0
+  claim is_least_start(items, result.first)
+  claim every start in 0..items.size { is_least_start(items, start) == result.has(start) }
 
   size = items.size
-  spec least = first_least_start(items, size)
   var best = 0, rival = 1, matched = 0
   while rival < size and matched < size {
-    invariant 0 <= best < rival and 0 <= matched <= size
-    invariant least == best or least >= rival
+    invariant 0 <= best < rival and 0 <= matched <= size and (matched == 0 or rival < size)
+    invariant every start in 0..rival { start == best or not is_least_start(items, start) }
     invariant agree(items, best, rival, matched)  // This is what `matched` counts.
 
     ours = items[wrapped(best + matched, size)]
@@ -102,18 +112,23 @@ pub fn least_starts<T: Ordered>(items: [T]) -> LeastStarts {
     if ours == theirs {
       matched += 1
     } else if ours < theirs {
-      proof loser_is_not_least(items, best, rival, matched, least)
+      proof loser_is_not_least(items, best, rival, matched)
       rival += matched + 1
       matched = 0
     } else {
-      proof loser_is_not_least(items, rival, best, matched, least)
+      proof loser_is_not_least(items, rival, best, matched)
       best = max(best + matched + 1, rival)
       rival = best + 1
       matched = 0
     }
   }
 
-  proof if rival <= least { repeats_earlier(items, best, rival, least) }
+  proof least_starts_are_found(
+    items,
+    best,
+    rival,
+    if matched == size { rival - best } else { size },
+  )
   LeastStarts { first: best, period: if matched == size { rival - best } else { size } }
 }
 

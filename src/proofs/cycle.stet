@@ -45,23 +45,16 @@ proof fn reads_less<T: Exact + Ordered>(items: [T], a: Int, b: Int, matched: Int
 }
 
 // A start among the loser's matched items is beaten by the one that's as far past the winner.
-proof fn loser_is_not_least<T: Exact + Ordered>(
-  items: [T],
-  winner: Int,
-  loser: Int,
-  matched: Int,
-  least: Int,
-) {
+proof fn loser_is_not_least<T: Exact + Ordered>(items: [T], winner: Int, loser: Int, matched: Int) {
   require 0 <= winner < items.size, 0 <= loser < items.size, 0 <= matched < items.size
   require agree(items, winner, loser, matched)
   require item_at(items, winner + matched) < item_at(items, loser + matched)
-  require least == first_least_start(items, items.size)
-  claim not loser <= least <= loser + matched
-
-  if loser <= least <= loser + matched {
-    past = least - loser
-    better = if winner + past < items.size { winner + past } else { winner + past - items.size }
-    reads_less(items, better, least, matched - past)
+  claim every start in loser..=loser + matched { not is_least_start(items, start) } by {
+    if start < items.size {
+      past = start - loser
+      better = if winner + past < items.size { winner + past } else { winner + past - items.size }
+      reads_less(items, better, start, matched - past)
+    }
   }
 }
 
@@ -77,6 +70,53 @@ proof fn repeats_earlier<T: Exact + Ordered>(items: [T], a: Int, b: Int, later: 
     around = if past + step < items.size { past + step } else { past + step - items.size }
     prove item_at(items, a + around) == item_at(items, b + around)
   }
+}
+
+// Before the rival only the best start can be least, and from there on the readings repeat.
+proof fn least_starts_repeat<T: Exact + Ordered>(items: [T], best: Int, rival: Int, start: Int) {
+  require 0 <= best < rival < items.size,
+    0 <= start < items.size,
+    agree(items, best, rival, items.size)
+  require every other in 0..rival { other == best or not is_least_start(items, other) }
+  decreases start
+  claim is_least_start(items, start)
+    == (is_least_start(items, best) and start >= best and (start - best) % (rival - best) == 0)
+
+  if start >= rival {
+    period = rival - best
+    prove is_least_start(items, start) == is_least_start(items, start - period) by {
+      repeats_earlier(items, best, rival, start)
+    }
+
+    least_starts_repeat(items, best, rival, start - period)
+    prove (start - period - best) % period == (start - best) % period
+  }
+}
+
+proof fn least_starts_are_found<T: Exact + Ordered>(
+  items: [T],
+  best: Int,
+  rival: Int,
+  period: Int,
+) {
+  require 0 <= best < rival, items.size > 0
+  require every other in 0..rival { other == best or not is_least_start(items, other) }
+  require if rival < items.size {
+    period == rival - best and agree(items, best, rival, items.size)
+  } else {
+    period == items.size
+  }
+
+  claim best < items.size and is_least_start(items, best)
+  claim every start in 0..items.size {
+    is_least_start(items, start) == (start >= best and (start - best) % period == 0)
+  } by {
+    if rival < items.size { least_starts_repeat(items, best, rival, start) }
+  }
+
+  least = first_least_start(items, items.size)
+  prove is_least_start(items, least)
+  if rival < items.size { least_starts_repeat(items, best, rival, least) }
 }
 
 pub proof fn neighbors_ignore_start<T: Exact>(items: [T], start: Int) {
