@@ -3,6 +3,8 @@
 // Unlike big.Integer, a Whole allocates nothing while it fits in an Int, and it has a `<`, so that
 // whatever is built from it can be sorted.
 import big { Integer, Nat }
+import ./euclid
+import ./ratio { Ratio, greatest_divisor, ints_have_greatest_divisor }
 
 // A number that fits in an Int is `small`, and has no limbs. Any other keeps its sign in `small`
 // and its magnitude in `limbs`. So each number has one form, and `==` compares values.
@@ -100,6 +102,8 @@ pub fn Whole.negated(self) -> Whole {
 }
 
 pub fn Whole.abs(self) -> Whole {
+  claim result.value() == max(@value(), -@value())
+
   if @sign() < 0 { @negated() } else { self }
 }
 
@@ -125,13 +129,26 @@ pub fn Whole.without_factor(self, factor: Whole) -> Whole {
   @divided_exactly(factor) else panic("a common divisor is positive, and leaves no remainder")
 }
 
-// The result is never negative, and is zero only if both numbers are.
 pub fn Whole.gcd(self, other: Whole) -> Whole {
-  if are_small(self, other) and min(@small, other.small) > Int.min_value() {
-    return Whole(@small.gcd(other.small))
+  spec a = max(@value(), -@value())
+  spec b = max(other.value(), -other.value())
+  claim result.value() >= 0 and (result.value() == 0) == (@value() == 0 and other.value() == 0)
+  claim every scale: Ratio {
+    scale.keeps_whole(result.value())
+      == (scale.keeps_whole(@value()) and scale.keeps_whole(other.value()))
+  } by {
+    prove result.value() == greatest_divisor(a, b)
+    scale.keeps_greatest_divisor(a, b)
+    scale.ignores_sign(@value())
+    scale.ignores_sign(other.value())
   }
 
-  narrowed(@widened().magnitude.gcd(other.widened().magnitude).to_integer())
+  if are_small(self, other) and min(@small, other.small) > Int.min_value() {
+    proof ints_have_greatest_divisor(a, b)
+    return Whole(@small.abs().gcd(other.small.abs()))
+  }
+
+  narrowed(euclid.gcd(@widened().magnitude, other.widened().magnitude).to_integer())
 }
 
 // Returns none unless the number is a perfect square.

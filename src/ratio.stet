@@ -1,0 +1,137 @@
+// Positive fractions, for claims about common factors and scale. None of this runs.
+//
+// Some numbers have g as their greatest common divisor exactly when the fractions that leave them
+// all whole are those that leave g whole. Put that way, it doesn't depend on their order.
+
+pub spec data Ratio { top: Int, bottom: Int }
+
+pub spec fn Ratio.takes(self, from: Int, to: Int) -> Bool {
+  opaque
+  @top > 0 and @bottom > 0 and from * @top == to * @bottom
+}
+
+pub spec fn Ratio.keeps_whole(self, number: Int) -> Bool {
+  opaque
+  @top <= 0 or @bottom <= 0 or (number * @top) % @bottom == 0
+}
+
+pub spec fn greatest_divisor(a: Int, b: Int) -> Int {
+  require a >= 0, b >= 0
+  decreases b
+  claim result >= 0 and (result == 0) == (a == 0 and b == 0)
+
+  if b == 0 { a } else { greatest_divisor(b, a % b) }
+}
+
+pub proof fn multiple_leaves_nothing(number: Int, times: Int, divisor: Int) {
+  require divisor > 0, number == times * divisor
+  claim number % divisor == 0
+}
+
+proof fn Ratio.keeps_sum(self, a: Int, b: Int, times: Int) {
+  require @keeps_whole(a), @keeps_whole(b)
+  claim @keeps_whole(a + times * b)
+
+  if @top > 0 and @bottom > 0 {
+    (new_a, new_b) = (a * @top / @bottom, b * @top / @bottom)
+    prove a * @top == new_a * @bottom and b * @top == new_b * @bottom
+    multiple_leaves_nothing((a + times * b) * @top, new_a + times * new_b, @bottom)
+  }
+}
+
+pub proof fn Ratio.ignores_sign(self, number: Int) {
+  claim @keeps_whole(0) and @keeps_whole(-number) == @keeps_whole(number)
+
+  if @keeps_whole(number) { @keeps_sum(0, number, -1) }
+  if @keeps_whole(-number) { @keeps_sum(0, -number, -1) }
+}
+
+pub proof fn Ratio.keeps_greatest_divisor(self, a: Int, b: Int) {
+  require a >= 0, b >= 0
+  decreases b
+  claim @keeps_whole(greatest_divisor(a, b)) == (@keeps_whole(a) and @keeps_whole(b))
+
+  @ignores_sign(0)
+  if b > 0 {
+    @keeps_greatest_divisor(b, a % b)
+    if @keeps_whole(a) and @keeps_whole(b) { @keeps_sum(a, b, -(a / b)) }
+    if @keeps_whole(a % b) and @keeps_whole(b) { @keeps_sum(a % b, b, a / b) }
+  }
+}
+
+pub proof fn ints_have_greatest_divisor(a: Int, b: Int) {
+  require 0 <= a <= Int.max_value(), 0 <= b <= Int.max_value()
+  claim a.gcd(b) == greatest_divisor(a, b)
+
+  if a > 0 or b > 0 {
+    (found, greatest) = (a.gcd(b), greatest_divisor(a, b))
+    Ratio { top: 1, bottom: found }.keeps_greatest_divisor(a, b)
+    Ratio { top: 1, bottom: greatest }.keeps_greatest_divisor(a, b)
+    prove greatest % found == 0
+    prove a % greatest == 0 and b % greatest == 0
+    prove greatest <= max(a, b)
+    prove found % greatest == 0
+  }
+}
+
+pub spec fn combination(a: Int, b: Int, weights: (Int, Int)) -> Int {
+  sum = a * weights.0 + b * weights.1
+  max(sum, -sum)
+}
+
+// Two numbers can be had back from these two combinations of them.
+pub spec fn can_be_undone(upper: (Int, Int), lower: (Int, Int)) -> Bool {
+  determinant = upper.0 * lower.1 - upper.1 * lower.0
+  determinant == 1 or determinant == -1
+}
+
+proof fn Ratio.keeps_combination(self, a: Int, b: Int, weights: (Int, Int)) {
+  require @keeps_whole(a), @keeps_whole(b)
+  claim @keeps_whole(a * weights.0 + b * weights.1)
+
+  @ignores_sign(0)
+  @keeps_sum(0, a, weights.0)
+  @keeps_sum(a * weights.0, b, weights.1)
+}
+
+pub proof fn combining_keeps_divisors(a: Int, b: Int, upper: (Int, Int), lower: (Int, Int)) {
+  require a >= 0, b >= 0, can_be_undone(upper, lower)
+
+  spec before = greatest_divisor(a, b)
+  spec after = greatest_divisor(combination(a, b, upper), combination(a, b, lower))
+  claim after == before
+
+  (c, d) = (a * upper.0 + b * upper.1, a * lower.0 + b * lower.1)
+  prove every scale: Ratio { scale.keeps_whole(after) == scale.keeps_whole(before) } by {
+    scale.keeps_greatest_divisor(a, b)
+    scale.keeps_greatest_divisor(combination(a, b, upper), combination(a, b, lower))
+    scale.ignores_sign(a)
+    scale.ignores_sign(b)
+    scale.ignores_sign(c)
+    scale.ignores_sign(d)
+    if scale.keeps_whole(before) {
+      scale.keeps_combination(a, b, upper)
+      scale.keeps_combination(a, b, lower)
+    }
+
+    if scale.keeps_whole(after) {
+      determinant = upper.0 * lower.1 - upper.1 * lower.0
+      prove c * lower.1 + d * -upper.1 == a * determinant
+        and c * -lower.0 + d * upper.0 == b * determinant
+      scale.keeps_combination(c, d, (lower.1, -upper.1))
+      scale.keeps_combination(c, d, (-lower.0, upper.0))
+    }
+  }
+
+  same_fractions_same_number(after, before)
+}
+
+proof fn same_fractions_same_number(a: Int, b: Int) {
+  require a >= 0, b >= 0, every scale: Ratio { scale.keeps_whole(a) == scale.keeps_whole(b) }
+  claim a == b
+
+  if a != b {
+    telling = Ratio { top: 1, bottom: if min(a, b) == 0 { max(a, b) + 1 } else { max(a, b) } }
+    prove telling.keeps_whole(a) != telling.keeps_whole(b)
+  }
+}
