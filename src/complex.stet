@@ -27,6 +27,11 @@ pub spec fn Complex.flipped_if(self, flips: Bool) -> Complex {
   Complex { x: if flips { -@x } else { @x }, y: @y }
 }
 
+// The same turn, as it looks in a mirror.
+pub spec fn Complex.conjugate_if(self, flips: Bool) -> Complex {
+  Complex { x: @x, y: if flips { -@y } else { @y } }
+}
+
 pub spec fn Complex.squared_length(self) -> Int {
   claim result >= 0 and (result == 0) == @is_zero()
 
@@ -44,6 +49,29 @@ pub proof fn product_is_not_zero(a: Complex, b: Complex) {
 
   lengths_multiply(a, b)
   prove a.squared_length() * b.squared_length() > 0
+}
+
+pub proof fn factor_cancels(a: Complex, b: Complex, factor: Complex) {
+  require not factor.is_zero()
+  claim (a.times(factor) == b.times(factor)) == (a == b)
+
+  if a != b { product_is_not_zero(a.minus(b), factor) }
+}
+
+// If the first pair's quotient is factor / divisor, the second pair can be compared with either.
+pub proof fn same_quotient(
+  factor: Complex,
+  divisor: Int,
+  first: (Complex, Complex),
+  second: (Complex, Complex),
+) {
+  require divisor > 0, not first.0.is_zero(), first.1.scaled(divisor) == factor.times(first.0)
+  claim (second.1.scaled(divisor) == factor.times(second.0))
+    == (second.1.times(first.0) == second.0.times(first.1))
+
+  factor_cancels(second.1.scaled(divisor), factor.times(second.0), first.0)
+  factor_cancels(second.1.times(first.0), second.0.times(first.1), Complex { x: divisor, y: 0 })
+  prove factor.times(second.0).times(first.0) == second.0.times(first.1.scaled(divisor))
 }
 
 // Neither is zero, and they point the same way.

@@ -1,7 +1,9 @@
 // Exact motions of the plane. One that takes grid points to grid points only needs fractions, even
 // when its angle or its scale is irrational.
 import ./complex
-import ./shape { Ring, Shape, in_standard_order }
+import ./cycle { Route, walked }
+import ./ratio
+import ./shape { Ring, Shape, in_standard_order, is_in_order, is_standard, sorted_holes }
 import ./similarity { Similarity }
 import ./vector { Vector }
 import ./whole { Whole }
@@ -62,14 +64,34 @@ pub fn Motion.keeps_size(self) -> Bool { @factor.squared_length() == @divisor.ti
 // Returns none if the point lands between grid points.
 fn Motion.moved_point(self, point: Vector) -> Vector? {
   claim if result is some(landed) { @value().takes(point.value(), landed.value()) }
+  claim every to: Vector {
+    if @value().takes(point.value(), to.value()) { result is not none }
+  }
 
   image = @factor.times(point.flipped_if(@flips)).plus(@shift)
+  prove every to: Vector {
+    if @value().takes(point.value(), to.value()) {
+      image.x.value() % @divisor.value() == 0 and image.y.value() % @divisor.value() == 0
+    }
+  } by {
+    ratio.multiple_leaves_nothing(image.x.value(), to.x.value(), @divisor.value())
+    ratio.multiple_leaves_nothing(image.y.value(), to.y.value(), @divisor.value())
+  }
+
   Vector { x: try image.x.divided_exactly(@divisor), y: try image.y.divided_exactly(@divisor) }
 }
 
 // Returns the corners in standard order, or none if one lands between grid points.
 fn Motion.moved_corners(self, ring: Ring) -> List<Vector>? {
-  claim if result is some(landed) { @value().takes_ring(ring.corners, landed) }
+  claim if result is some(landed) {
+    @value().takes_ring(ring.corners, landed) and is_standard(landed)
+  }
+
+  claim every to: List<Vector> {
+    if @value().takes_ring(ring.corners, to) { result is not none }
+  } by {
+    @value().every_corner_lands(ring.corners, to)
+  }
 
   var corners = List<Vector>()
   for at, corner in ring.corners {
@@ -81,22 +103,45 @@ fn Motion.moved_corners(self, ring: Ring) -> List<Vector>? {
   in_standard_order(corners)
 }
 
+// Returns the holes in sorted order, or none if a corner lands between grid points.
+fn Motion.moved_holes(self, shape: Shape) -> List<List<Vector>>? {
+  claim if result is some(landed) { @value().takes_holes(shape.hole_corners(), landed) }
+  claim if result is some(landed) {
+    is_in_order(landed) and every hole in landed { is_standard(hole) }
+  }
+
+  claim every to: Shape {
+    if @value().takes_holes(shape.hole_corners(), to.hole_corners()) { result is not none }
+  } by {
+    @value().every_hole_lands(shape.hole_corners(), to.hole_corners())
+  }
+
+  var holes = List<List<Vector>>()
+  for at, hole in shape.holes {
+    invariant holes.size == at and every moved in holes { is_standard(moved) }
+    invariant every done in 0..at { @value().takes_ring(shape.holes[done].corners, holes[done]) }
+
+    holes.push(try @moved_corners(hole))
+  }
+
+  spec unsorted = holes
+  sorted = sorted_holes(holes)
+  proof @value().holes_land_in_this_order(shape.hole_corners(), unsorted, sorted)
+  sorted
+}
+
 // Moves every corner, and compares the result with the target. This doesn't rely on signatures, so
 // it can check them.
 pub fn Motion.lands(self, shape: Shape, target: Shape) -> Bool {
-  claim if result { @value().takes_shape(shape, target) }
+  claim result == @value().takes_shape(shape, target)
 
-  if @moved_corners(shape.outline) != target.outline.corners { return false }
-  var holes = List<List<Vector>>()
-  for at, hole in shape.holes {
-    invariant holes.size == at
-    invariant every done in 0..at { @value().takes_ring(shape.holes[done].corners, holes[done]) }
-
-    holes.push(@moved_corners(hole) else return false)
+  outline = @moved_corners(shape.outline) else return false
+  holes = @moved_holes(shape) else return false
+  proof if @value().takes_shape(shape, target) {
+    target.holes_are_standard()
+    @value().ring_lands_once(shape.outline.corners, outline, target.outline.corners)
+    @value().holes_land_once(shape.hole_corners(), holes, target.hole_corners())
   }
 
-  spec landed = holes
-  if holes.sorted() != target.holes.map(hole => hole.corners) { return false }
-  proof @value().holes_land_in_this_order(shape.hole_corners(), landed, target.hole_corners())
-  true
+  outline == target.outline.corners and holes == target.holes.map(hole => hole.corners)
 }

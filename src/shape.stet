@@ -171,6 +171,15 @@ pub spec fn is_in_order<T: Exact + Ordered>(items: [T]) -> Bool {
   }
 }
 
+// Puts holes in the order that a Shape keeps them in.
+pub fn sorted_holes(take holes: List<List<Vector>>) -> List<List<Vector>> {
+  claim is_permutation(result, old holes) and is_in_order(result)
+
+  proof holes_can_be_sorted(holes)
+  holes.sort_with((a, b) => a < b)
+  holes
+}
+
 pub spec fn Shape.hole_corners(self) -> [List<Vector>] { @holes.map(hole => hole.corners) }
 
 pub fn Shape.new(take outline: Ring, take holes: List<Ring>) -> Shape {

@@ -1,8 +1,10 @@
 // What it means for one shape to land on another. The claims are written in these terms, and none
 // of this runs.
+part proofs/similarity
+
 import ./complex { Complex }
-import ./cycle { Route, walked }
-import ./shape { Shape }
+import ./cycle { Route, is_walk_of, walked }
+import ./shape { Shape, is_in_order, is_standard }
 import ./vector { Vector }
 
 // Flips left to right if `flips`, and then takes p to (factor * p + shift) / divisor. Any way of
@@ -14,6 +16,13 @@ pub spec fn Similarity.takes(self, from: Complex, to: Complex) -> Bool {
   @divisor > 0
     and not @factor.is_zero()
     and @factor.times(from.flipped_if(@flips)).plus(@shift) == to.scaled(@divisor)
+}
+
+// They're the same motion, though their numbers may differ by a common factor.
+pub spec fn Similarity.moves_like(self, other: Similarity) -> Bool {
+  opaque
+  @flips == other.flips
+    and every from: Complex, to: Complex { @takes(from, to) == other.takes(from, to) }
 }
 
 pub spec fn Similarity.takes_in_order(self, from: [Vector], to: [Vector]) -> Bool {
@@ -33,9 +42,17 @@ pub spec fn Similarity.takes_each(self, from: [List<Vector>], to: [List<Vector>]
 // The holes land one for one, in some order. So a hole that's drawn twice needs two to land on.
 pub spec fn Similarity.takes_holes(self, from: [List<Vector>], to: [List<Vector>]) -> Bool {
   opaque
-  any order: Order<List<Vector>> {
-    is_permutation(order.items, to) and @takes_each(from, order.items)
-  }
+  any order: Order<List<Vector>> { @pairs_holes(from, to, order) }
+}
+
+spec fn Similarity.pairs_holes(
+  self,
+  from: [List<Vector>],
+  to: [List<Vector>],
+  order: Order<List<Vector>>,
+) -> Bool {
+  opaque
+  is_permutation(order.items, to) and @takes_each(from, order.items)
 }
 
 spec data Order<T> { items: List<T> }
@@ -43,17 +60,4 @@ spec data Order<T> { items: List<T> }
 pub spec fn Similarity.takes_shape(self, from: Shape, to: Shape) -> Bool {
   @takes_ring(from.outline.corners, to.outline.corners)
     and @takes_holes(from.hole_corners(), to.hole_corners())
-}
-
-pub proof fn Similarity.holes_land_in_this_order(
-  self,
-  from: [List<Vector>],
-  order: [List<Vector>],
-  to: [List<Vector>],
-) {
-  require @takes_each(from, order), is_permutation(order, to)
-  claim @takes_holes(from, to)
-
-  witness = Order<List<Vector>> { items: order }
-  prove is_permutation(witness.items, to) and @takes_each(from, witness.items)
 }

@@ -113,6 +113,8 @@ pub fn Whole.divided_exactly(self, divisor: Whole) -> Whole? {
     divisor.value() > 0 and quotient.value() * divisor.value() == @value()
   }
 
+  claim if divisor.value() > 0 and @value() % divisor.value() == 0 { result is not none }
+
   if divisor.sign() <= 0 { return none }
   if are_small(self, divisor) {
     return if @small % divisor.small == 0 { Whole(@small / divisor.small) } else { none }

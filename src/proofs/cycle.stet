@@ -227,3 +227,8 @@ pub proof fn order_carries_over<T: Exact + Ordered>(a: [T], b: [T], c: [T]) {
   require a <= b, b <= c
   claim a <= c
 }
+
+pub proof fn lists_are_ordered<T: Exact + Ordered>(a: [T], b: [T], c: [T]) {
+  claim not a < c or a < b or b < c
+  claim not (a < b and b < a)
+}

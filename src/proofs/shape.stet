@@ -403,3 +403,17 @@ proof fn point_on_last_edge_is_dropped(points: [Vector], extra: Vector) {
   prove distinct_points(points)[0] == points[0] by { repeats_are_dropped(points, points.size) }
   straight_last_point_is_dropped(distinct_points(points), extra)
 }
+
+pub proof fn Shape.holes_are_standard(self) {
+  claim is_in_order(@hole_corners()) and every hole in @hole_corners() { is_standard(hole) }
+}
+
+proof fn holes_can_be_sorted(holes: [List<Vector>]) {
+  claim is_strict_weak_order(holes, (a, b) => a < b)
+
+  prove every a: List<Vector>, b: List<Vector>, c: List<Vector> {
+    (not a < c or a < b or b < c) and not (a < b and b < a)
+  } by {
+    cycle.lists_are_ordered(a, b, c)
+  }
+}
