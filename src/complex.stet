@@ -120,3 +120,17 @@ pub proof fn sum_points_like_both(a: Complex, b: Complex) {
   prove a.plus(b).turn_to(a).x == a.squared_length() + a.turn_to(b).x
   prove a.plus(b).turn_to(b).x == b.squared_length() + a.turn_to(b).x
 }
+
+pub proof fn turn_keeps_direction(a: Complex, turn: Complex) {
+  require not a.is_zero()
+  claim a.points_like(turn.times(a)) == (turn.y == 0 and turn.x > 0)
+
+  prove a.turn_to(turn.times(a)) == turn.scaled(a.squared_length())
+}
+
+pub proof fn scaling_keeps_direction(a: Complex, by: Int) {
+  require not a.is_zero(), by > 0
+  claim a.points_like(a.scaled(by))
+
+  turn_keeps_direction(a, Complex { x: by, y: 0 })
+}

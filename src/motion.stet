@@ -1,6 +1,6 @@
 // Exact motions of the plane. One that takes grid points to grid points only needs fractions, even
 // when its angle or its scale is irrational.
-import ./complex
+import ./complex { Complex }
 import ./cycle { Route, walked }
 import ./ratio
 import ./shape { Ring, Shape, in_standard_order, is_in_order, is_standard, sorted_holes }
@@ -32,11 +32,44 @@ pub spec fn Motion.value(self) -> Similarity {
 pub data Frame { start: Vector, end: Vector, is_mirrored: Bool }
 
 // The frame's edge, as it looks from the frame's own side of the mirror.
-pub fn Frame.edge(self) -> Vector { @end.minus(@start).flipped_if(@is_mirrored) }
+pub fn Frame.edge(self) -> Vector {
+  claim result.value() == @way()
+
+  @end.minus(@start).flipped_if(@is_mirrored)
+}
+
+pub spec fn Frame.way(self) -> Complex {
+  @end.value().minus(@start.value()).flipped_if(@is_mirrored)
+}
+
+pub spec fn Frame.lands_on(self, other: Frame, motion: Similarity) -> Bool {
+  motion.flips == (@is_mirrored != other.is_mirrored)
+    and motion.takes(@start.value(), other.start.value())
+    and motion.takes(@end.value(), other.end.value())
+}
+
+// Seen from their own sides of the mirror, two such frames differ only by a turn and a scale.
+pub proof fn Frame.way_is_turned(self, other: Frame, motion: Similarity) {
+  require @lands_on(other, motion)
+  claim motion.divisor > 0 and not motion.factor.is_zero()
+  claim other.way().scaled(motion.divisor)
+    == motion.factor.conjugate_if(other.is_mirrored).times(@way())
+
+  motion.moves_edge(@start.value(), @end.value(), other.start.value(), other.end.value())
+}
+
+pub proof fn Frame.goes_back(self, other: Frame, motion: Similarity) {
+  require @lands_on(other, motion)
+  claim other.lands_on(self, motion.undone())
+
+  motion.point_goes_back(@start.value(), other.start.value())
+  motion.point_goes_back(@end.value(), other.end.value())
+}
 
 // Returns the one motion that takes the first frame to the second.
 pub fn Motion.between(from: Frame, to: Frame) -> Motion {
   require from.start != from.end, to.start != to.end
+  claim from.lands_on(to, result.value())
 
   proof from.start.equals_by_value(from.end)
   proof to.start.equals_by_value(to.end)
@@ -46,20 +79,37 @@ pub fn Motion.between(from: Frame, to: Frame) -> Motion {
   proof complex.product_is_not_zero(edge.value(), to.end.value().minus(to.start.value()))
   divisor = edge.squared_length()
   shift = to.start.scaled(divisor).minus(factor.times(from.start.flipped_if(flips)))
-  Motion { flips, factor, shift, divisor }.in_lowest_terms()
+  prove factor.value().times(edge.value())
+    == to.end.value().minus(to.start.value()).scaled(divisor.value())
+  motion = Motion { flips, factor, shift, divisor }
+  proof motion.value()
+    .edge_lands(from.start.value(), from.end.value(), to.start.value(), to.end.value())
+  motion.in_lowest_terms()
 }
 
 fn Motion.in_lowest_terms(self) -> Motion {
+  claim result.flips == @flips
+  claim every from: Complex, to: Complex {
+    if @value().takes(from, to) { result.value().takes(from, to) }
+  }
+
   common = @divisor.gcd(@factor.common_factor()).gcd(@shift.common_factor())
-  Motion {
+  reduced = Motion {
     flips: @flips,
     factor: @factor.without_factor(common),
     shift: @shift.without_factor(common),
     divisor: @divisor.without_factor(common),
   }
+
+  proof @value().common_factor_cancels(reduced.value(), common.value())
+  reduced
 }
 
-pub fn Motion.keeps_size(self) -> Bool { @factor.squared_length() == @divisor.times(@divisor) }
+pub fn Motion.keeps_size(self) -> Bool {
+  claim result == (@factor.value().squared_length() == @divisor.value() * @divisor.value())
+
+  @factor.squared_length().minus(@divisor.times(@divisor)).is_zero()
+}
 
 // Returns none if the point lands between grid points.
 fn Motion.moved_point(self, point: Vector) -> Vector? {

@@ -25,7 +25,7 @@ spec fn Piece.is_right(self, shapes: [Shape], rules: Rules) -> Bool {
     and (every member in @copies {
       member.index < shapes.size
         and member.motion.value().takes_shape(shapes[member.index], shapes[@representative])
-        and rules.allows(member.motion)
+        and rules.permits(member.motion.value())
     })
     and (every motion in @symmetries {
       motion.value().takes_shape(shapes[@representative], shapes[@representative])
@@ -88,7 +88,7 @@ fn motions_onto(goal: Frame, frames: [Frame], shape: Shape, target: Shape) -> Li
 }
 
 fn simplest_allowed(motions: [Motion], rules: Rules) -> Motion {
-  claim motions.has(result) and rules.allows(result)
+  claim motions.has(result) and rules.permits(result.value())
 
   motions.first_where(motion => rules.allows(motion))
     else panic("frames with the same stance have an allowed motion")

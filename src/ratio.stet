@@ -2,6 +2,7 @@
 //
 // Some numbers have g as their greatest common divisor exactly when the fractions that leave them
 // all whole are those that leave g whole. Put that way, it doesn't depend on their order.
+import ./complex { Complex }
 
 pub spec data Ratio { top: Int, bottom: Int }
 
@@ -13,6 +14,30 @@ pub spec fn Ratio.takes(self, from: Int, to: Int) -> Bool {
 pub spec fn Ratio.keeps_whole(self, number: Int) -> Bool {
   opaque
   @top <= 0 or @bottom <= 0 or (number * @top) % @bottom == 0
+}
+
+pub spec fn Ratio.takes_point(self, from: Complex, to: Complex) -> Bool {
+  @takes(from.x, to.x) and @takes(from.y, to.y)
+}
+
+pub spec fn Ratio.keeps_on_grid(self, point: Complex) -> Bool {
+  @keeps_whole(point.x) and @keeps_whole(point.y)
+}
+
+pub spec fn Ratio.inverse(self) -> Ratio { Ratio { top: @bottom, bottom: @top } }
+
+pub spec fn Ratio.times(self, other: Ratio) -> Ratio {
+  opaque
+  Ratio { top: @top * other.top, bottom: @bottom * other.bottom }
+}
+
+pub spec fn one_over(number: Int) -> Ratio { Ratio { top: 1, bottom: number } }
+
+// Its x and y have no common factor.
+pub spec fn is_reduced(point: Complex) -> Bool {
+  every scale: Ratio {
+    if scale.keeps_on_grid(point) { scale.keeps_whole(1) }
+  }
 }
 
 pub spec fn greatest_divisor(a: Int, b: Int) -> Int {
@@ -134,4 +159,60 @@ proof fn same_fractions_same_number(a: Int, b: Int) {
     telling = Ratio { top: 1, bottom: if min(a, b) == 0 { max(a, b) + 1 } else { max(a, b) } }
     prove telling.keeps_whole(a) != telling.keeps_whole(b)
   }
+}
+
+pub proof fn Ratio.joins(self, next: Ratio, a: Int, b: Int, c: Int) {
+  require @takes(a, b), next.takes(b, c)
+  claim @times(next).takes(a, c)
+
+  prove a * @top * next.top == b * @bottom * next.top
+    and b * next.top * @bottom == c * next.bottom * @bottom
+}
+
+pub proof fn Ratio.goes_back(self, from: Int, to: Int) {
+  require @takes(from, to)
+  claim @inverse().takes(to, from) and @keeps_whole(from) and @inverse().keeps_whole(to)
+  claim (from > 0) == (to > 0)
+
+  multiple_leaves_nothing(from * @top, to, @bottom)
+  multiple_leaves_nothing(to * @bottom, from, @top)
+}
+
+// Only 1 is whole and has a whole inverse.
+pub proof fn Ratio.is_one(self, from: Int, to: Int) {
+  require @takes(from, to), @keeps_whole(1), @inverse().keeps_whole(1)
+  claim from == to
+
+  prove @top == @bottom
+}
+
+pub proof fn Ratio.keeps_quotient(self, number: Int, common: Int, quotient: Int) {
+  require one_over(common).takes(number, quotient)
+  claim one_over(common).times(self).keeps_whole(number) == @keeps_whole(quotient)
+
+  if @top > 0 and @bottom > 0 {
+    prove number == quotient * common and common > 0
+    if (quotient * @top) % @bottom == 0 {
+      multiple_leaves_nothing(number * @top, quotient * @top / @bottom, common * @bottom)
+    }
+
+    if (number * @top) % (common * @bottom) == 0 {
+      times = number * @top / (common * @bottom)
+      prove quotient * @top * common == times * @bottom * common
+      multiple_leaves_nothing(quotient * @top, times, @bottom)
+    }
+  }
+}
+
+pub proof fn direction_has_one_reduced_form(a: Complex, b: Complex) {
+  require is_reduced(a), is_reduced(b), a.points_like(b)
+  claim a == b
+
+  scale = Ratio { top: a.turn_to(b).x, bottom: a.squared_length() }
+  prove a.times(a.turn_to(b)) == b.scaled(a.squared_length())
+  prove scale.takes_point(a, b)
+  scale.goes_back(a.x, b.x)
+  scale.goes_back(a.y, b.y)
+  scale.is_one(a.x, b.x)
+  scale.is_one(a.y, b.y)
 }

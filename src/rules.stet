@@ -1,7 +1,10 @@
 // The user's choice of which motions count as a match.
 part proofs/rules
 
+import ./complex { Complex }
 import ./motion { Frame, Motion }
+import ./ratio { is_reduced }
+import ./similarity { Similarity }
 import ./vector { Vector }
 import ./whole { Whole }
 
@@ -9,13 +12,32 @@ pub type Turns = no | half | quarter | any
 
 pub data Rules { turns: Turns, may_flip: Bool, may_scale: Bool }
 
+pub spec fn Rules.permits(self, motion: Similarity) -> Bool {
+  (@may_flip or not motion.flips)
+    and (@may_scale or motion.factor.squared_length() == motion.divisor * motion.divisor)
+    and @turns.permits(motion.factor)
+}
+
+spec fn Turns.permits(self, turn: Complex) -> Bool {
+  match self {
+    :no => turn.y == 0 and turn.x > 0
+    :half => turn.y == 0
+    :quarter => turn.y == 0 or turn.x == 0
+    :any => true
+  }
+}
+
 pub fn Rules.allows(self, motion: Motion) -> Bool {
+  claim result == @permits(motion.value())
+
   (@may_flip or not motion.flips)
     and (@may_scale or motion.keeps_size())
     and @turns.allows(motion.factor)
 }
 
 fn Turns.allows(self, direction: Vector) -> Bool {
+  claim result == @permits(direction.value())
+
   match self {
     :no => direction.y.is_zero() and direction.x.sign() > 0
     :half => direction.y.is_zero()
@@ -84,6 +106,10 @@ pub type Stance { is_mirrored: Bool, squared_size: Whole, heading: Vector }
 Stance is Ordered
 
 pub fn Rules.stance(self, frame: Frame) -> Stance {
+  require frame.start != frame.end
+  claim @has_stance(frame, result)
+
+  proof frame.start.equals_by_value(frame.end)
   edge = frame.edge()
   Stance {
     is_mirrored: frame.is_mirrored and not @may_flip,
@@ -92,8 +118,36 @@ pub fn Rules.stance(self, frame: Frame) -> Stance {
   }
 }
 
+pub proof fn Rules.stance_tells(
+  self,
+  motion: Similarity,
+  from: Frame,
+  to: Frame,
+  ours: Stance,
+  theirs: Stance,
+) {
+  require from.lands_on(to, motion), @has_stance(from, ours), @has_stance(to, theirs)
+  claim (ours == theirs) == @permits(motion)
+
+  turn = motion.factor.conjugate_if(to.is_mirrored)
+  from.way_is_turned(to, motion)
+  size_tells(turn, motion.divisor, from.way(), to.way())
+  @turns.heading_tells(
+    turn,
+    motion.divisor,
+    (from.way(), to.way()),
+    (ours.heading.value(), theirs.heading.value()),
+  )
+  ours.squared_size.equals_by_value(theirs.squared_size)
+  ours.heading.equals_by_value(theirs.heading)
+}
+
 // Doubling an edge's angle hides half turns, and doubling it again hides quarter turns.
 fn Turns.heading(self, edge: Vector) -> Vector {
+  proved require not edge.value().is_zero()
+  claim @has_heading(edge.value(), result.value())
+
+  proof @direction_is_not_zero(edge.value())
   direction = match self {
     :no => edge
     :half => doubled_angle(edge)
@@ -101,7 +155,12 @@ fn Turns.heading(self, edge: Vector) -> Vector {
     :any => Vector(1, 0)
   }
 
-  direction.without_factor(direction.common_factor())
+  prove direction.value() == @direction(edge.value())
+  direction.reduced()
 }
 
-fn doubled_angle(direction: Vector) -> Vector { direction.times(direction) }
+fn doubled_angle(direction: Vector) -> Vector {
+  claim result.value() == squared(direction.value())
+
+  direction.times(direction)
+}

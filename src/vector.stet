@@ -1,5 +1,6 @@
 // Points and displacements on the grid. x points right and y points up.
 import ./complex { Complex }
+import ./ratio { Ratio, is_reduced }
 import ./whole { Whole }
 
 pub data Vector { x: Whole, y: Whole }
@@ -85,4 +86,23 @@ pub fn Vector.without_factor(self, factor: Whole) -> Vector {
   claim factor.value() > 0 and result.value().scaled(factor.value()) == @value()
 
   Vector { x: @x.without_factor(factor), y: @y.without_factor(factor) }
+}
+
+// The shortest vector of the grid that points the same way.
+pub fn Vector.reduced(self) -> Vector {
+  proved require not @value().is_zero()
+  claim is_reduced(result.value()) and result.value().points_like(@value())
+
+  common = @common_factor()
+  shortest = @without_factor(common)
+  prove every scale: Ratio {
+    if scale.keeps_on_grid(shortest.value()) { scale.keeps_whole(1) }
+  } by {
+    scale.keeps_quotient(@x.value(), common.value(), shortest.x.value())
+    scale.keeps_quotient(@y.value(), common.value(), shortest.y.value())
+    scale.keeps_quotient(common.value(), common.value(), 1)
+  }
+
+  proof complex.scaling_keeps_direction(shortest.value(), common.value())
+  shortest
 }

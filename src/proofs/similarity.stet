@@ -348,3 +348,25 @@ pub proof fn Similarity.every_hole_lands(self, from: [List<Vector>], to: [List<V
     any landed in to { @takes_ring(hole, landed) }
   }
 }
+
+pub proof fn Similarity.common_factor_cancels(self, reduced: Similarity, common: Int) {
+  require common > 0, @flips == reduced.flips, @divisor == reduced.divisor * common
+  require @factor == reduced.factor.scaled(common), @shift == reduced.shift.scaled(common)
+  claim every from: Complex, to: Complex {
+    if @takes(from, to) { reduced.takes(from, to) }
+  } by {
+    prove reduced.numerator(from).scaled(common) == to.scaled(reduced.divisor).scaled(common)
+    complex.factor_cancels(reduced.numerator(from), to.scaled(reduced.divisor), Complex {
+      x: common,
+      y: 0,
+    })
+  }
+}
+
+pub proof fn Similarity.edge_lands(self, a: Complex, b: Complex, new_a: Complex, new_b: Complex) {
+  require @divisor > 0, not @factor.is_zero(), @numerator(a) == new_a.scaled(@divisor)
+  require @factor.times(b.minus(a).flipped_if(@flips)) == new_b.minus(new_a).scaled(@divisor)
+  claim @takes(a, new_a) and @takes(b, new_b)
+
+  prove @numerator(b) == @numerator(a).plus(@factor.times(b.minus(a).flipped_if(@flips)))
+}
