@@ -216,3 +216,17 @@ pub proof fn direction_has_one_reduced_form(a: Complex, b: Complex) {
   scale.is_one(a.x, b.x)
   scale.is_one(a.y, b.y)
 }
+
+// Two scalings of one number differ by the quotient of their fractions.
+pub proof fn Ratio.differs_from(self, other: Ratio, number: Int, ours: Int, theirs: Int) {
+  require @takes(number, ours), other.takes(number, theirs)
+
+  spec scale = @inverse().times(other)
+  claim scale.keeps_whole(ours) and scale.inverse().keeps_whole(theirs)
+  claim if scale.keeps_whole(1) and scale.inverse().keeps_whole(1) { ours == theirs }
+
+  @goes_back(number, ours)
+  @inverse().joins(other, ours, number, theirs)
+  scale.goes_back(ours, theirs)
+  if scale.keeps_whole(1) and scale.inverse().keeps_whole(1) { scale.is_one(ours, theirs) }
+}

@@ -3,9 +3,14 @@
 // The outline is read as a cycle of squared edge lengths and exact turns: in both directions, both
 // directly and in a mirror, and from every corner. The least reading is kept. The holes are then
 // measured from that reading's first edge, and break any tie.
-import ./cycle
+part proofs/steps
+
+import ./complex { Complex }
+import ./cycle { Route, has_no_repeats, is_least_start, next_position, read_from, walked }
 import ./motion { Frame }
+import ./ratio { Ratio, one_over }
 import ./shape { Ring, Shape, in_standard_order }
+import ./similarity { Similarity }
 import ./vector { Vector }
 import ./whole { Whole }
 
@@ -66,18 +71,39 @@ fn read_outline(corners: [Vector], is_mirrored: Bool) -> Reading {
 
 // Scaling a shape multiplies all of these numbers alike, so their common factor is taken out.
 fn steps_along(edges: [Vector]) -> List<Step> {
+  require edges.size > 0
+  spec ways = edges.map(edge => edge.value())
+  claim are_steps_of(result, ways)
+
   var steps = List<Step>(), common = Whole(0)
   for at, edge in edges {
+    invariant steps.size == at
+    invariant every done in 0..at {
+      steps[done].is_exactly(ways[done], ways[next_position(done, ways.size)])
+    }
+
+    invariant every scale: Ratio {
+      if every step in steps { step.stays_whole(scale) } { scale.keeps_whole(common.value()) }
+    }
+
     turn = edge.turn_to(cycle.item_after(edges, at))
     squared_length = edge.squared_length()
     common = common.gcd(squared_length).gcd(turn.x).gcd(turn.y)
     steps.push(Step { squared_length, turn })
   }
 
-  steps.map(step => Step {
-    squared_length: step.squared_length.without_factor(common),
-    turn: step.turn.without_factor(common),
-  })
+  reduced = steps.map(step => step.without_factor(common))
+  proof factor_is_taken_out(ways, steps, common.value(), reduced)
+  reduced
+}
+
+fn Step.without_factor(self, factor: Whole) -> Step {
+  claim @is_multiple_of(result, factor.value())
+
+  Step {
+    squared_length: @squared_length.without_factor(factor),
+    turn: @turn.without_factor(factor),
+  }
 }
 
 fn hole_layout(holes: [Ring], frame: Frame) -> HoleLayout {
