@@ -3,13 +3,13 @@
 // The outline is read as a cycle of squared edge lengths and exact turns: in both directions, both
 // directly and in a mirror, and from every corner. The least reading is kept. The holes are then
 // measured from that reading's first edge, and break any tie.
-part proofs/steps
+part proofs/steps, proofs/layout
 
 import ./complex { Complex }
 import ./cycle { Route, has_no_repeats, is_least_start, next_position, read_from, walked }
 import ./motion { Frame }
 import ./ratio { Ratio, one_over }
-import ./shape { Ring, Shape, in_standard_order }
+import ./shape { Ring, Shape, in_standard_order, is_in_order, is_standard, sorted_holes }
 import ./similarity { Similarity }
 import ./vector { Vector }
 import ./whole { Whole }
@@ -42,7 +42,7 @@ pub fn describe(shape: Shape) -> Description {
 
   least = readings.min_by(reading => reading.steps[..]) else panic("there are four readings")
   tied = readings.filter(reading => reading.steps == least.steps).flat_map(tie => tie.frames)
-  layouts = tied.map(frame => hole_layout(shape.holes, frame))
+  layouts = tied.map(frame => hole_layout(shape, frame))
   layout = layouts.min() else panic("a reading has a frame")
 
   var frames = List<Frame>()
@@ -106,23 +106,63 @@ fn Step.without_factor(self, factor: Whole) -> Step {
   }
 }
 
-fn hole_layout(holes: [Ring], frame: Frame) -> HoleLayout {
-  edge = frame.edge()
-  measured = holes.map(hole => {
-    hole.corners.map(
-      corner => edge.turn_to(corner.minus(frame.start).flipped_if(frame.is_mirrored))
-    )
-  })
+fn hole_layout(shape: Shape, frame: Frame) -> HoleLayout {
+  require frame.start != frame.end
+  claim result.shows(shape, frame)
+
+  proof frame.start.equals_by_value(frame.end)
+  edge_length = frame.edge().squared_length()
+  measured = shape.holes.map(hole => measured_from(frame, hole))
 
   // As with the steps, taking out the common factor takes out the scale.
-  var common = edge.squared_length()
-  for corners in measured {
-    for corner in corners { common = common.gcd(corner.x).gcd(corner.y) }
+  common = common_factor(edge_length, measured)
+  reduced = measured.map(corners => shrunk(corners, common))
+  spec unsorted = reduced
+  layout = HoleLayout {
+    edge_length: edge_length.without_factor(common),
+    holes: sorted_holes(reduced),
   }
 
-  reduced = measured.map(corners => {
-    in_standard_order(corners.map(corner => corner.without_factor(common)))
-  })
+  proof layout.is_a_view(shape, frame, measured, common.value(), unsorted)
+  proof layout.has_no_factor_left(edge_length.value(), measured, common.value(), unsorted)
+  layout
+}
 
-  HoleLayout { edge_length: edge.squared_length().without_factor(common), holes: reduced.sorted() }
+fn measured_from(frame: Frame, hole: Ring) -> List<Vector> {
+  claim if not frame.way().is_zero() { measuring(frame).takes_in_order(hole.corners, result) }
+
+  edge = frame.edge()
+  proof measuring_is_a_turn(frame)
+  hole.corners.map(corner => edge.turn_to(corner.minus(frame.start).flipped_if(frame.is_mirrored)))
+}
+
+fn common_factor(edge_length: Whole, holes: [List<Vector>]) -> Whole {
+  claim has_every_factor(result.value(), edge_length.value(), holes)
+
+  var common = copy edge_length
+  for corners in holes {
+    invariant every scale: Ratio {
+      if stay_whole(edge_length.value(), holes, scale) { scale.keeps_whole(common.value()) }
+    }
+
+    for corner in corners {
+      invariant every scale: Ratio {
+        if stay_whole(edge_length.value(), holes, scale) { scale.keeps_whole(common.value()) }
+      }
+
+      common = common.gcd(corner.x).gcd(corner.y)
+    }
+  }
+
+  common
+}
+
+fn shrunk(corners: [Vector], factor: Whole) -> List<Vector> {
+  claim shrinking(factor.value()).takes_ring(corners, result) and is_standard(result)
+
+  reduced = corners.map(corner => corner.without_factor(factor))
+  standard = in_standard_order(reduced)
+  proof shrinking_divides(factor.value())
+  proof shrinking(factor.value()).lands_on_any_walk(corners, reduced, standard)
+  standard
 }

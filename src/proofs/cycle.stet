@@ -232,3 +232,9 @@ pub proof fn lists_are_ordered<T: Exact + Ordered>(a: [T], b: [T], c: [T]) {
   claim not a < c or a < b or b < c
   claim not (a < b and b < a)
 }
+
+pub proof fn is_its_own_walk<T: Exact>(items: [T]) {
+  claim is_walk_of(items, items)
+
+  prove identical(items, walked(items, Route { start: 0, is_backward: false }))
+}

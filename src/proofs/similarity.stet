@@ -370,3 +370,42 @@ pub proof fn Similarity.edge_lands(self, a: Complex, b: Complex, new_a: Complex,
 
   prove @numerator(b) == @numerator(a).plus(@factor.times(b.minus(a).flipped_if(@flips)))
 }
+
+pub proof fn Similarity.lands_on_any_walk(self, from: [Vector], to: [Vector], walk: [Vector]) {
+  require @takes_in_order(from, to), is_walk_of(walk, to)
+  claim @takes_ring(from, walk)
+
+  prove every route: Route { @takes_in_order(walked(from, route), walked(to, route)) } by {
+    @walks_alike(from, to, route)
+  }
+}
+
+// If two similarities start from the same thing, going back by one and on by the other links their
+// results.
+pub proof fn Similarity.points_fork(
+  self,
+  other: Similarity,
+  from: Complex,
+  ours: Complex,
+  theirs: Complex,
+) {
+  require @takes(from, ours), other.takes(from, theirs)
+  claim @undone().then(other).takes(ours, theirs)
+
+  @point_goes_back(from, ours)
+  @undone().points_join(other, ours, from, theirs)
+}
+
+pub proof fn Similarity.holes_fork(
+  self,
+  other: Similarity,
+  from: [List<Vector>],
+  ours: [List<Vector>],
+  theirs: [List<Vector>],
+) {
+  require @takes_holes(from, ours), other.takes_holes(from, theirs)
+  claim @undone().then(other).takes_holes(ours, theirs)
+
+  @holes_go_back(from, ours)
+  @undone().holes_join(other, ours, from, theirs)
+}
