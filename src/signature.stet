@@ -3,10 +3,12 @@
 // The outline is read as a cycle of squared edge lengths and exact turns: in both directions, both
 // directly and in a mirror, and from every corner. The least reading is kept. The holes are then
 // measured from that reading's first edge, and break any tie.
-part proofs/steps, proofs/layout
+part proofs/steps, proofs/layout, proofs/readings
 
 import ./complex { Complex }
-import ./cycle { Route, has_no_repeats, is_least_start, next_position, read_from, walked }
+import ./cycle {
+  LeastStarts, Route, has_no_repeats, is_least_start, next_position, read_from, walked,
+}
 import ./motion { Frame }
 import ./ratio { Ratio, one_over }
 import ./shape { Ring, Shape, in_standard_order, is_in_order, is_standard, sorted_holes }
@@ -27,6 +29,10 @@ HoleLayout is Ordered
 // Two shapes have the same signature exactly when some motion lands one on the other.
 pub type Signature { steps: List<Step>, layout: HoleLayout }
 
+pub spec fn Signature.is_read_from(self, shape: Shape, frame: Frame) -> Bool {
+  outline_reads(shape.outline.corners, frame, @steps) and @layout.shows(shape, frame)
+}
+
 // The shape reads as its signature from each of `frames`. So if two shapes have the same signature,
 // the motions between their frames are all the motions that land one on the other.
 pub data Description { signature: Signature, frames: List<Frame> }
@@ -35,38 +41,159 @@ pub data Description { signature: Signature, frames: List<Frame> }
 type Reading { steps: List<Step>, frames: List<Frame> }
 
 pub fn describe(shape: Shape) -> Description {
-  var readings = List<Reading>()
-  for corners in [shape.outline.corners, shape.outline.corners.reversed()] {
-    for is_mirrored in [false, true] { readings.push(read_outline(corners, is_mirrored)) }
-  }
+  claim result.is_of(shape)
 
-  least = readings.min_by(reading => reading.steps[..]) else panic("there are four readings")
-  tied = readings.filter(reading => reading.steps == least.steps).flat_map(tie => tie.frames)
-  layouts = tied.map(frame => hole_layout(shape, frame))
+  least = least_reading(shape.outline)
+  layouts = least.frames.map(frame => hole_layout(shape, frame))
   layout = layouts.min() else panic("a reading has a frame")
 
   var frames = List<Frame>()
-  for at, frame in tied {
+  for at, frame in least.frames {
+    invariant every kept in frames {
+      any done in 0..at { least.frames[done] == kept and layouts[done] == layout }
+    }
+
+    invariant every done in 0..at {
+      if layouts[done] == layout { frames.has(least.frames[done]) }
+    }
+
     if layouts[at] == layout { frames.push(frame) }
   }
 
-  Description { signature: Signature { steps: least.steps, layout }, frames }
+  spec reading = least
+  description = Description { signature: Signature { steps: least.steps, layout }, frames }
+  proof description.holes_break_the_tie(shape, reading, layouts)
+  description
+}
+
+// A motion that lands one shape on another leaves its signature alone, and takes each of its frames
+// to one of the other's.
+pub proof fn Description.follows_motion(
+  self,
+  other: Description,
+  motion: Similarity,
+  shape: Shape,
+  target: Shape,
+) {
+  require @is_of(shape), other.is_of(target), motion.takes_shape(shape, target)
+  claim @signature == other.signature
+  claim every frame in @frames {
+    any goal in other.frames { frame.lands_on(goal, motion) }
+  } by {
+    @signature.survives(motion, shape, frame, target)
+  }
+
+  motion.shape_goes_back(shape, target)
+  @is_no_less(other, motion, shape, target)
+  other.is_no_less(self, motion.undone(), target, shape)
+  prove @signature == other.signature
+}
+
+// If two shapes read alike, the motion between the frames that they're read from lands one on the
+// other.
+pub proof fn Signature.makes_shapes_land(
+  self,
+  motion: Similarity,
+  shape: Shape,
+  frame: Frame,
+  target: Shape,
+  goal: Frame,
+) {
+  require @is_read_from(shape, frame), @is_read_from(target, goal), frame.lands_on(goal, motion)
+  claim motion.takes_shape(shape, target)
+
+  outlines_land(motion, shape.outline.corners, frame, target.outline.corners, goal, @steps)
+  @layout.makes_holes_land(motion, shape, frame, target, goal)
+}
+
+fn least_reading(outline: Ring) -> Reading {
+  claim result.is_least_of_all(outline.corners)
+
+  backward = outline.corners.reversed()
+  proof cycle.reversed_has_no_repeats(outline.corners)
+  readings = [
+    read_outline(outline.corners, is_mirrored: false),
+    read_outline(outline.corners, is_mirrored: true),
+    read_outline(backward, is_mirrored: false),
+    read_outline(backward, is_mirrored: true),
+  ]
+
+  least = least_of(readings)
+  proof least.covers_every_route(outline.corners, readings)
+  least
+}
+
+// The least of the readings, with the frames of all that tie with it.
+fn least_of(readings: [Reading]) -> Reading {
+  require readings.size > 0
+  claim result.is_least_among(readings)
+
+  least = readings.min_by(reading => reading.steps[..]) else panic("there's a reading")
+  var frames = List<Frame>()
+  for at, reading in readings {
+    invariant every frame in frames {
+      any tie in readings { tie.steps == least.steps and tie.frames.has(frame) }
+    }
+
+    invariant every done in 0..at {
+      if readings[done].steps == least.steps {
+        every frame in readings[done].frames { frames.has(frame) }
+      }
+    }
+
+    if reading.steps == least.steps { frames.extend(reading.frames) }
+  }
+
+  Reading { steps: least.steps, frames }
 }
 
 fn read_outline(corners: [Vector], is_mirrored: Bool) -> Reading {
-  frame_at = List.filled_by(corners.size, at => {
-    Frame { start: corners[at], end: cycle.item_after(corners, at), is_mirrored }
-  })
+  proved require corners.size >= 2 and has_no_repeats(corners)
+  claim result.is_least_for(corners, is_mirrored)
 
-  steps = steps_along(frame_at.map(frame => frame.edge()))
+  edges = List.filled_by(corners.size, at => frame_at(corners, at, is_mirrored).edge())
+  prove edges.map(edge => edge.value()) == edges_of(corners, is_mirrored)
+  steps = steps_along(edges)
   starts = cycle.least_starts(steps)
+  reading = Reading {
+    steps: cycle.rotated(steps, starts.first),
+    frames: frames_at(corners, starts, is_mirrored),
+  }
 
-  // An outline that's traced several times repeats its frames. The grid has room for at most four
-  // different ones, since only half and quarter turns can take a ring on it to itself.
+  proof reading.has_every_least_start(corners, is_mirrored, steps, starts)
+  reading
+}
+
+fn frame_at(corners: [Vector], at: Int, is_mirrored: Bool) -> Frame {
+  require 0 <= at < corners.size
+  claim result == frame_on(corners, at, is_mirrored)
+
+  Frame { start: corners[at], end: cycle.item_after(corners, at), is_mirrored }
+}
+
+// An outline that's traced several times repeats its frames. The grid has room for at most four
+// different ones, since only half and quarter turns can take a ring on it to itself.
+fn frames_at(corners: [Vector], starts: LeastStarts, is_mirrored: Bool) -> List<Frame> {
+  require starts.first >= 0, starts.period > 0
+  claim are_frames_at(result, corners, starts, is_mirrored)
+
   var frames = List<Frame>()
-  for at in starts.first..steps.size by starts.period { frames.push_unique(frame_at[at]) }
+  for at in 0..corners.size {
+    invariant every frame in frames {
+      any start in 0..corners.size {
+        starts.has(start) and frame == frame_on(corners, start, is_mirrored)
+      }
+    }
 
-  Reading { steps: cycle.rotated(steps, starts.first), frames }
+    invariant every start in 0..at {
+      if starts.has(start) { frames.has(frame_on(corners, start, is_mirrored)) }
+    }
+
+    is_least = at >= starts.first and (at - starts.first) % starts.period == 0
+    if is_least { frames.push_unique(frame_at(corners, at, is_mirrored)) }
+  }
+
+  frames
 }
 
 // Scaling a shape multiplies all of these numbers alike, so their common factor is taken out.

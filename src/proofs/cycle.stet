@@ -238,3 +238,21 @@ pub proof fn is_its_own_walk<T: Exact>(items: [T]) {
 
   prove identical(items, walked(items, Route { start: 0, is_backward: false }))
 }
+
+pub proof fn reversed_has_no_repeats<T: Exact>(items: [T]) {
+  require has_no_repeats(items)
+  claim has_no_repeats(items.reversed())
+
+  prove identical(items.reversed(), walked(items, Route { start: 0, is_backward: true }))
+
+  walk_has_no_repeats(items.reversed(), items)
+}
+
+pub proof fn other_start_reads_no_less<T: Exact + Ordered>(items: [T], least: Int, start: Int) {
+  require is_least_start(items, least), 0 <= start < items.size
+  claim if is_least_start(items, start) {
+    read_from(items, least) == read_from(items, start)
+  } else {
+    read_from(items, least) < read_from(items, start)
+  }
+}

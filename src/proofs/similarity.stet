@@ -409,3 +409,11 @@ pub proof fn Similarity.holes_fork(
   @holes_go_back(from, ours)
   @undone().holes_join(other, ours, from, theirs)
 }
+
+pub proof fn Similarity.shape_goes_back(self, from: Shape, to: Shape) {
+  require @takes_shape(from, to)
+  claim @undone().takes_shape(to, from)
+
+  @ring_goes_back(from.outline.corners, to.outline.corners)
+  @holes_go_back(from.hole_corners(), to.hole_corners())
+}
