@@ -1,8 +1,11 @@
 // Groups shapes into pieces.
+part proofs/parts
+
 import ./motion { Frame, Motion }
 import ./rules { Rules, Stance }
 import ./shape { Shape }
-import ./signature { Signature }
+import ./signature { Description, Signature }
+import ./similarity { Similarity }
 import ./vector { Vector }
 
 // `index` is a position in the list of shapes, and `motion` lands that shape on the representative.
@@ -32,10 +35,26 @@ spec fn Piece.is_right(self, shapes: [Shape], rules: Rules) -> Bool {
     })
 }
 
+spec fn Piece.has(self, index: Int) -> Bool { @times_listed(index) > 0 }
+
+spec fn can_be_matched(shape: Shape, target: Shape, rules: Rules) -> Bool {
+  opaque
+  any motion: Similarity { rules.permits(motion) and motion.takes_shape(shape, target) }
+}
+
+spec fn has_every_match(motions: [Motion], shape: Shape, target: Shape) -> Bool {
+  opaque
+  every motion: Similarity {
+    if motion.takes_shape(shape, target) {
+      any listed in motions { listed.value().moves_like(motion) }
+    }
+  }
+}
+
 // Two shapes have the same key exactly when an allowed motion lands one on the other.
 type PieceKey { signature: Signature, stance: Stance }
 
-// A piece's position in the list, and one frame of its representative.
+// A piece's position in the list, and a frame of its representative that has the key's stance.
 type Found { position: Size, frame: Frame }
 
 // Returns the pieces in the order in which they first appear.
@@ -44,6 +63,20 @@ pub fn group(shapes: [Shape], rules: Rules) -> List<Piece> {
   claim every index in 0..shapes.size { result.sum(piece => piece.times_listed(index)) == 1 }
   claim result.sum(piece => piece.quantity()) == shapes.size
 
+  // No match is missed, and no symmetry.
+  claim every a in 0..shapes.size {
+    every b in 0..shapes.size {
+      if can_be_matched(shapes[a], shapes[b], rules) {
+        any piece in result { piece.has(a) and piece.has(b) }
+      }
+    }
+  }
+
+  claim every piece in result {
+    has_every_match(piece.symmetries, shapes[piece.representative], shapes[piece.representative])
+  }
+
+  spec var keys = List<PieceKey>()
   var pieces = List<Piece>(), seen = Map<PieceKey, Found>()
   for index, shape in shapes {
     invariant every piece in pieces { piece.is_right(shapes, rules) }
@@ -53,32 +86,75 @@ pub fn group(shapes: [Shape], rules: Rules) -> List<Piece> {
 
     invariant pieces.sum(piece => piece.quantity()) == index
 
+    invariant every piece in pieces {
+      has_every_match(piece.symmetries, shapes[piece.representative], shapes[piece.representative])
+    }
+
+    invariant every known, found in seen {
+      found.position < pieces.size
+        and known.is_read_from(shapes[pieces[found.position].representative], found.frame, rules)
+        and known.is_of(shapes[pieces[found.position].representative], rules)
+    }
+
+    invariant keys.size == index
+      and every done in 0..index { keys[done].is_of(shapes[done], rules) }
+    invariant every done in 0..index {
+      seen.get(keys[done]) is some(found) and pieces[found.position].has(done)
+    }
+
     description = signature.describe(shape)
+    spec described = description
     frames = description.frames
-    stance = frames.map(frame => rules.stance(frame)).min() else panic("a shape has a frame")
+    (frame, stance) = least_stance(frames, rules)
     key = PieceKey { signature: description.signature, stance }
+    proof key.is_made_from(described, shape, frame, rules)
+    spec keys = keys + [key]
 
     if seen.get(key) is some(found) {
       target = shapes[pieces[found.position].representative]
       motion = simplest_allowed(motions_onto(found.frame, frames, shape, target), rules)
       pieces[found.position].copies.push(Member { index, motion })
     } else {
-      seen[key] = Found { position: pieces.size, frame: frames[0] }
-      symmetries = motions_onto(frames[0], frames, shape, shape)
+      symmetries = motions_onto(frame, frames, shape, shape)
+      proof no_symmetry_is_missed(described, shape, frame, symmetries)
+      seen[key] = Found { position: pieces.size, frame }
       pieces.push(Piece { representative: index, copies: [], symmetries })
     }
   }
 
+  proof matches_share_keys(shapes, keys, rules)
   pieces
+}
+
+// Returns the least of the frames' stances, and a frame that has it.
+fn least_stance(frames: [Frame], rules: Rules) -> (Frame, Stance) {
+  claim frames.has(result.0) and rules.has_stance(result.0, result.1)
+  claim is_least_stance(result.1, frames, rules)
+
+  stances = frames.map(frame => rules.stance(frame))
+  least = stances.find_min_by(stance => stance) else panic("a shape has a frame")
+  prove every at in 0..frames.size {
+    rules.has_stance(frames[at], stances[at]) and not stances[at] < stances[least]
+  }
+
+  (frames[least], stances[least])
 }
 
 // Returns the motions from a shape's frames to one of the target's, simplest first. Each one is
 // checked corner by corner, so a fault in the signatures can't lead to a wrong report.
 fn motions_onto(goal: Frame, frames: [Frame], shape: Shape, target: Shape) -> List<Motion> {
   claim every motion in result { motion.value().takes_shape(shape, target) }
+  claim every frame in frames {
+    any motion in result { frame.lands_on(goal, motion.value()) }
+  }
 
   var motions = List<Motion>()
-  for frame in frames {
+  for at, frame in frames {
+    invariant every motion in motions { motion.value().takes_shape(shape, target) }
+    invariant every done in 0..at {
+      any motion in motions { frames[done].lands_on(goal, motion.value()) }
+    }
+
     motion = Motion.between(frame, goal)
     if not motion.lands(shape, target) { panic("shapes with the same signature match") }
     motions.push_unique(motion)

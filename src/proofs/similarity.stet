@@ -57,6 +57,17 @@ pub proof fn Similarity.point_goes_back(self, from: Complex, to: Complex) {
     == from.scaled(@factor.squared_length())
 }
 
+pub proof fn Similarity.point_comes_back(self, from: Complex, to: Complex) {
+  require @undone().takes(to, from), @divisor > 0
+  claim @takes(from, to)
+
+  back = @factor.conjugate_if(not @flips)
+  (found, wanted) = (to.scaled(@divisor).minus(@shift), @factor.times(from.flipped_if(@flips)))
+  prove @undone().numerator(to) == back.times(found.flipped_if(@flips))
+  prove back.times(wanted.flipped_if(@flips)) == from.scaled(@factor.squared_length())
+  complex.factor_cancels(found.flipped_if(@flips), wanted.flipped_if(@flips), back)
+}
+
 // What a similarity does to the way from one point to another.
 pub proof fn Similarity.moves_edge(self, a: Complex, b: Complex, new_a: Complex, new_b: Complex) {
   require @takes(a, new_a), @takes(b, new_b)
