@@ -133,6 +133,8 @@ pub fn least_starts<T: Ordered>(items: [T]) -> LeastStarts {
 }
 
 fn wrapped(at: Int, size: Int) -> Int {
+  require size >= 0
+
   if at < size { at } else { at - size }
 }
 

@@ -3,6 +3,8 @@
 import big { Integer, Nat }
 import ./ratio { greatest_divisor }
 
+type Leading = Int where 0 <= it < 1 << 62
+
 pub fn gcd(take first: Nat, take second: Nat) -> Nat {
   spec greatest = greatest_divisor((old first).value(), (old second).value())
   claim result.value() == greatest
@@ -26,23 +28,47 @@ fn shortened(take a: Nat, take b: Nat) -> (Nat, Nat) {
   claim result.1.value() <= (old b).value()
 
   if b.limbs.size < 2 { return (a, b) }
-  dropped = max(a.bit_length(), b.bit_length()) - 62
-  var x = leading_bits(a, dropped), y = leading_bits(b, dropped)
-  var upper = (1, 0), lower = (0, 1)
-  while y >= 1 << 32 {
-    invariant ratio.can_be_undone(upper, lower)
-
-    (upper, lower) = (lower, (upper.0 - x / y * lower.0, upper.1 - x / y * lower.1))
-    (x, y) = (y, x % y)
-  }
-
+  dropped = Size.of(max(a.bit_length(), b.bit_length()) - 62) else return (a, b)
+  x = leading_bits(a, dropped) else return (a, b)
+  y = leading_bits(b, dropped) else return (a, b)
+  (upper, lower) = first_steps(x, y)
   (new_a, new_b) = (combined(a, b, upper), combined(a, b, lower))
   proof ratio.combining_keeps_divisors(a.value(), b.value(), upper, lower)
   if new_b.compare(b) < 0 { (new_a, new_b) } else { (a, b) }
 }
 
-fn leading_bits(number: Nat, dropped: Size) -> Int {
-  Int(number.shr(dropped).to_u64() else panic("at most 62 bits are left"))
+fn leading_bits(number: Nat, dropped: Size) -> Leading? {
+  Leading.of(try number.shr(dropped).to_u64())
+}
+
+// Follows Euclid's algorithm halfway, and returns the weights that give its two numbers there.
+fn first_steps(first: Leading, second: Leading) -> ((Int, Int), (Int, Int)) {
+  claim ratio.can_be_undone(result.0, result.1)
+
+  var x: Int = first, y: Int = second, upper = (1, 0), lower = (0, 1)
+  while y >= 1 << 32 {
+    invariant ratio.can_be_undone(upper, lower)
+
+    // These keep the weights from overflowing.
+    invariant x >= 0 and y >= 0 and min(upper.0, upper.1) >= 0 and min(lower.0, lower.1) >= 0
+    invariant lower.1 * x + upper.1 * y == first and lower.0 * x + upper.0 * y == second
+
+    (upper, lower) =
+      (lower, (next_weight(upper.0, lower.0, x, y), next_weight(upper.1, lower.1, x, y)))
+    (x, y) = (y, x % y)
+  }
+
+  ((upper.0, -upper.1), (lower.0, -lower.1))
+}
+
+fn next_weight(upper: Int, lower: Int, x: Int, y: Int) -> Int {
+  proved require min(upper, lower) >= 0 and x >= 0 and y > 0 and lower * x + upper * y < 1 << 62
+  claim result == upper + x / y * lower and result >= 0
+  claim result * y + lower * (x % y) == lower * x + upper * y
+
+  prove (upper + x / y * lower) * y + lower * (x % y) == lower * x + upper * y
+  prove 0 <= x / y * lower and upper + x / y * lower < 1 << 62
+  upper + x / y * lower
 }
 
 fn combined(a: Nat, b: Nat, weights: (Int, Int)) -> Nat {

@@ -1,4 +1,6 @@
 // match-shapes: reads a drawing, and prints its parts list.
+must only panic explicitly
+
 import cli
 import io
 import system

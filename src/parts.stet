@@ -2,6 +2,7 @@
 part proofs/parts
 
 import ./motion { Frame, Motion }
+import ./proved { impossible }
 import ./rules { Rules, Stance }
 import ./shape { Shape }
 import ./signature { Description, Signature }
@@ -22,12 +23,18 @@ spec fn Piece.times_listed(self, index: Int) -> Int {
   @copies.count(member => member.index == index) + if @representative == index { 1 } else { 0 }
 }
 
+// It names only shapes of the drawing, and has at least one symmetry.
+pub spec fn Piece.fits(self, shape_count: Int) -> Bool {
+  @representative < shape_count
+    and @symmetries.size > 0
+    and every member in @copies { member.index < shape_count }
+}
+
 // Every copy lands on the representative by an allowed motion, and every symmetry is a real one.
 spec fn Piece.is_right(self, shapes: [Shape], rules: Rules) -> Bool {
-  @representative < shapes.size
+  @fits(shapes.size)
     and (every member in @copies {
-      member.index < shapes.size
-        and member.motion.value().takes_shape(shapes[member.index], shapes[@representative])
+      member.motion.value().takes_shape(shapes[member.index], shapes[@representative])
         and rules.permits(member.motion.value())
     })
     and (every motion in @symmetries {
@@ -112,9 +119,13 @@ pub fn group(shapes: [Shape], rules: Rules) -> List<Piece> {
 
     if seen.get(key) is some(found) {
       target = shapes[pieces[found.position].representative]
-      motion = simplest_allowed(motions_onto(found.frame, frames, shape, target), rules)
+      proof frames_read_alike(described, shape, target, found.frame)
+      motions = motions_onto(found.frame, frames, shape, target)
+      proof some_motion_is_allowed(motions, frame, found.frame, key.stance, rules)
+      motion = simplest_allowed(motions, rules)
       pieces[found.position].copies.push(Member { index, motion })
     } else {
+      proof frames_read_alike(described, shape, shape, frame)
       symmetries = motions_onto(frame, frames, shape, shape)
       proof no_symmetry_is_missed(described, shape, frame, symmetries)
       seen[key] = Found { position: pieces.size, frame }
@@ -128,11 +139,12 @@ pub fn group(shapes: [Shape], rules: Rules) -> List<Piece> {
 
 // Returns the least of the frames' stances, and a frame that has it.
 fn least_stance(frames: [Frame], rules: Rules) -> (Frame, Stance) {
+  proved require frames.size > 0 and every frame in frames { frame.start != frame.end }
   claim frames.has(result.0) and rules.has_stance(result.0, result.1)
   claim is_least_stance(result.1, frames, rules)
 
   stances = frames.map(frame => rules.stance(frame))
-  least = stances.find_min_by(stance => stance) else panic("a shape has a frame")
+  least = stances.find_min_by(stance => stance) else impossible()
   prove every at in 0..frames.size {
     rules.has_stance(frames[at], stances[at]) and not stances[at] < stances[least]
   }
@@ -141,8 +153,9 @@ fn least_stance(frames: [Frame], rules: Rules) -> (Frame, Stance) {
 }
 
 // Returns the motions from a shape's frames to one of the target's, simplest first. Each one is
-// checked corner by corner, so a fault in the signatures can't lead to a wrong report.
+// proved to land, and is still checked corner by corner, which doesn't rely on the signatures.
 fn motions_onto(goal: Frame, frames: [Frame], shape: Shape, target: Shape) -> List<Motion> {
+  proved require every frame in frames { read_alike(shape, frame, target, goal) }
   claim every motion in result { motion.value().takes_shape(shape, target) }
   claim every frame in frames {
     any motion in result { frame.lands_on(goal, motion.value()) }
@@ -156,7 +169,8 @@ fn motions_onto(goal: Frame, frames: [Frame], shape: Shape, target: Shape) -> Li
     }
 
     motion = Motion.between(frame, goal)
-    if not motion.lands(shape, target) { panic("shapes with the same signature match") }
+    proof alike_shapes_land(motion.value(), shape, frame, target, goal)
+    if not motion.lands(shape, target) { impossible() }
     motions.push_unique(motion)
   }
 
@@ -164,10 +178,10 @@ fn motions_onto(goal: Frame, frames: [Frame], shape: Shape, target: Shape) -> Li
 }
 
 fn simplest_allowed(motions: [Motion], rules: Rules) -> Motion {
+  proved require any motion in motions { rules.permits(motion.value()) }
   claim motions.has(result) and rules.permits(result.value())
 
-  motions.first_where(motion => rules.allows(motion))
-    else panic("frames with the same stance have an allowed motion")
+  motions.first_where(motion => rules.allows(motion)) else impossible()
 }
 
 // Ranks the motions between two shapes: no flip comes first, then the smaller turn, and then the

@@ -30,6 +30,8 @@ table turning(turns: Turns) -> Str {
 }
 
 fn summary(pieces: [Piece], outlines: [Outline]) -> Text {
+  proved require every piece in pieces { piece.fits(outlines.size) }
+
   titles: List<Text> = ["Piece", "Quantity", "Representative", "Corners", "Holes", "Symmetry"]
   var rows: List<List<Text>> = [titles]
   for at, piece in pieces {
@@ -49,6 +51,8 @@ fn summary(pieces: [Piece], outlines: [Outline]) -> Text {
 
 // This is empty if the summary has said all that there is to say.
 fn details(number: Int, piece: Piece, outlines: [Outline]) -> Text {
+  proved require piece.fits(outlines.size)
+
   var rows = List<List<Text>>()
   for motion in piece.symmetries[1..] {
     rows.push(["  symmetry", wording.symmetry(motion), wording.formula(motion)])

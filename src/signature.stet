@@ -10,6 +10,7 @@ import ./cycle {
   LeastStarts, Route, has_no_repeats, is_least_start, next_position, read_from, walked,
 }
 import ./motion { Frame }
+import ./proved { impossible }
 import ./ratio { Ratio, one_over }
 import ./shape { Ring, Shape, in_standard_order, is_in_order, is_standard, sorted_holes }
 import ./similarity { Similarity }
@@ -37,7 +38,7 @@ pub spec fn Signature.is_read_from(self, shape: Shape, frame: Frame) -> Bool {
 // the motions between their frames are all the motions that land one on the other.
 pub data Description { signature: Signature, frames: List<Frame> }
 
-// The outline's least steps in one direction, and the frames from which it reads that way.
+// The least of some ways to read the outline, and the frames from which it reads that way.
 type Reading { steps: List<Step>, frames: List<Frame> }
 
 pub fn describe(shape: Shape) -> Description {
@@ -45,7 +46,7 @@ pub fn describe(shape: Shape) -> Description {
 
   least = least_reading(shape.outline)
   layouts = least.frames.map(frame => hole_layout(shape, frame))
-  layout = layouts.min() else panic("a reading has a frame")
+  layout = layouts.min() else impossible()
 
   var frames = List<Frame>()
   for at, frame in least.frames {
@@ -128,7 +129,7 @@ fn least_of(readings: [Reading]) -> Reading {
   require readings.size > 0
   claim result.is_least_among(readings)
 
-  least = readings.min_by(reading => reading.steps[..]) else panic("there's a reading")
+  least = readings.min_by(reading => reading.steps[..]) else impossible()
   var frames = List<Frame>()
   for at, reading in readings {
     invariant every frame in frames {
@@ -153,6 +154,8 @@ fn read_outline(corners: [Vector], is_mirrored: Bool) -> Reading {
 
   edges = List.filled_by(corners.size, at => frame_at(corners, at, is_mirrored).edge())
   prove edges.map(edge => edge.value()) == edges_of(corners, is_mirrored)
+  proof cycle.differs_from_next(corners, 0)
+  proof corners[0].equals_by_value(corners[1])
   steps = steps_along(edges)
   starts = cycle.least_starts(steps)
   reading = Reading {
@@ -198,19 +201,19 @@ fn frames_at(corners: [Vector], starts: LeastStarts, is_mirrored: Bool) -> List<
 
 // Scaling a shape multiplies all of these numbers alike, so their common factor is taken out.
 fn steps_along(edges: [Vector]) -> List<Step> {
-  require edges.size > 0
+  proved require edges.size > 0 and not edges[0].value().is_zero()
   spec ways = edges.map(edge => edge.value())
   claim are_steps_of(result, ways)
 
   var steps = List<Step>(), common = Whole(0)
   for at, edge in edges {
-    invariant steps.size == at
+    invariant steps.size == at and (at == 0 or common.value() > 0)
     invariant every done in 0..at {
       steps[done].is_exactly(ways[done], ways[next_position(done, ways.size)])
     }
 
     invariant every scale: Ratio {
-      if every step in steps { step.stays_whole(scale) } { scale.keeps_whole(common.value()) }
+      scale.keeps_whole(common.value()) == every step in steps { step.stays_whole(scale) }
     }
 
     turn = edge.turn_to(cycle.item_after(edges, at))
@@ -219,12 +222,14 @@ fn steps_along(edges: [Vector]) -> List<Step> {
     steps.push(Step { squared_length, turn })
   }
 
+  prove one_over(common.value()).keeps_whole(common.value())
   reduced = steps.map(step => step.without_factor(common))
   proof factor_is_taken_out(ways, steps, common.value(), reduced)
   reduced
 }
 
 fn Step.without_factor(self, factor: Whole) -> Step {
+  proved require factor.value() > 0 and @stays_whole(one_over(factor.value()))
   claim @is_multiple_of(result, factor.value())
 
   Step {
@@ -264,27 +269,52 @@ fn measured_from(frame: Frame, hole: Ring) -> List<Vector> {
 }
 
 fn common_factor(edge_length: Whole, holes: [List<Vector>]) -> Whole {
+  proved require edge_length.value() > 0
+  claim result.value() > 0 and stay_whole(edge_length.value(), holes, one_over(result.value()))
   claim has_every_factor(result.value(), edge_length.value(), holes)
 
   var common = copy edge_length
-  for corners in holes {
+  for at, corners in holes {
+    invariant common.value() > 0
     invariant every scale: Ratio {
-      if stay_whole(edge_length.value(), holes, scale) { scale.keeps_whole(common.value()) }
+      scale.keeps_whole(common.value()) == stay_whole(edge_length.value(), holes[..at], scale)
     }
 
-    for corner in corners {
-      invariant every scale: Ratio {
-        if stay_whole(edge_length.value(), holes, scale) { scale.keeps_whole(common.value()) }
-      }
+    common = shared_with(corners, common)
+  }
 
-      common = common.gcd(corner.x).gcd(corner.y)
+  prove one_over(common.value()).keeps_whole(common.value())
+  common
+}
+
+// The greatest common divisor of the factor and the corners' coordinates.
+fn shared_with(corners: [Vector], factor: Whole) -> Whole {
+  proved require factor.value() > 0
+  claim result.value() > 0
+  claim every scale: Ratio {
+    scale.keeps_whole(result.value())
+      == (scale.keeps_whole(factor.value())
+        and every corner in corners { scale.keeps_on_grid(corner.value()) })
+  }
+
+  var common = copy factor
+  for at, corner in corners {
+    invariant common.value() > 0
+    invariant every scale: Ratio {
+      scale.keeps_whole(common.value())
+        == (scale.keeps_whole(factor.value())
+          and every done in 0..at { scale.keeps_on_grid(corners[done].value()) })
     }
+
+    common = common.gcd(corner.x).gcd(corner.y)
   }
 
   common
 }
 
 fn shrunk(corners: [Vector], factor: Whole) -> List<Vector> {
+  proved require corners.size > 0 and factor.value() > 0
+  proved require every corner in corners { one_over(factor.value()).keeps_on_grid(corner.value()) }
   claim shrinking(factor.value()).takes_ring(corners, result) and is_standard(result)
 
   reduced = corners.map(corner => corner.without_factor(factor))

@@ -1,6 +1,6 @@
 // Points and displacements on the grid. x points right and y points up.
 import ./complex { Complex }
-import ./ratio { Ratio, is_reduced }
+import ./ratio { Ratio, is_reduced, one_over }
 import ./whole { Whole }
 
 pub data Vector { x: Whole, y: Whole }
@@ -83,6 +83,7 @@ pub fn Vector.flipped_if(self, flips: Bool) -> Vector {
 pub fn Vector.common_factor(self) -> Whole { @x.gcd(@y) }
 
 pub fn Vector.without_factor(self, factor: Whole) -> Vector {
+  proved require factor.value() > 0 and one_over(factor.value()).keeps_on_grid(@value())
   claim factor.value() > 0 and result.value().scaled(factor.value()) == @value()
 
   Vector { x: @x.without_factor(factor), y: @y.without_factor(factor) }

@@ -4,7 +4,8 @@
 // whatever is built from it can be sorted.
 import big { Integer, Nat }
 import ./euclid
-import ./ratio { Ratio, greatest_divisor, ints_have_greatest_divisor }
+import ./proved { impossible }
+import ./ratio { Ratio, greatest_divisor, ints_have_greatest_divisor, one_over }
 
 // A number that fits in an Int is `small`, and has no limbs. Any other keeps its sign in `small`
 // and its magnitude in `limbs`. So each number has one form, and `==` compares values.
@@ -126,9 +127,10 @@ pub fn Whole.divided_exactly(self, divisor: Whole) -> Whole? {
 
 // Divides by a positive number that's known to be a factor, such as a greatest common divisor.
 pub fn Whole.without_factor(self, factor: Whole) -> Whole {
+  proved require factor.value() > 0 and one_over(factor.value()).keeps_whole(@value())
   claim factor.value() > 0 and result.value() * factor.value() == @value()
 
-  @divided_exactly(factor) else panic("a common divisor is positive, and leaves no remainder")
+  @divided_exactly(factor) else impossible()
 }
 
 pub fn Whole.gcd(self, other: Whole) -> Whole {
@@ -143,6 +145,11 @@ pub fn Whole.gcd(self, other: Whole) -> Whole {
     scale.keeps_greatest_divisor(a, b)
     scale.ignores_sign(@value())
     scale.ignores_sign(other.value())
+  }
+
+  claim one_over(result.value()).keeps_whole(@value())
+      and one_over(result.value()).keeps_whole(other.value()) by {
+    prove one_over(result.value()).keeps_whole(result.value())
   }
 
   if are_small(self, other) and min(@small, other.small) > Int.min_value() {

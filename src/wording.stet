@@ -1,5 +1,6 @@
 // Writes motions for people to read. Every number is exact, unless it follows the word "about".
 import ./motion { Motion }
+import ./ratio
 import ./vector { Vector }
 import ./whole { Whole }
 
@@ -46,7 +47,9 @@ pub fn symmetry(motion: Motion) -> Text {
 // Solves (factor * p + shift) / divisor = p.
 fn center(turn: Motion) -> Text {
   gap = Vector { x: turn.divisor, y: Whole(0) }.minus(turn.factor)
-  point(gap.turn_to(turn.shift), gap.squared_length())
+  divisor = gap.squared_length()
+  if divisor.is_zero() { panic("only the first symmetry does nothing") }
+  point(gap.turn_to(turn.shift), divisor)
 }
 
 // The line's points keep their x. If the line is level, so does every point, and y has to tell.
@@ -58,6 +61,7 @@ fn mirror_line(mirror: Motion) -> Text {
 
   // A mirror reverses the direction across its line, so the first coefficient is negative.
   common = line.x.gcd(line.y)
+  if common.is_zero() { panic("a mirror moves some point") }
   left = Linear { x: line.x.negated(), y: line.y.negated(), constant: Whole(0) }
   "{left.without_factor(common).written()} = {fraction(line.constant, common)}"
 }
@@ -75,9 +79,12 @@ fn numerators(motion: Motion) -> (Linear, Linear) {
   )
 }
 
-fn Linear.common_factor(self) -> Whole { @x.gcd(@y).gcd(@constant) }
-
 fn Linear.without_factor(self, factor: Whole) -> Linear {
+  proved require factor.value() > 0
+  proved require every term in [@x, @y, @constant] {
+    ratio.one_over(factor.value()).keeps_whole(term.value())
+  }
+
   Linear {
     x: @x.without_factor(factor),
     y: @y.without_factor(factor),
@@ -103,7 +110,9 @@ fn Linear.written(self) -> Text {
 }
 
 fn coordinate(numerator: Linear, divisor: Whole) -> Text {
-  common = numerator.common_factor().gcd(divisor)
+  proved require divisor.value() > 0
+
+  common = numerator.x.gcd(numerator.y).gcd(numerator.constant).gcd(divisor)
   top = numerator.without_factor(common).written()
   if divisor == common { top } else { "({top})/{divisor.without_factor(common)}" }
 }
@@ -126,10 +135,14 @@ fn scale(motion: Motion) -> Text {
 }
 
 fn point(scaled: Vector, divisor: Whole) -> Text {
+  proved require divisor.value() > 0
+
   "({fraction(scaled.x, divisor)}, {fraction(scaled.y, divisor)})"
 }
 
 fn fraction(numerator: Whole, divisor: Whole) -> Text {
+  proved require divisor.value() > 0
+
   common = numerator.gcd(divisor)
   top = numerator.without_factor(common)
   if divisor == common { "{top}" } else { "{top}/{divisor.without_factor(common)}" }

@@ -137,3 +137,53 @@ proof fn no_symmetry_is_missed(
     }
   }
 }
+
+spec fn read_alike(shape: Shape, frame: Frame, target: Shape, goal: Frame) -> Bool {
+  opaque
+
+  claim if result { frame.start != frame.end and goal.start != goal.end }
+
+  any shared: Signature {
+    shared.is_read_from(shape, frame) and shared.is_read_from(target, goal)
+  }
+}
+
+proof fn frames_read_alike(description: Description, shape: Shape, target: Shape, goal: Frame) {
+  require description.is_of(shape), description.signature.is_read_from(target, goal)
+  claim every frame in description.frames { read_alike(shape, frame, target, goal) }
+}
+
+proof fn alike_shapes_land(
+  motion: Similarity,
+  shape: Shape,
+  frame: Frame,
+  target: Shape,
+  goal: Frame,
+) {
+  require read_alike(shape, frame, target, goal), frame.lands_on(goal, motion)
+  claim motion.takes_shape(shape, target)
+
+  prove every shared: Signature {
+    if shared.is_read_from(shape, frame) and shared.is_read_from(target, goal) {
+      motion.takes_shape(shape, target)
+    }
+  } by {
+    shared.makes_shapes_land(motion, shape, frame, target, goal)
+  }
+}
+
+proof fn some_motion_is_allowed(
+  motions: [Motion],
+  frame: Frame,
+  goal: Frame,
+  stance: Stance,
+  rules: Rules,
+) {
+  require rules.has_stance(frame, stance), rules.has_stance(goal, stance)
+  require any motion in motions { frame.lands_on(goal, motion.value()) }
+  claim any motion in motions { rules.permits(motion.value()) }
+
+  if motions.first_where(motion => frame.lands_on(goal, motion.value())) is some(motion) {
+    rules.stance_tells(motion.value(), frame, goal, stance, stance)
+  }
+}
