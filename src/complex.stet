@@ -38,24 +38,9 @@ pub spec fn Complex.squared_length(self) -> Int {
   @x * @x + @y * @y
 }
 
-pub proof fn lengths_multiply(a: Complex, b: Complex) {
-  claim a.times(b).squared_length() == a.squared_length() * b.squared_length()
-  claim a.turn_to(b).squared_length() == a.squared_length() * b.squared_length()
-}
-
-pub proof fn product_is_not_zero(a: Complex, b: Complex) {
-  require not a.is_zero(), not b.is_zero()
-  claim not a.times(b).is_zero() and not a.turn_to(b).is_zero()
-
-  lengths_multiply(a, b)
-  prove a.squared_length() * b.squared_length() > 0
-}
-
 pub proof fn factor_cancels(a: Complex, b: Complex, factor: Complex) {
   require not factor.is_zero()
   claim (a.times(factor) == b.times(factor)) == (a == b)
-
-  if a != b { product_is_not_zero(a.minus(b), factor) }
 }
 
 // If the first pair's quotient is factor / divisor, the second pair can be compared with either.
@@ -71,7 +56,6 @@ pub proof fn same_quotient(
 
   factor_cancels(second.1.scaled(divisor), factor.times(second.0), first.0)
   factor_cancels(second.1.times(first.0), second.0.times(first.1), Complex { x: divisor, y: 0 })
-  prove factor.times(second.0).times(first.0) == second.0.times(first.1.scaled(divisor))
 }
 
 // Neither is zero, and they point the same way.
@@ -80,11 +64,7 @@ pub spec fn Complex.points_like(self, other: Complex) -> Bool {
   @turn_to(other).y == 0 and @turn_to(other).x > 0
 }
 
-pub proof fn points_like_itself(a: Complex) {
-  claim a.points_like(a) == not a.is_zero()
-
-  prove a.turn_to(a).x == a.squared_length()
-}
+pub proof fn points_like_itself(a: Complex) { claim a.points_like(a) == not a.is_zero() }
 
 pub proof fn pointing_is_mutual(a: Complex, b: Complex) {
   claim a.points_like(b) == b.points_like(a)
@@ -97,7 +77,6 @@ pub proof fn pointing_carries_over(a: Complex, b: Complex, c: Complex) {
 
   (first, second) = (a.turn_to(b), b.turn_to(c))
   prove a.turn_to(c).scaled(b.squared_length()) == first.times(second)
-  prove first.times(second).x > 0 and first.times(second).y == 0
 }
 
 // So either can stand in for the other.
@@ -106,31 +85,20 @@ pub proof fn point_like_the_same(a: Complex, b: Complex, other: Complex) {
   claim a.points_like(other) == b.points_like(other)
     and other.points_like(a) == other.points_like(b)
 
-  pointing_is_mutual(a, b)
-  pointing_is_mutual(a, other)
-  pointing_is_mutual(b, other)
   if b.points_like(other) { pointing_carries_over(a, b, other) }
-  if a.points_like(other) { pointing_carries_over(b, a, other) }
 }
 
 pub proof fn sum_points_like_both(a: Complex, b: Complex) {
   require a.points_like(b)
   claim a.plus(b).points_like(a) and a.plus(b).points_like(b)
-
-  prove a.plus(b).turn_to(a).x == a.squared_length() + a.turn_to(b).x
-  prove a.plus(b).turn_to(b).x == b.squared_length() + a.turn_to(b).x
 }
 
 pub proof fn turn_keeps_direction(a: Complex, turn: Complex) {
   require not a.is_zero()
   claim a.points_like(turn.times(a)) == (turn.y == 0 and turn.x > 0)
-
-  prove a.turn_to(turn.times(a)) == turn.scaled(a.squared_length())
 }
 
 pub proof fn scaling_keeps_direction(a: Complex, by: Int) {
   require not a.is_zero(), by > 0
   claim a.points_like(a.scaled(by))
-
-  turn_keeps_direction(a, Complex { x: by, y: 0 })
 }

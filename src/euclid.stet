@@ -15,7 +15,6 @@ pub fn gcd(take first: Nat, take second: Nat) -> Nat {
     decreases b.value()
 
     division = a.div_rem(b) else return a
-    prove division.remainder.value() == a.value() % b.value()
     (a, b) = shortened(b, take division.remainder)
   }
 }
@@ -47,10 +46,9 @@ fn first_steps(first: Leading, second: Leading) -> ((Int, Int), (Int, Int)) {
 
   var x: Int = first, y: Int = second, upper = (1, 0), lower = (0, 1)
   while y >= 1 << 32 {
-    invariant ratio.can_be_undone(upper, lower)
-
-    // These keep the weights from overflowing.
     invariant x >= 0 and y >= 0 and min(upper.0, upper.1) >= 0 and min(lower.0, lower.1) >= 0
+
+    // The weights also lead back to the first two numbers, so none is larger than those.
     invariant lower.1 * x + upper.1 * y == first and lower.0 * x + upper.0 * y == second
 
     (upper, lower) =
@@ -66,8 +64,6 @@ fn next_weight(upper: Int, lower: Int, x: Int, y: Int) -> Int {
   claim result == upper + x / y * lower and result >= 0
   claim result * y + lower * (x % y) == lower * x + upper * y
 
-  prove (upper + x / y * lower) * y + lower * (x % y) == lower * x + upper * y
-  prove 0 <= x / y * lower and upper + x / y * lower < 1 << 62
   upper + x / y * lower
 }
 

@@ -58,14 +58,6 @@ pub proof fn Frame.way_is_turned(self, other: Frame, motion: Similarity) {
   motion.moves_edge(@start.value(), @end.value(), other.start.value(), other.end.value())
 }
 
-pub proof fn Frame.goes_back(self, other: Frame, motion: Similarity) {
-  require @lands_on(other, motion)
-  claim other.lands_on(self, motion.undone())
-
-  motion.point_goes_back(@start.value(), other.start.value())
-  motion.point_goes_back(@end.value(), other.end.value())
-}
-
 // Returns the one motion that takes the first frame to the second.
 pub fn Motion.between(from: Frame, to: Frame) -> Motion {
   require from.start != from.end, to.start != to.end
@@ -76,7 +68,6 @@ pub fn Motion.between(from: Frame, to: Frame) -> Motion {
   flips = from.is_mirrored != to.is_mirrored
   edge = from.end.minus(from.start).flipped_if(flips)
   factor = edge.turn_to(to.end.minus(to.start))
-  proof complex.product_is_not_zero(edge.value(), to.end.value().minus(to.start.value()))
   divisor = edge.squared_length()
   shift = to.start.scaled(divisor).minus(factor.times(from.start.flipped_if(flips)))
   prove factor.value().times(edge.value())
@@ -123,9 +114,6 @@ fn Motion.moved_point(self, point: Vector) -> Vector? {
     if @value().takes(point.value(), to.value()) {
       image.x.value() % @divisor.value() == 0 and image.y.value() % @divisor.value() == 0
     }
-  } by {
-    ratio.multiple_leaves_nothing(image.x.value(), to.x.value(), @divisor.value())
-    ratio.multiple_leaves_nothing(image.y.value(), to.y.value(), @divisor.value())
   }
 
   Vector { x: try image.x.divided_exactly(@divisor), y: try image.y.divided_exactly(@divisor) }
@@ -162,14 +150,11 @@ fn Motion.moved_holes(self, shape: Shape) -> List<List<Vector>>? {
 
   claim every to: Shape {
     if @value().takes_holes(shape.hole_corners(), to.hole_corners()) { result is not none }
-  } by {
-    @value().every_hole_lands(shape.hole_corners(), to.hole_corners())
   }
 
   var holes = List<List<Vector>>()
   for at, hole in shape.holes {
     invariant holes.size == at and every moved in holes { is_standard(moved) }
-    invariant every done in 0..at { @value().takes_ring(shape.holes[done].corners, holes[done]) }
 
     holes.push(try @moved_corners(hole))
   }
@@ -188,7 +173,6 @@ pub fn Motion.lands(self, shape: Shape, target: Shape) -> Bool {
   outline = @moved_corners(shape.outline) else return false
   holes = @moved_holes(shape) else return false
   proof if @value().takes_shape(shape, target) {
-    target.holes_are_standard()
     @value().ring_lands_once(shape.outline.corners, outline, target.outline.corners)
     @value().holes_land_once(shape.hole_corners(), holes, target.hole_corners())
   }

@@ -162,12 +162,7 @@ fn motions_onto(goal: Frame, frames: [Frame], shape: Shape, target: Shape) -> Li
   }
 
   var motions = List<Motion>()
-  for at, frame in frames {
-    invariant every motion in motions { motion.value().takes_shape(shape, target) }
-    invariant every done in 0..at {
-      any motion in motions { frames[done].lands_on(goal, motion.value()) }
-    }
-
+  for frame in frames {
     motion = Motion.between(frame, goal)
     proof alike_shapes_land(motion.value(), shape, frame, target, goal)
     if not motion.lands(shape, target) { impossible() }

@@ -48,27 +48,13 @@ pub spec fn greatest_divisor(a: Int, b: Int) -> Int {
   if b == 0 { a } else { greatest_divisor(b, a % b) }
 }
 
-pub proof fn multiple_leaves_nothing(number: Int, times: Int, divisor: Int) {
-  require divisor > 0, number == times * divisor
-  claim number % divisor == 0
-}
-
 proof fn Ratio.keeps_sum(self, a: Int, b: Int, times: Int) {
   require @keeps_whole(a), @keeps_whole(b)
   claim @keeps_whole(a + times * b)
-
-  if @top > 0 and @bottom > 0 {
-    (new_a, new_b) = (a * @top / @bottom, b * @top / @bottom)
-    prove a * @top == new_a * @bottom and b * @top == new_b * @bottom
-    multiple_leaves_nothing((a + times * b) * @top, new_a + times * new_b, @bottom)
-  }
 }
 
 pub proof fn Ratio.ignores_sign(self, number: Int) {
   claim @keeps_whole(0) and @keeps_whole(-number) == @keeps_whole(number)
-
-  if @keeps_whole(number) { @keeps_sum(0, number, -1) }
-  if @keeps_whole(-number) { @keeps_sum(0, -number, -1) }
 }
 
 pub proof fn Ratio.keeps_greatest_divisor(self, a: Int, b: Int) {
@@ -88,15 +74,7 @@ pub proof fn ints_have_greatest_divisor(a: Int, b: Int) {
   require 0 <= a <= Int.max_value(), 0 <= b <= Int.max_value()
   claim a.gcd(b) == greatest_divisor(a, b)
 
-  if a > 0 or b > 0 {
-    (found, greatest) = (a.gcd(b), greatest_divisor(a, b))
-    Ratio { top: 1, bottom: found }.keeps_greatest_divisor(a, b)
-    Ratio { top: 1, bottom: greatest }.keeps_greatest_divisor(a, b)
-    prove greatest % found == 0
-    prove a % greatest == 0 and b % greatest == 0
-    prove greatest <= max(a, b)
-    prove found % greatest == 0
-  }
+  if a > 0 or b > 0 { one_over(a.gcd(b)).keeps_greatest_divisor(a, b) }
 }
 
 pub spec fn combination(a: Int, b: Int, weights: (Int, Int)) -> Int {
@@ -113,10 +91,6 @@ pub spec fn can_be_undone(upper: (Int, Int), lower: (Int, Int)) -> Bool {
 proof fn Ratio.keeps_combination(self, a: Int, b: Int, weights: (Int, Int)) {
   require @keeps_whole(a), @keeps_whole(b)
   claim @keeps_whole(a * weights.0 + b * weights.1)
-
-  @ignores_sign(0)
-  @keeps_sum(0, a, weights.0)
-  @keeps_sum(a * weights.0, b, weights.1)
 }
 
 pub proof fn combining_keeps_divisors(a: Int, b: Int, upper: (Int, Int), lower: (Int, Int)) {
@@ -129,7 +103,6 @@ pub proof fn combining_keeps_divisors(a: Int, b: Int, upper: (Int, Int), lower: 
   (c, d) = (a * upper.0 + b * upper.1, a * lower.0 + b * lower.1)
   prove every scale: Ratio { scale.keeps_whole(after) == scale.keeps_whole(before) } by {
     scale.keeps_greatest_divisor(a, b)
-    scale.keeps_greatest_divisor(combination(a, b, upper), combination(a, b, lower))
     scale.ignores_sign(a)
     scale.ignores_sign(b)
     scale.ignores_sign(c)
@@ -140,9 +113,6 @@ pub proof fn combining_keeps_divisors(a: Int, b: Int, upper: (Int, Int), lower: 
     }
 
     if scale.keeps_whole(after) {
-      determinant = upper.0 * lower.1 - upper.1 * lower.0
-      prove c * lower.1 + d * -upper.1 == a * determinant
-        and c * -lower.0 + d * upper.0 == b * determinant
       scale.keeps_combination(c, d, (lower.1, -upper.1))
       scale.keeps_combination(c, d, (-lower.0, upper.0))
     }
@@ -164,44 +134,25 @@ proof fn same_fractions_same_number(a: Int, b: Int) {
 pub proof fn Ratio.joins(self, next: Ratio, a: Int, b: Int, c: Int) {
   require @takes(a, b), next.takes(b, c)
   claim @times(next).takes(a, c)
-
-  prove a * @top * next.top == b * @bottom * next.top
-    and b * next.top * @bottom == c * next.bottom * @bottom
 }
 
 pub proof fn Ratio.goes_back(self, from: Int, to: Int) {
   require @takes(from, to)
   claim @inverse().takes(to, from) and @keeps_whole(from) and @inverse().keeps_whole(to)
   claim (from > 0) == (to > 0)
-
-  multiple_leaves_nothing(from * @top, to, @bottom)
-  multiple_leaves_nothing(to * @bottom, from, @top)
 }
 
 // Only 1 is whole and has a whole inverse.
 pub proof fn Ratio.is_one(self, from: Int, to: Int) {
   require @takes(from, to), @keeps_whole(1), @inverse().keeps_whole(1)
   claim from == to
-
-  prove @top == @bottom
 }
 
 pub proof fn Ratio.keeps_quotient(self, number: Int, common: Int, quotient: Int) {
   require one_over(common).takes(number, quotient)
   claim one_over(common).times(self).keeps_whole(number) == @keeps_whole(quotient)
 
-  if @top > 0 and @bottom > 0 {
-    prove number == quotient * common and common > 0
-    if (quotient * @top) % @bottom == 0 {
-      multiple_leaves_nothing(number * @top, quotient * @top / @bottom, common * @bottom)
-    }
-
-    if (number * @top) % (common * @bottom) == 0 {
-      times = number * @top / (common * @bottom)
-      prove quotient * @top * common == times * @bottom * common
-      multiple_leaves_nothing(quotient * @top, times, @bottom)
-    }
-  }
+  if @top > 0 and @bottom > 0 { prove number == quotient * common and common > 0 }
 }
 
 pub proof fn direction_has_one_reduced_form(a: Complex, b: Complex) {
@@ -209,10 +160,6 @@ pub proof fn direction_has_one_reduced_form(a: Complex, b: Complex) {
   claim a == b
 
   scale = Ratio { top: a.turn_to(b).x, bottom: a.squared_length() }
-  prove a.times(a.turn_to(b)) == b.scaled(a.squared_length())
-  prove scale.takes_point(a, b)
-  scale.goes_back(a.x, b.x)
-  scale.goes_back(a.y, b.y)
   scale.is_one(a.x, b.x)
   scale.is_one(a.y, b.y)
 }
@@ -226,7 +173,5 @@ pub proof fn Ratio.differs_from(self, other: Ratio, number: Int, ours: Int, thei
   claim if scale.keeps_whole(1) and scale.inverse().keeps_whole(1) { ours == theirs }
 
   @goes_back(number, ours)
-  @inverse().joins(other, ours, number, theirs)
   scale.goes_back(ours, theirs)
-  if scale.keeps_whole(1) and scale.inverse().keeps_whole(1) { scale.is_one(ours, theirs) }
 }

@@ -155,7 +155,6 @@ fn Turns.heading(self, edge: Vector) -> Vector {
     :any => Vector(1, 0)
   }
 
-  prove direction.value() == @direction(edge.value())
   direction.reduced()
 }
 

@@ -50,14 +50,6 @@ pub fn describe(shape: Shape) -> Description {
 
   var frames = List<Frame>()
   for at, frame in least.frames {
-    invariant every kept in frames {
-      any done in 0..at { least.frames[done] == kept and layouts[done] == layout }
-    }
-
-    invariant every done in 0..at {
-      if layouts[done] == layout { frames.has(least.frames[done]) }
-    }
-
     if layouts[at] == layout { frames.push(frame) }
   }
 
@@ -84,10 +76,10 @@ pub proof fn Description.follows_motion(
     @signature.survives(motion, shape, frame, target)
   }
 
+  // The motion can be undone, so neither signature is less than the other.
   motion.shape_goes_back(shape, target)
   @is_no_less(other, motion, shape, target)
   other.is_no_less(self, motion.undone(), target, shape)
-  prove @signature == other.signature
 }
 
 // If two shapes read alike, the motion between the frames that they're read from lands one on the
@@ -111,7 +103,6 @@ fn least_reading(outline: Ring) -> Reading {
   claim result.is_least_of_all(outline.corners)
 
   backward = outline.corners.reversed()
-  proof cycle.reversed_has_no_repeats(outline.corners)
   readings = [
     read_outline(outline.corners, is_mirrored: false),
     read_outline(outline.corners, is_mirrored: true),
@@ -131,17 +122,7 @@ fn least_of(readings: [Reading]) -> Reading {
 
   least = readings.min_by(reading => reading.steps[..]) else impossible()
   var frames = List<Frame>()
-  for at, reading in readings {
-    invariant every frame in frames {
-      any tie in readings { tie.steps == least.steps and tie.frames.has(frame) }
-    }
-
-    invariant every done in 0..at {
-      if readings[done].steps == least.steps {
-        every frame in readings[done].frames { frames.has(frame) }
-      }
-    }
-
+  for reading in readings {
     if reading.steps == least.steps { frames.extend(reading.frames) }
   }
 
@@ -154,7 +135,6 @@ fn read_outline(corners: [Vector], is_mirrored: Bool) -> Reading {
 
   edges = List.filled_by(corners.size, at => frame_at(corners, at, is_mirrored).edge())
   prove edges.map(edge => edge.value()) == edges_of(corners, is_mirrored)
-  proof cycle.differs_from_next(corners, 0)
   proof corners[0].equals_by_value(corners[1])
   steps = steps_along(edges)
   starts = cycle.least_starts(steps)
@@ -182,16 +162,6 @@ fn frames_at(corners: [Vector], starts: LeastStarts, is_mirrored: Bool) -> List<
 
   var frames = List<Frame>()
   for at in 0..corners.size {
-    invariant every frame in frames {
-      any start in 0..corners.size {
-        starts.has(start) and frame == frame_on(corners, start, is_mirrored)
-      }
-    }
-
-    invariant every start in 0..at {
-      if starts.has(start) { frames.has(frame_on(corners, start, is_mirrored)) }
-    }
-
     is_least = at >= starts.first and (at - starts.first) % starts.period == 0
     if is_least { frames.push_unique(frame_at(corners, at, is_mirrored)) }
   }
@@ -275,7 +245,6 @@ fn common_factor(edge_length: Whole, holes: [List<Vector>]) -> Whole {
 
   var common = copy edge_length
   for at, corners in holes {
-    invariant common.value() > 0
     invariant every scale: Ratio {
       scale.keeps_whole(common.value()) == stay_whole(edge_length.value(), holes[..at], scale)
     }
@@ -283,7 +252,6 @@ fn common_factor(edge_length: Whole, holes: [List<Vector>]) -> Whole {
     common = shared_with(corners, common)
   }
 
-  prove one_over(common.value()).keeps_whole(common.value())
   common
 }
 
@@ -298,13 +266,8 @@ fn shared_with(corners: [Vector], factor: Whole) -> Whole {
   }
 
   var common = copy factor
-  for at, corner in corners {
+  for corner in corners {
     invariant common.value() > 0
-    invariant every scale: Ratio {
-      scale.keeps_whole(common.value())
-        == (scale.keeps_whole(factor.value())
-          and every done in 0..at { scale.keeps_on_grid(corners[done].value()) })
-    }
 
     common = common.gcd(corner.x).gcd(corner.y)
   }
@@ -319,7 +282,6 @@ fn shrunk(corners: [Vector], factor: Whole) -> List<Vector> {
 
   reduced = corners.map(corner => corner.without_factor(factor))
   standard = in_standard_order(reduced)
-  proof shrinking_divides(factor.value())
   proof shrinking(factor.value()).lands_on_any_walk(corners, reduced, standard)
   standard
 }

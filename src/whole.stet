@@ -143,8 +143,6 @@ pub fn Whole.gcd(self, other: Whole) -> Whole {
   } by {
     prove result.value() == greatest_divisor(a, b)
     scale.keeps_greatest_divisor(a, b)
-    scale.ignores_sign(@value())
-    scale.ignores_sign(other.value())
   }
 
   claim one_over(result.value()).keeps_whole(@value())

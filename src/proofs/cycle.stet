@@ -89,7 +89,6 @@ proof fn least_starts_repeat<T: Exact + Ordered>(items: [T], best: Int, rival: I
     }
 
     least_starts_repeat(items, best, rival, start - period)
-    prove (start - period - best) % period == (start - best) % period
   }
 }
 
@@ -116,7 +115,6 @@ proof fn least_starts_are_found<T: Exact + Ordered>(
 
   least = first_least_start(items, items.size)
   prove is_least_start(items, least)
-  if rival < items.size { least_starts_repeat(items, best, rival, least) }
 }
 
 pub proof fn neighbors_ignore_start<T: Exact>(items: [T], start: Int) {
@@ -137,25 +135,9 @@ pub proof fn readings_are_walks<T: Exact>(items: [T]) {
   }
 }
 
-pub proof fn differs_from_next<T: Exact>(items: [T], at: Int) {
-  require has_no_repeats(items), 0 <= at < items.size
-  claim not identical(items[at], items[next_position(at, items.size)])
-}
-
 pub proof fn walk_has_no_repeats<T: Exact>(walk: [T], items: [T]) {
   require is_walk_of(walk, items), has_no_repeats(items)
   claim has_no_repeats(walk)
-
-  prove every route: Route {
-    if identical(walk, walked(items, route)) { has_no_repeats(walk) }
-  } by {
-    prove every at in 0..walk.size {
-      not identical(walk[at], walk[next_position(at, walk.size)])
-    } by {
-      differs_from_next(items, route.position(at, walk.size))
-      differs_from_next(items, route.position(next_position(at, walk.size), walk.size))
-    }
-  }
 }
 
 // The one route that does what this one and then the other do.
@@ -184,11 +166,6 @@ pub proof fn routes_join<T: Exact>(items: [T], first: Route, second: Route) {
 
 pub proof fn route_is_undone<T: Exact>(items: [T], route: Route) {
   claim identical(walked(walked(items, route), route.undone(items.size)), items)
-
-  size = items.size
-  prove every step in 0..size {
-    route.position(route.undone(size).position(step, size), size) == step
-  }
 }
 
 pub proof fn walks_back<T: Exact>(walk: [T], items: [T]) {
@@ -215,14 +192,6 @@ pub proof fn walks_join<T: Exact>(outer: [T], inner: [T], items: [T]) {
   }
 }
 
-pub proof fn walk_has_no_others<T: Exact>(walk: [T], items: [T]) {
-  require is_walk_of(walk, items)
-  claim walk.size == items.size
-  claim every met in walk {
-    any item in items { identical(met, item) }
-  }
-}
-
 pub proof fn order_carries_over<T: Exact + Ordered>(a: [T], b: [T], c: [T]) {
   require a <= b, b <= c
   claim a <= c
@@ -233,20 +202,7 @@ pub proof fn lists_are_ordered<T: Exact + Ordered>(a: [T], b: [T], c: [T]) {
   claim not (a < b and b < a)
 }
 
-pub proof fn is_its_own_walk<T: Exact>(items: [T]) {
-  claim is_walk_of(items, items)
-
-  prove identical(items, walked(items, Route { start: 0, is_backward: false }))
-}
-
-pub proof fn reversed_has_no_repeats<T: Exact>(items: [T]) {
-  require has_no_repeats(items)
-  claim has_no_repeats(items.reversed())
-
-  prove identical(items.reversed(), walked(items, Route { start: 0, is_backward: true }))
-
-  walk_has_no_repeats(items.reversed(), items)
-}
+pub proof fn is_its_own_walk<T: Exact>(items: [T]) { claim is_walk_of(items, items) }
 
 pub proof fn other_start_reads_no_less<T: Exact + Ordered>(items: [T], least: Int, start: Int) {
   require is_least_start(items, least), 0 <= start < items.size

@@ -63,12 +63,6 @@ spec fn shrinking(divisor: Int) -> Similarity {
   Similarity { flips: false, factor: Complex { x: 1, y: 0 }, shift: origin(), divisor }
 }
 
-proof fn shrinking_divides(divisor: Int) {
-  claim every from: Complex, to: Complex {
-    shrinking(divisor).takes(from, to) == (divisor > 0 and from == to.scaled(divisor))
-  }
-}
-
 proof fn HoleLayout.is_a_view(
   self,
   shape: Shape,
@@ -89,7 +83,6 @@ proof fn HoleLayout.is_a_view(
   (first, second, holes) = (measuring(frame), shrinking(common), shape.hole_corners())
   prove every at in 0..holes.size { first.then(second).takes_ring(holes[at], reduced[at]) } by {
     cycle.is_its_own_walk(measured[at])
-    first.lands_on_any_walk(holes[at], measured[at], measured[at])
     first.rings_join(second, holes[at], measured[at], reduced[at])
   }
 
@@ -106,19 +99,8 @@ proof fn edge_is_laid_flat(frame: Frame, common: Int, end: Complex) {
   spec view = measuring(frame).then(shrinking(common))
   claim view.takes(frame.start.value(), origin()) and view.takes(frame.end.value(), end)
 
-  measuring_is_a_turn(frame)
   measured_end = Complex { x: frame.way().squared_length(), y: 0 }
-  measuring(frame).points_join(shrinking(common), frame.start.value(), origin(), origin())
   measuring(frame).points_join(shrinking(common), frame.end.value(), measured_end, end)
-}
-
-proof fn grid_is_finer(from: Complex, to: Complex, common: Int, scale: Ratio) {
-  claim if shrinking(common).takes(from, to) and scale.keeps_on_grid(to) {
-    one_over(common).times(scale).keeps_on_grid(from)
-  } by {
-    scale.keeps_quotient(from.x, common, to.x)
-    scale.keeps_quotient(from.y, common, to.y)
-  }
 }
 
 proof fn HoleLayout.has_no_factor_left(
@@ -140,14 +122,11 @@ proof fn HoleLayout.has_no_factor_left(
     if stay_whole(@edge_length.value(), @holes, scale) { scale.keeps_whole(1) }
   } by {
     finer = one_over(common).times(scale)
-    scale.keeps_quotient(edge_length, common, @edge_length.value())
     prove stay_whole(edge_length, measured, finer) by {
       prove every from: Complex, to: Complex {
         if shrinking(common).takes(from, to) and scale.keeps_on_grid(to) {
           finer.keeps_on_grid(from)
         }
-      } by {
-        grid_is_finer(from, to, common, scale)
       }
 
       corners_stay_whole(shrinking(common), measured, @holes, finer)
@@ -155,8 +134,6 @@ proof fn HoleLayout.has_no_factor_left(
 
     scale.keeps_quotient(common, common, 1)
   }
-
-  prove has_every_factor(1, @edge_length.value(), @holes)
 }
 
 proof fn corners_stay_whole(
@@ -177,7 +154,6 @@ proof fn corners_stay_whole(
   claim every hole in from {
     every corner in hole { scale.keeps_on_grid(corner.value()) }
   } by {
-    motion.every_hole_lands(from, to)
     prove every landed in to {
       if motion.takes_ring(hole, landed) { scale.keeps_on_grid(corner.value()) }
     } by {
@@ -204,12 +180,9 @@ proof fn HoleLayout.divides(
   stretch = ours.undone().then(theirs)
   scale = Ratio { top: other.edge_length.value(), bottom: @edge_length.value() }
   ours.points_fork(theirs, frame.start.value(), origin(), origin())
-  ours.points_fork(theirs, frame.end.value(), @edge_end(), other.edge_end())
   ours.holes_fork(theirs, shape.hole_corners(), @holes, other.holes)
   stretching_stays_on_grid(stretch, scale)
   corners_stay_whole(stretch, @holes, other.holes, scale)
-  prove stay_whole(@edge_length.value(), @holes, scale)
-  prove scale.keeps_whole(1)
 }
 
 proof fn stretching_stays_on_grid(stretch: Similarity, scale: Ratio) {
@@ -223,8 +196,6 @@ proof fn stretching_stays_on_grid(stretch: Similarity, scale: Ratio) {
     if stretch.takes(from, to) { scale.keeps_on_grid(from) }
   } by {
     stretch.keeps_triangle((origin(), end), (origin(), new_end), from, to)
-    scale.goes_back(from.x, to.x)
-    scale.goes_back(from.y, to.y)
   }
 }
 
@@ -232,14 +203,12 @@ proof fn HoleLayout.is_unique(self, other: HoleLayout, shape: Shape, frame: Fram
   require @shows(shape, frame), other.shows(shape, frame)
   claim self == other
 
-  prove @is_in_standard_form() and other.is_in_standard_form()
   prove every ours: Similarity, theirs: Similarity {
     if @is_seen_by(ours, shape, frame) and other.is_seen_by(theirs, shape, frame) { self == other }
   } by {
     @divides(other, ours, theirs, shape, frame)
     other.divides(self, theirs, ours, shape, frame)
     @edge_length.equals_by_value(other.edge_length)
-    ours.moves_edge(frame.start.value(), frame.end.value(), origin(), @edge_end())
     ours.edge_settles_it(theirs, (frame.start.value(), frame.end.value()), (origin(), @edge_end()))
     ours.holes_land_alike(theirs, shape.hole_corners(), @holes)
     theirs.holes_land_once(shape.hole_corners(), @holes, other.holes)
@@ -262,8 +231,6 @@ proof fn HoleLayout.survives(
   prove every view: Similarity {
     if @is_seen_by(view, shape, frame) { @is_seen_by(motion.undone().then(view), target, goal) }
   } by {
-    motion.points_fork(view, frame.start.value(), goal.start.value(), origin())
-    motion.points_fork(view, frame.end.value(), goal.end.value(), @edge_end())
     motion.holes_fork(view, shape.hole_corners(), target.hole_corners(), @holes)
   }
 }
@@ -290,10 +257,8 @@ proof fn HoleLayout.makes_holes_land(
     }
   } by {
     theirs.point_goes_back(new_edge.0, origin())
-    theirs.point_goes_back(new_edge.1, @edge_end())
     theirs.holes_go_back(target.hole_corners(), @holes)
     ours.points_join(theirs.undone(), edge.0, origin(), new_edge.0)
-    ours.points_join(theirs.undone(), edge.1, @edge_end(), new_edge.1)
     ours.holes_join(theirs.undone(), shape.hole_corners(), @holes, target.hole_corners())
     ours.then(theirs.undone()).edge_settles_it(motion, edge, new_edge)
     ours.then(theirs.undone()).holes_land_alike(motion, shape.hole_corners(), target.hole_corners())

@@ -71,7 +71,6 @@ proof fn PieceKey.is_no_less(
       }
     } by {
       rules.stance_tells(motion, frame, goal, @stance, stance)
-      frame.goes_back(goal, motion)
       rules.stance_tells(motion.undone(), goal, frame, stance, @stance)
     }
   }
@@ -88,7 +87,6 @@ proof fn matches_share_keys(shapes: [Shape], keys: [PieceKey], rules: Rules) {
       if rules.permits(motion) and motion.takes_shape(shapes[a], shapes[b]) { keys[a] == keys[b] }
     } by {
       keys[a].is_no_less(keys[b], motion, shapes[a], shapes[b], rules)
-      motion.shape_goes_back(shapes[a], shapes[b])
       keys[b].is_no_less(keys[a], motion.undone(), shapes[b], shapes[a], rules)
     }
   }
@@ -113,7 +111,6 @@ proof fn no_symmetry_is_missed(
       any listed in motions { listed.value().moves_like(motion) }
     }
   } by {
-    motion.shape_goes_back(shape, shape)
     description.follows_motion(description, motion.undone(), shape, shape)
     prove motion.divisor > 0 by {
       motion.every_corner_lands(shape.outline.corners, shape.outline.corners)
@@ -132,7 +129,6 @@ proof fn no_symmetry_is_missed(
       (edge, new_edge) =
         ((frame.start.value(), frame.end.value()), (goal.start.value(), goal.end.value()))
       motion.point_comes_back(edge.0, new_edge.0)
-      motion.point_comes_back(edge.1, new_edge.1)
       listed.value().edge_settles_it(motion, edge, new_edge)
     }
   }

@@ -115,10 +115,6 @@ proof fn start_reads(corners: [Vector], is_mirrored: Bool, steps: [Step], start:
   }
 
   steps_ignore_start(corners, is_mirrored, steps, start)
-  cycle.differs_from_next(corners, start)
-  prove walk.size >= 2
-    and walk[0] == corners[start]
-    and walk[1] == corners[next_position(start, corners.size)]
   walk[0].equals_by_value(walk[1])
 }
 
@@ -138,7 +134,6 @@ proof fn Reading.has_every_least_start(
     are_frames_at(@frames, corners, starts, is_mirrored)
   claim @is_least_for(corners, is_mirrored)
 
-  prove @frames.has(frame_on(corners, starts.first, is_mirrored))
   prove every start in 0..corners.size {
     if starts.has(start) {
       reads_from_some_start(corners, frame_on(corners, start, is_mirrored), @steps)
@@ -156,7 +151,6 @@ proof fn Reading.has_every_least_start(
     }
   } by {
     start_reads(corners, is_mirrored, steps, start)
-    cycle.other_start_reads_no_less(steps, starts.first, start)
   }
 }
 
@@ -170,13 +164,6 @@ proof fn routes_are_starts(corners: [Vector], frame: Frame, steps: [Step]) {
     if walk_reads(walked(corners, route), frame, steps) {
       reads_from_some_start(corners, frame, steps)
         or reads_from_some_start(corners.reversed(), frame, steps)
-    }
-  } by {
-    start = if 0 <= route.start < corners.size { route.start } else { 0 }
-    if route.is_backward {
-      prove walked(corners, route) == read_from(corners.reversed(), start)
-    } else {
-      prove walked(corners, route) == read_from(corners, start)
     }
   }
 
@@ -197,18 +184,16 @@ proof fn Reading.covers_every_route(self, corners: [Vector], readings: [Reading]
   require readings[3].is_least_for(corners.reversed(), true)
   claim @is_least_of_all(corners)
 
-  prove every at in 0..4 { readings[at].frames.size > 0 } by { cases at }
+  prove every at in 0..4 { readings[at].frames.size > 0 }
   prove every at in 0..4 {
     every frame in readings[at].frames { outline_reads(corners, frame, readings[at].steps) }
   } by {
     routes_are_starts(corners, frame, readings[at].steps)
-    cases at
   }
 
   prove every frame: Frame, steps: List<Step> {
     if outline_reads(corners, frame, steps) { @accounts_for(frame, steps) }
   } by {
-    routes_are_starts(corners, frame, steps)
     at = (if reads_from_some_start(corners, frame, steps) { 0 } else { 2 })
       + (if frame.is_mirrored { 1 } else { 0 })
     prove readings[at].accounts_for(frame, steps)
@@ -263,7 +248,6 @@ proof fn Signature.survives(self, motion: Similarity, shape: Shape, frame: Frame
   } by {
     walk = walked(to, other)
     landed = Frame { start: walk[0], end: walk[1], is_mirrored: frame.is_mirrored != motion.flips }
-    prove frame.lands_on(landed, motion)
     steps_survive(motion, walked(from, route), walk, landed.is_mirrored, @steps)
     motion.moves_edge(
       frame.start.value(),
@@ -271,9 +255,7 @@ proof fn Signature.survives(self, motion: Similarity, shape: Shape, frame: Frame
       landed.start.value(),
       landed.end.value(),
     )
-    prove walk_reads(walk, landed, @steps)
     @layout.survives(motion, shape, frame, target, landed)
-    prove @is_read_from(target, landed)
   }
 
   prove every route: Route {
@@ -319,8 +301,6 @@ proof fn outlines_land(
     }
   } by {
     (walk, new_walk) = (walked(from, route), walked(to, other))
-    cycle.walk_has_no_repeats(walk, from)
-    prove walk.size == new_walk.size
     prove every at in 0..walk.size { motion.takes(walk[at].value(), new_walk[at].value()) } by {
       walks_keep_together(motion, walk, new_walk, goal.is_mirrored, steps, max(at, 1))
     }

@@ -13,13 +13,6 @@ spec fn multiplies(motion: Motion, from: (Int, Int), to: (Int, Int)) -> Bool {
 proof fn length_is_kept(motion: Motion, from: (Int, Int), to: (Int, Int)) {
   require multiplies(motion, from, to), motion.keeps_size()
   claim to.0 * to.0 + to.1 * to.1 == from.0 * from.0 + from.1 * from.1
-
-  (cosine, sine, divisor) =
-    (motion.factor.x.value(), motion.factor.y.value(), motion.divisor.value())
-  prove (to.0 * divisor) * (to.0 * divisor) + (to.1 * divisor) * (to.1 * divisor)
-    == (cosine * cosine + sine * sine) * (from.0 * from.0 + from.1 * from.1)
-  prove (divisor * divisor) * (to.0 * to.0 + to.1 * to.1)
-    == (divisor * divisor) * (from.0 * from.0 + from.1 * from.1)
 }
 
 proof fn area_keeps_its_sign(
@@ -36,7 +29,6 @@ proof fn area_keeps_its_sign(
     (motion.factor.x.value(), motion.factor.y.value(), motion.divisor.value())
   prove (c.0 * divisor) * (d.1 * divisor) - (c.1 * divisor) * (d.0 * divisor)
     == (cosine * cosine + sine * sine) * (a.0 * b.1 - a.1 * b.0)
-  prove cosine * cosine + sine * sine > 0 and divisor * divisor > 0
 }
 
 spec fn Turns.direction(self, edge: Complex) -> Complex {
@@ -64,9 +56,6 @@ pub spec fn Rules.has_stance(self, frame: Frame, stance: Stance) -> Bool {
 proof fn Turns.direction_is_not_zero(self, edge: Complex) {
   require not edge.is_zero()
   claim not @direction(edge).is_zero()
-
-  complex.product_is_not_zero(edge, edge)
-  complex.product_is_not_zero(squared(edge), squared(edge))
 }
 
 proof fn size_tells(turn: Complex, divisor: Int, from: Complex, to: Complex) {
@@ -74,9 +63,7 @@ proof fn size_tells(turn: Complex, divisor: Int, from: Complex, to: Complex) {
   claim (from.squared_length() == to.squared_length())
     == (turn.squared_length() == divisor * divisor)
 
-  complex.lengths_multiply(turn, from)
   prove to.squared_length() * (divisor * divisor) == turn.squared_length() * from.squared_length()
-  prove divisor * divisor > 0 and from.squared_length() > 0
 }
 
 proof fn Turns.directions_multiply(self, a: Complex, b: Complex) {
@@ -101,8 +88,6 @@ proof fn Turns.hides(self, turn: Complex) {
   claim (@direction(turn).y == 0 and @direction(turn).x > 0) == @permits(turn)
 
   doubling_hides_half_turns(turn)
-  complex.product_is_not_zero(turn, turn)
-  doubling_hides_half_turns(squared(turn))
 }
 
 proof fn doubling_hides_half_turns(turn: Complex) {
@@ -123,14 +108,10 @@ proof fn Turns.heading_tells(
   claim (headings.0 == headings.1) == @permits(turn)
 
   (from, to, scale) = (@direction(edges.0), @direction(edges.1), Complex { x: divisor, y: 0 })
-  complex.pointing_is_mutual(headings.0, from)
-  complex.pointing_is_mutual(headings.1, to)
   prove from.points_like(to) == @permits(turn) by {
     @directions_multiply(turn, edges.0)
     @directions_multiply(scale, edges.1)
-    prove scale.times(edges.1) == turn.times(edges.0)
     @hides(turn)
-    @hides(scale)
     complex.turn_keeps_direction(from, @direction(turn))
     complex.turn_keeps_direction(to, @direction(scale))
     complex.point_like_the_same(to, @direction(scale).times(to), from)
@@ -138,7 +119,6 @@ proof fn Turns.heading_tells(
 
   complex.point_like_the_same(headings.0, from, headings.1)
   complex.point_like_the_same(headings.1, to, from)
-  complex.points_like_itself(headings.0)
   if headings.0.points_like(headings.1) {
     ratio.direction_has_one_reduced_form(headings.0, headings.1)
   }

@@ -127,7 +127,6 @@ proof fn only_corners_count(a: [Vector], b: [Vector]) {
   if Ring.through(a) is some(our_ring) and Ring.through(b) is some(their_ring) {
     cycle.walks_join(our_ring.corners, ours, theirs)
     cycle.walks_back(their_ring.corners, theirs)
-    cycle.walks_join(our_ring.corners, theirs, their_ring.corners)
     standard_order_is_unique(our_ring.corners, their_ring.corners)
   }
 }
@@ -156,11 +155,7 @@ proof fn repeats_are_dropped(points: [Vector], count: Int) {
     kept[0] == points[0] and kept[kept.size - 1] != next
   }
 
-  if count > 0 {
-    repeats_are_dropped(points, count - 1)
-    earlier = unrepeated(neighborhoods(points)[..count - 1])
-    prove kept == if points[count - 1] == next { earlier } else { earlier + [points[count - 1]] }
-  }
+  if count > 0 { repeats_are_dropped(points, count - 1) }
 }
 
 // Between two bends, the line keeps its direction.
@@ -188,20 +183,14 @@ proof fn line_runs_straight(points: [Vector], count: Int) {
       (points[if count > 1 { count - 2 } else { points.size - 1 }], points[count - 1])
     prove kept == if lies_between(before, point, next) { earlier } else { earlier + [point] }
     if lies_between(before, point, next) {
-      complex.pointing_is_mutual(way(before, point), heading)
       complex.point_like_the_same(way(before, point), heading, first_heading)
       if count > 1 {
         from = earlier.last() else points[0]
-        complex.pointing_carries_over(way(from, point), way(before, point), heading)
         complex.sum_points_like_both(way(from, point), heading)
       }
     } else {
-      cycle.differs_from_next(points, count - 1)
       point.equals_by_value(next)
       complex.points_like_itself(heading)
-      if earlier.is_empty() and count > 1 {
-        complex.pointing_carries_over(way(points[0], point), way(before, point), first_heading)
-      }
     }
   }
 }
@@ -221,10 +210,7 @@ proof fn corners_are_apart(drawn: [Vector]) {
     if corners[0] != points[0] {
       complex.point_like_the_same(arriving, heading, leaving)
       complex.sum_points_like_both(leaving, arriving)
-      complex.pointing_is_mutual(leaving.plus(arriving), leaving)
     }
-
-    prove corners[0] != corners[corners.size - 1]
   }
 }
 
@@ -246,18 +232,9 @@ proof fn first_edge_tells(corners: [Vector]) {
       is_flat(corners[0].value(), corners[1].value(), corner.value())
     })
 
-  if corners.size < 3 {
-    prove every a in corners {
-      every b in corners {
-        every c in corners { is_flat(a.value(), b.value(), c.value()) }
-      }
-    } by {
-      prove a == b or b == c or a == c
-    }
-  } else if every corner in corners {
+  if corners.size >= 3 and every corner in corners {
     is_flat(corners[0].value(), corners[1].value(), corner.value())
   } {
-    cycle.differs_from_next(corners, 0)
     corners[0].equals_by_value(corners[1])
     prove every a in corners {
       every b in corners {
@@ -274,8 +251,6 @@ proof fn walk_is_as_flat(walk: [Vector], corners: [Vector]) {
   claim are_in_line(walk) == are_in_line(corners)
 
   cycle.walks_back(walk, corners)
-  prove if are_in_line(corners) { are_in_line(walk) } by { cycle.walk_has_no_others(walk, corners) }
-  prove if are_in_line(walk) { are_in_line(corners) } by { cycle.walk_has_no_others(corners, walk) }
 }
 
 spec fn seen_backward(around: [(Vector, Vector, Vector)]) -> [(Vector, Vector, Vector)] {
@@ -345,7 +320,6 @@ proof fn corners_ignore_direction(points: [Vector]) {
   }
 
   prove real_corners(starts.reversed()) == real_corners(starts).reversed() by {
-    neighbors_backward(starts)
     kept_backward(neighborhoods(starts))
   }
 
@@ -395,25 +369,11 @@ proof fn point_on_last_edge_is_dropped(points: [Vector], extra: Vector) {
   require points.size > 0, lies_between(points[points.size - 1], extra, points[0])
   claim real_corners(distinct_points(points + [extra])) == real_corners(distinct_points(points))
 
-  (arriving, leaving) = (way(points[points.size - 1], extra), way(extra, points[0]))
-  complex.sum_points_like_both(arriving, leaving)
-  complex.pointing_is_mutual(arriving, leaving)
-  complex.pointing_is_mutual(arriving.plus(leaving), leaving)
   new_last_point_is_kept(points, extra)
   prove distinct_points(points)[0] == points[0] by { repeats_are_dropped(points, points.size) }
   straight_last_point_is_dropped(distinct_points(points), extra)
 }
 
-pub proof fn Shape.holes_are_standard(self) {
-  claim is_in_order(@hole_corners()) and every hole in @hole_corners() { is_standard(hole) }
-}
-
 proof fn holes_can_be_sorted(holes: [List<Vector>]) {
   claim is_strict_weak_order(holes, (a, b) => a < b)
-
-  prove every a: List<Vector>, b: List<Vector>, c: List<Vector> {
-    (not a < c or a < b or b < c) and not (a < b and b < a)
-  } by {
-    cycle.lists_are_ordered(a, b, c)
-  }
 }

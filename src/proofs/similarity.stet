@@ -37,12 +37,10 @@ pub proof fn Similarity.points_join(self, next: Similarity, a: Complex, b: Compl
   require @takes(a, b), next.takes(b, c)
   claim @then(next).takes(a, c)
 
-  complex.product_is_not_zero(next.factor, @factor.conjugate_if(next.flips))
   prove @then(next).divisor > 0 and not @then(next).factor.is_zero()
   prove @then(next).numerator(a)
     == next.factor.times(@numerator(a).flipped_if(next.flips)).plus(next.shift.scaled(@divisor))
   prove @numerator(a) == b.scaled(@divisor) and next.numerator(b) == c.scaled(next.divisor)
-  prove @then(next).numerator(a) == next.numerator(b).scaled(@divisor)
 }
 
 pub proof fn Similarity.point_goes_back(self, from: Complex, to: Complex) {
@@ -52,9 +50,6 @@ pub proof fn Similarity.point_goes_back(self, from: Complex, to: Complex) {
   back = @factor.conjugate_if(not @flips)
   prove @undone().divisor > 0 and not @undone().factor.is_zero()
   prove @undone().numerator(to) == back.times(to.scaled(@divisor).minus(@shift).flipped_if(@flips))
-  prove to.scaled(@divisor).minus(@shift) == @factor.times(from.flipped_if(@flips))
-  prove back.times(@factor.times(from.flipped_if(@flips)).flipped_if(@flips))
-    == from.scaled(@factor.squared_length())
 }
 
 pub proof fn Similarity.point_comes_back(self, from: Complex, to: Complex) {
@@ -74,10 +69,6 @@ pub proof fn Similarity.moves_edge(self, a: Complex, b: Complex, new_a: Complex,
   claim @divisor > 0 and not @factor.is_zero()
   claim new_b.minus(new_a).scaled(@divisor) == @factor.times(b.minus(a).flipped_if(@flips))
   claim (a == b) == (new_a == new_b)
-
-  if a != b {
-    complex.product_is_not_zero(@factor, b.minus(a).flipped_if(@flips))
-  }
 }
 
 // Once an edge has landed, a point lands where it makes the same triangle with that edge.
@@ -95,7 +86,6 @@ pub proof fn Similarity.keeps_triangle(
 
   @moves_edge(edge.0, edge.1, new_edge.0, new_edge.1)
   (side, new_side) = (from.minus(edge.0).flipped_if(@flips), to.minus(new_edge.0))
-  prove @takes(from, to) == (new_side.scaled(@divisor) == @factor.times(side))
   complex.same_quotient(
     @factor,
     @divisor,
@@ -155,8 +145,6 @@ pub proof fn Similarity.walks_make_ring_land(
   back = other.undone(to.size)
   cycle.route_is_undone(to, other)
   cycle.routes_join(from, route, back)
-  @walks_alike(walked(from, route), walked(to, other), back)
-  prove @takes_in_order(walked(from, route.then(back, from.size)), to)
 }
 
 pub proof fn Similarity.rings_join(self, next: Similarity, a: [Vector], b: [Vector], c: [Vector]) {
@@ -168,14 +156,11 @@ pub proof fn Similarity.rings_join(self, next: Similarity, a: [Vector], b: [Vect
       @then(next).takes_ring(a, c)
     }
   } by {
-    @walks_alike(walked(a, first), b, second)
     cycle.routes_join(a, first, second)
     walk = walked(a, first.then(second, a.size))
     prove every at in 0..c.size { @then(next).takes(walk[at].value(), c[at].value()) } by {
       @points_join(next, walk[at].value(), walked(b, second)[at].value(), c[at].value())
     }
-
-    prove @then(next).takes_in_order(walk, c)
   }
 }
 
@@ -232,8 +217,6 @@ pub proof fn Similarity.holes_land_in_this_order(
 ) {
   require @takes_each(from, order), is_permutation(order, to)
   claim @takes_holes(from, to)
-
-  prove @pairs_holes(from, to, Order<List<Vector>> { items: order })
 }
 
 // Shuffles the items' partners as the items were shuffled.
@@ -312,8 +295,6 @@ pub proof fn Similarity.holes_land_once(
     prove every at in 0..from.size { first.items[at] == second.items[at] } by {
       @ring_lands_once(from[at], first.items[at], second.items[at])
     }
-
-    prove first.items == second.items
   }
 
   shape.sorted_order_is_unique(to, other)
@@ -331,14 +312,7 @@ pub proof fn Similarity.holes_land_alike(
   prove every order: Order<List<Vector>> {
     if @pairs_holes(from, to, order) { other.pairs_holes(from, to, order) }
   } by {
-    prove every at in 0..from.size { other.takes_ring(from[at], order.items[at]) } by {
-      prove @takes_ring(from[at], order.items[at])
-      prove every route: Route {
-        if @takes_in_order(walked(from[at], route), order.items[at]) {
-          other.takes_in_order(walked(from[at], route), order.items[at])
-        }
-      }
-    }
+    prove every at in 0..from.size { other.takes_ring(from[at], order.items[at]) }
   }
 }
 
@@ -349,15 +323,7 @@ pub proof fn Similarity.every_corner_lands(self, from: [Vector], to: [Vector]) {
   }
 
   stay = Route { start: 0, is_backward: false }
-  prove walked(from, stay) == from
   @walk_lands(from, to, stay)
-}
-
-pub proof fn Similarity.every_hole_lands(self, from: [List<Vector>], to: [List<Vector>]) {
-  require @takes_holes(from, to)
-  claim every hole in from {
-    any landed in to { @takes_ring(hole, landed) }
-  }
 }
 
 pub proof fn Similarity.common_factor_cancels(self, reduced: Similarity, common: Int) {
@@ -378,17 +344,11 @@ pub proof fn Similarity.edge_lands(self, a: Complex, b: Complex, new_a: Complex,
   require @divisor > 0, not @factor.is_zero(), @numerator(a) == new_a.scaled(@divisor)
   require @factor.times(b.minus(a).flipped_if(@flips)) == new_b.minus(new_a).scaled(@divisor)
   claim @takes(a, new_a) and @takes(b, new_b)
-
-  prove @numerator(b) == @numerator(a).plus(@factor.times(b.minus(a).flipped_if(@flips)))
 }
 
 pub proof fn Similarity.lands_on_any_walk(self, from: [Vector], to: [Vector], walk: [Vector]) {
   require @takes_in_order(from, to), is_walk_of(walk, to)
   claim @takes_ring(from, walk)
-
-  prove every route: Route { @takes_in_order(walked(from, route), walked(to, route)) } by {
-    @walks_alike(from, to, route)
-  }
 }
 
 // If two similarities start from the same thing, going back by one and on by the other links their

@@ -81,25 +81,13 @@ proof fn factor_is_taken_out(edges: [Complex], exact: [Step], common: Int, reduc
 
   claim are_steps_of(reduced, edges)
 
-  prove exact[0].is_multiple_of(reduced[0], common)
-  prove describe_edges(reduced, edges, one_over(common))
   prove every scale: Ratio {
     if every step in reduced { step.stays_whole(scale) } { scale.keeps_whole(1) }
   } by {
-    prove every at in 0..exact.size { exact[at].stays_whole(one_over(common).times(scale)) } by {
-      scale.keeps_quotient(
-        exact[at].squared_length.value(),
-        common,
-        reduced[at].squared_length.value(),
-      )
-      scale.keeps_quotient(exact[at].turn.x.value(), common, reduced[at].turn.x.value())
-      scale.keeps_quotient(exact[at].turn.y.value(), common, reduced[at].turn.y.value())
-    }
+    prove every at in 0..exact.size { exact[at].stays_whole(one_over(common).times(scale)) }
 
     scale.keeps_quotient(common, common, 1)
   }
-
-  prove share_no_factor(reduced)
 }
 
 proof fn steps_ignore_start(walk: [Vector], is_mirrored: Bool, steps: [Step], start: Int) {
@@ -109,29 +97,15 @@ proof fn steps_ignore_start(walk: [Vector], is_mirrored: Bool, steps: [Step], st
   (route, size) = (Route { start, is_backward: false }, walk.size)
   (edges, new_edges) = (edges_of(walk, is_mirrored), edges_of(walked(walk, route), is_mirrored))
   new_steps = walked(steps, route)
-  prove every at in 0..size { new_edges[at] == edges[route.position(at, size)] } by {
-    prove route.position(next_position(at, size), size)
-      == next_position(route.position(at, size), size)
-  }
+  prove every at in 0..size { new_edges[at] == edges[route.position(at, size)] }
 
   prove every scale: Ratio {
     if describe_edges(steps, edges, scale) { describe_edges(new_steps, new_edges, scale) }
   } by {
     prove every at in 0..size {
       new_steps[at].describes(new_edges[at], new_edges[next_position(at, size)], scale)
-    } by {
-      prove route.position(next_position(at, size), size)
-        == next_position(route.position(at, size), size)
     }
   }
-
-  prove share_no_factor(new_steps) by {
-    cycle.walks_back(new_steps, steps)
-    cycle.walk_has_no_others(steps, new_steps)
-  }
-
-  prove are_steps_of(new_steps, new_edges)
-  prove new_steps == read_from(steps, start) and walked(walk, route) == read_from(walk, start)
 }
 
 proof fn Step.rescales(
@@ -178,7 +152,6 @@ proof fn steps_are_unique(edges: [Complex], a: [Step], b: [Step]) {
     }
 
     prove share_no_factor(a) and share_no_factor(b)
-    prove is_one
   }
 }
 
@@ -243,11 +216,8 @@ proof fn Step.survives(
   spec back = Ratio { top: divisor * divisor, bottom: turn.squared_length() }
   claim @describes(to.0, to.1, back.times(scale))
 
-  turn_is_scaled(from, to, turn, divisor)
   turn_is_scaled((from.0, from.0), (to.0, to.0), turn, divisor)
   back.joins(scale, to.0.squared_length(), from.0.squared_length(), @squared_length.value())
-  back.joins(scale, to.0.turn_to(to.1).x, from.0.turn_to(from.1).x, @turn.x.value())
-  back.joins(scale, to.0.turn_to(to.1).y, from.0.turn_to(from.1).y, @turn.y.value())
 }
 
 proof fn turn_is_scaled(
@@ -261,9 +231,9 @@ proof fn turn_is_scaled(
   spec back = Ratio { top: divisor * divisor, bottom: turn.squared_length() }
   claim back.takes_point(to.0.turn_to(to.1), from.0.turn_to(from.1))
 
-  prove back.top > 0 and back.bottom > 0
-  prove to.0.turn_to(to.1).scaled(back.top) == to.0.scaled(divisor).turn_to(to.1.scaled(divisor))
+  // Turning two edges alike only scales the turn between them.
   prove from.0.turn_to(from.1).scaled(back.bottom) == turn.times(from.0).turn_to(turn.times(from.1))
+  prove back.top > 0 and back.bottom > 0
 }
 
 proof fn steps_survive(
@@ -359,10 +329,7 @@ proof fn walks_keep_together(
     walks_keep_together(motion, from, to, is_mirrored, steps, at - 1)
     edge_follows_ends(motion, from, to, is_mirrored, at - 2)
     edge_follows_ends(motion, from, to, is_mirrored, at - 1)
-    prove not edges[at - 2].is_zero() by {
-      cycle.differs_from_next(from, at - 2)
-      from[at - 2].equals_by_value(from[at - 1])
-    }
+    prove not edges[at - 2].is_zero() by { from[at - 2].equals_by_value(from[at - 1]) }
 
     next_edge_is_turned(
       steps,
