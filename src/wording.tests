@@ -36,6 +36,11 @@ test "an angle can be told when its sides are too long for floats" {
   expect angle(Vector(-3, 4).scaled(long)) == "about 126.87°"
 }
 
+test "an angle that floats can't tell from a right angle isn't called one" {
+  long = Whole.parse("1" + "0".repeat(400)) else panic("it's a number")
+  expect angle(Vector { x: Whole(1), y: long }) == "about 90.00°"
+}
+
 // The summary, and then each symmetry. The strictest rules don't hide any.
 fn symmetries_of(text: Str) -> List<Text> {
   rules = Rules { turns: :no, may_flip: false, may_scale: false }
