@@ -58,23 +58,41 @@ pairs. Six hundred outlines take about 0.03 s, and 100,000 take about 2 s.
 
 ## What's proved, checked and tested
 
-**Proved**
-- The corner that a ring starts at, and whether it's repeated at the end, make no difference to the
-  form that's stored. That form is all that the grouping is given.
-- Every outline is in exactly one piece, once, and the quantities add up to the number of outlines.
-- A motion that the options allow never mirrors a part without `--flip`, never changes a distance
-  without `--scale`, and only leaves an upright edge pointing in a way that `--turns` permits.
+The proofs run from a ring's list of points to the pieces and their exact motions, for coordinates of
+any size. Reading the text before that, and printing after it, are only tested. src/similarity.stet
+says what it means to land, and the longer arguments are in src/proofs/.
 
-**Checked on every run**
+**Proved**
+- A ring has all of the real corners that were drawn, in their order, and no others. It's refused just
+  when those are all on one line (`Ring.through`).
+- A ring's starting corner, its direction, a repeated point, a point along an edge and the order of the
+  holes make no difference to the form that's stored. That form is all that the grouping is given
+  (src/shape.stet).
 - Each copy's motion is one that the options allow. It, and each symmetry, lands the outline on the
-  representative's outline and the holes on its holes, corner for corner. The check is proved to pass
-  nothing else, and no motion is listed without it. If it ever failed, the program would stop and
-  print no list.
+  representative's outline corner for corner, and the holes on its holes one for one (`parts.group`).
+- Two outlines that an allowed motion matches are always in the same piece, and every motion that
+  lands a representative on itself is among its symmetries (`parts.group`).
+- Every outline is in exactly one piece, once, and the quantities add up to the number of outlines.
+- Without `--flip`, an allowed motion never mirrors or flattens a triangle. Without `--scale`, it never
+  changes a distance. It only leaves an upright edge pointing in a way that `--turns` permits
+  (src/rules.stet).
+- No drawing reaches a panic in the grouping's own code, and no index in this program is out of range.
+
+The proofs rely on the claims of Stet's libraries, such as its big-number arithmetic. They don't rule
+out a panic inside a library, or running out of memory or time.
+
+**Also checked on every run**
+- Each motion is applied to every corner and compared with the representative before it's listed.
+  That check is proved never to fail.
 
 **Only tested**
-- That no match and no symmetry is missed, and that a ring's direction, its needless corners and the
-  order of the holes don't matter. Generated drawings are compared with a slow model that tries every
-  way of laying one outline on another (src/model.tests).
-- That only needless corners are dropped.
-- Reading the drawing and writing the report. test/large.py applies each copy's printed formula to
-  large drawings.
+- Reading the drawing and the options.
+- What's printed. For generated drawings, src/report.tests reads back every count and formula, and
+  carries out every step, turn around a center and mirror line as it's worded. Each has to agree with
+  a slow model that tries every way of laying one outline on another (src/model.tests).
+  test/large.py applies each copy's formula to large drawings and large coordinates.
+- That printing never reaches one of the panics in src/wording.stet.
+- Against the same model: which of several fitting motions is shown, which outline is the
+  representative, the order of the pieces, and that each symmetry is printed once, apart from the one
+  that does nothing.
+- That a ring's real corners are on one line only when all of its drawn points are.
