@@ -42,6 +42,12 @@ test "a second polygon on a line isn't silently lost" {
   }
 }
 
+test "a polygon before a colon isn't taken for a name" {
+  expect mistake("POLYGON ((0 0, 1 0, 0 1))b: POLYGON ((0 0, 2 0, 0 2))") == "1:26 expected the end"
+  expect mistake("POLYGON ((0 0, 1 0, 0 1)) # was: POLYGON ((0 0, 2 0, 0 2))")
+    == "1:27 expected the end"
+}
+
 test "damaged input is read or refused, and never panics" (position: u16, new_byte: u8?) {
   var input = copy "# é\né: POLYGON ((0 0, 9 0, -1 9), (1 1, 2 1, 1 2))\n".bytes
   index = Int(position) % input.size
