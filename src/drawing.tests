@@ -48,6 +48,26 @@ test "a polygon before a colon isn't taken for a name" {
     == "1:27 expected the end"
 }
 
+fn on_one_line(text: Str) -> Text { text.replace("\n", " ").replace("\r", " ") }
+
+const spellings: List<Text> = [
+  "POLYGON ((0 0, 1 0, 0 1))",
+  "polygon((0 0,9 0,0 9),(1 1,2 1,1 2))",
+  "Polygon\t( ( -1 0 , 1 0 , 0 1 ) )",
+]
+
+test "a line with two polygons is refused, whatever is around them" (filler: Text) {
+  words = on_one_line(filler)
+  before = each("", "a: ", "a{words}", "a{words}: ")
+  between = each("", " ", ": ", words, "{words}: ")
+  expect parse("{before}{each(spellings)}{between}{spellings[0]}") fails Mistake { line: 1, .. }
+}
+
+test "a name that only resembles a polygon is kept" {
+  name = each("POLYGON", "polygon (large)", "plate ((rev 2))", "(0 0, 1 0, 0 1)", "washer #10")
+  expect parse("{name}: {each(spellings)}").map(outline => outline.name) == [name]
+}
+
 test "damaged input is read or refused, and never panics" (position: u16, new_byte: u8?) {
   var input = copy "# é\né: POLYGON ((0 0, 9 0, -1 9), (1 1, 2 1, 1 2))\n".bytes
   index = Int(position) % input.size
