@@ -33,10 +33,16 @@ pub fn parse(input: [u8]) -> List<Outline> {
 
 fn parse_outline(text: Str, line: Int) -> Outline {
   var scanner = scan.new(text)
-  name = if text.contains(":") { parse_name(edit scanner) } else { "" }
+  name = if has_name(text) { parse_name(edit scanner) } else { "" }
   shape = parse_polygon(edit scanner)
   scanner.expect_end()
   Outline { name, line, shape }
+}
+
+// What comes before a colon is a name, unless a polygon begins there, which would be lost in it.
+fn has_name(text: Str) -> Bool {
+  (name, some(_)) = text.cut(':') else return false
+  not name.words().list().join("").lower_ascii().contains("polygon((")
 }
 
 fn parse_name(edit scanner: Scanner) -> Text {
