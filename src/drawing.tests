@@ -18,6 +18,11 @@ test "reads a file that was saved on Windows" {
     == [Outline { name: "a", line: 1, shape: polygon("0 0, 1 0, 0 1") }]
 }
 
+test "a comment ends at a carriage return" {
+  expect parse("# shelf\ra: POLYGON ((0 0, 1 0, 0 1))\r")
+    == [Outline { name: "a", line: 2, shape: polygon("0 0, 1 0, 0 1") }]
+}
+
 fn mistake(drawing: [u8]) -> Text {
   _ = parse(drawing) catch e { return "{e.line}:{e.column} {e.message}" }
   "no mistake"
