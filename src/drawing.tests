@@ -23,6 +23,37 @@ test "a comment ends at a carriage return" {
     == [Outline { name: "a", line: 2, shape: polygon("0 0, 1 0, 0 1") }]
 }
 
+// A triangle's line gives an outline with that name, and the other lines give none.
+table Line | text: Str                        | triangle: Str? {
+  named    | "a: POLYGON ((0 0, 1 0, 0 1))"   | "a"
+  unnamed  | "POLYGON ((0 0, 1 0, 0 1))"      | ""
+  blank    | " "                              | none
+  remark   | "# shelf"                        | none
+  left_out | "# a: POLYGON ((0 0, 1 0, 0 1))" | none
+}
+
+table Ending      | text: Str {
+  unix            | "\n"
+  windows         | "\r\n"
+  converted_twice | "\r\r\n"
+  old_mac         | "\r"
+}
+
+test "the outlines that are read are just those that were written, each at its line" (
+  lines: List<(Line, Ending)>,
+) {
+  var drawing = "", written = List<Outline>()
+  for index, (line, ending) in lines {
+    drawing.add("{line.text}{ending.text}")
+    if line.triangle is some(name) {
+      written.push(Outline { name, line: index + 1, shape: polygon("0 0, 1 0, 0 1") })
+    }
+  }
+
+  expect parse(drawing) == written
+  expect parse(drawing.trim_end()) == written
+}
+
 fn mistake(drawing: [u8]) -> Text {
   _ = parse(drawing) catch e { return "{e.line}:{e.column} {e.message}" }
   "no mistake"
