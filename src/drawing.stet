@@ -17,7 +17,7 @@ const number_ends = ascii_set(" \t,()")
 pub fn parse(input: [u8]) -> List<Outline> {
   var outlines = List<Outline>()
   without_mark = input.strip_prefix("\u{feff}") else input
-  for index, bytes in without_mark.split('\n').list() {
+  for index, bytes in lines(without_mark) {
     line = index + 1
     text = bytes.utf8() else fail Mistake { line, column: 1, message: "the line isn't UTF-8" }
     if text.is_blank() or text.trim_start().starts_with("#") { continue }
@@ -29,6 +29,11 @@ pub fn parse(input: [u8]) -> List<Outline> {
   }
 
   outlines
+}
+
+// A line ends at a LF, along with any CRs just before it, or at a CR by itself.
+fn lines(input: [u8]) -> List<[u8]> {
+  input.split('\n').list().flat_map(part => part.trim_end_chars("\r").split('\r').list())
 }
 
 fn parse_outline(text: Str, line: Int) -> Outline {
