@@ -18,6 +18,12 @@ test "reads a file that was saved on Windows" {
     == [Outline { name: "a", line: 1, shape: polygon("0 0, 1 0, 0 1") }]
 }
 
+test "reads two files from Windows that were joined" {
+  first = "\u{feff}a: POLYGON ((0 0, 1 0, 0 1))\r\n"
+  second = "\u{feff}# dropped: POLYGON ((0 0, 2 0, 0 2))\r\n"
+  expect parse(first + second).map(outline => outline.name) == ["a"]
+}
+
 test "a comment ends at a carriage return" {
   expect parse("# shelf\ra: POLYGON ((0 0, 1 0, 0 1))\r")
     == [Outline { name: "a", line: 2, shape: polygon("0 0, 1 0, 0 1") }]
