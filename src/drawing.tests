@@ -45,12 +45,23 @@ table Ending      | text: Str {
   old_mac         | "\r"
 }
 
+// Nobody who looks at the file can tell these from spaces, or from nothing.
+table Indent       | text: Str {
+  nothing          | ""
+  spaces           | " \t"
+  byte_order_mark  | "\u{feff}"
+  no_break_space   | "\u{a0}"
+  wide_space       | "\u{3000}"
+  zero_width_space | "\u{200b}"
+  direction_mark   | "\u{200e}"
+}
+
 test "the outlines that are read are just those that were written, each at its line" (
-  lines: List<(Line, Ending)>,
+  lines: List<(Indent, Indent, Line, Ending)>,
 ) {
   var drawing = "", written = List<Outline>()
-  for index, (line, ending) in lines {
-    drawing.add("{line.text}{ending.text}")
+  for index, (outer, inner, line, ending) in lines {
+    drawing.add("{outer.text}{inner.text}{line.text}{ending.text}")
     if line.triangle is some(name) {
       written.push(Outline { name, line: index + 1, shape: polygon("0 0, 1 0, 0 1") })
     }
