@@ -26,7 +26,8 @@
   where the line doubles back, is a real corner.
 - A ring whose points are all on one line is refused.
 - The first mistake in a drawing stops the run, and no parts list is printed.
-- A line ends with LF, CR LF or a CR by itself.
+- A line ends with LF, CR LF or a CR by itself. Spaces of any kind and invisible marks at its start
+  are ignored.
 - A name is whatever comes before the line's first colon. Names may repeat. A line with a polygon
   before that colon is refused, since no outline may be lost in a name.
 - If several allowed motions fit a copy, the one shown has no flip if that's possible, then the

@@ -2,6 +2,7 @@
 //
 //     washer: POLYGON ((0 0, 6 0, 6 6, 0 6), (2 2, 4 2, 4 4, 2 4))
 import scan { Scanner }
+import unicode
 import ./shape { Ring, Shape }
 import ./vector { Vector }
 import ./whole { Whole }
@@ -20,8 +21,10 @@ pub fn parse(input: [u8]) -> List<Outline> {
   for index, bytes in lines(without_mark) {
     line = index + 1
     text = bytes.utf8() else fail Mistake { line, column: 1, message: "the line isn't UTF-8" }
-    if text.is_blank() or text.trim_start().starts_with("#") { continue }
-    outline = parse_outline(text.trim_end(), line) catch e {
+    var scanner = scan.new(text.trim_end())
+    _ = scanner.eat_chars_while(is_invisible)
+    if scanner.is_at_end() or scanner.eat("#") { continue }
+    outline = parse_outline(edit scanner, line) catch e {
       fail Mistake { line, column: e.column, message: e.message }
     }
 
@@ -36,9 +39,11 @@ fn lines(input: [u8]) -> List<[u8]> {
   input.split('\n').list().flat_map(part => part.trim_end_chars("\r").split('\r').list())
 }
 
-fn parse_outline(text: Str, line: Int) -> Outline {
-  var scanner = scan.new(text)
-  name = if has_name(text) { parse_name(edit scanner) } else { "" }
+// Any kind of space, or a mark such as the one that begins a file from Windows.
+fn is_invisible(char: Char) -> Bool { char.is_space() or unicode.is_default_ignorable(char) }
+
+fn parse_outline(edit scanner: Scanner, line: Int) -> Outline {
+  name = if has_name(scanner.rest) { parse_name(edit scanner) } else { "" }
   shape = parse_polygon(edit scanner)
   scanner.expect_end()
   Outline { name, line, shape }
@@ -47,7 +52,7 @@ fn parse_outline(text: Str, line: Int) -> Outline {
 // What comes before a colon is a name, unless a polygon begins there, which would be lost in it.
 fn has_name(text: Str) -> Bool {
   (name, some(_)) = text.cut(':') else return false
-  not name.words().list().join("").lower_ascii().contains("polygon((")
+  not unicode.split_where(name, is_invisible).join("").lower_ascii().contains("polygon((")
 }
 
 fn parse_name(edit scanner: Scanner) -> Text {

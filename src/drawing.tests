@@ -71,6 +71,12 @@ test "the outlines that are read are just those that were written, each at its l
   expect parse(drawing.trim_end()) == written
 }
 
+test "every blank character is invisible" {
+  for code in 0..=0x10ffff {
+    if Char.of(u32(code)) is some(char) and "{char}".is_blank() { expect is_invisible(char) }
+  }
+}
+
 fn mistake(drawing: [u8]) -> Text {
   _ = parse(drawing) catch e { return "{e.line}:{e.column} {e.message}" }
   "no mistake"
@@ -99,6 +105,9 @@ test "a polygon before a colon isn't taken for a name" {
   expect mistake("POLYGON ((0 0, 1 0, 0 1))b: POLYGON ((0 0, 2 0, 0 2))") == "1:26 expected the end"
   expect mistake("POLYGON ((0 0, 1 0, 0 1)) # was: POLYGON ((0 0, 2 0, 0 2))")
     == "1:27 expected the end"
+  expect parse(
+    "POLYGON{each(Indent.all).text}((0 0, 1 0, 0 1)): POLYGON ((0 0, 2 0, 0 2))"
+  ) fails Mistake { .. }
 }
 
 fn on_one_line(text: Str) -> Text { text.replace("\n", " ").replace("\r", " ") }
