@@ -7,7 +7,14 @@
 - **Which flip is meant when turns are restricted?** Left to right. Top to bottom is that and a half
   turn, so `--flip --turns no` doesn't allow it.
 - **Should an outline that crosses itself, or a hole that strays outside, be refused?** The spec
-  doesn't say. They're accepted, and matched exactly as they're drawn.
+  doesn't say. They're accepted, and matched exactly as they're drawn. So a washer whose hole is
+  written first is a different piece from one whose outline is, with no warning.
+- **Is a corner needless where the line doubles back along itself?** I kept it, since it may be the tip
+  of a slit. So the square `0 0, 4 0, 4 4, 0 4, 0 0, 4 0`, which runs on past its start, has six corners
+  and doesn't match a plain square. Dropping such corners would make slits disappear too.
+- **May a name begin with `#`?** No. `#10 washer: POLYGON (...)` is skipped as a comment, with no
+  warning, because it looks like an outline that was commented out. Comments could need a space after
+  the `#`, but then an outline that was commented out without one would be counted.
 
 ## Rules that must always hold
 1. The motion that's shown for a copy lands every corner and every hole exactly on its

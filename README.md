@@ -37,7 +37,7 @@ Piece 2: plate (line 6)
 
 With no file, or with `-`, it reads standard input. Each line holds a polygon in well-known text
 (WKT): the outline, and then any holes. A name and a colon may come first. Blank lines, and lines that
-begin with `#`, are skipped.
+begin with `#`, are skipped, so a name can't begin with `#`. The text has to be UTF-8.
 
     echo 'washer: POLYGON ((0 0, 6 0, 6 6, 0 6), (2 2, 4 2, 4 4, 2 4))' | out/match-shapes
 
@@ -46,7 +46,7 @@ scaling are around (0, 0), and a positive turn is counterclockwise when y points
 marked "about" is rounded. The formula beside it is always exact.
 
 It exits with 0 on success, 1 for a mistake in the drawing, 2 for a wrong option or a file that can't
-be read, and 3 if the output couldn't be written.
+be read, and 3 if the output couldn't be written. A closed pipe ends it quietly with 141.
 
 ## How it works
 
@@ -61,6 +61,10 @@ pairs. Six hundred outlines take about 0.03 s, and 100,000 take about 2 s.
 The proofs run from a ring's list of points to the pieces and their exact motions, for coordinates of
 any size. Reading the text before that, and printing after it, are only tested. src/similarity.stet
 says what it means to land, and the longer arguments are in src/proofs/.
+
+The proofs are about rings as they're drawn, and not the area that they enclose. A real corner is one
+where the line turns or doubles back, and two rings match if their real corners do, in order. Nothing
+checks that a ring doesn't cross or retrace itself, or that a hole is inside its outline.
 
 **Proved**
 - A ring has all of the real corners that were drawn, in their order, and no others. It's refused just
@@ -86,7 +90,8 @@ out a panic inside a library, or running out of memory or time.
   That check is proved never to fail.
 
 **Only tested**
-- Reading the drawing and the options.
+- Reading the drawing and the options. For generated files, src/drawing.tests checks that just the
+  outlines that were written are read, and that a line with two polygons is refused.
 - What's printed. For generated drawings, src/report.tests reads back every count and formula, and
   carries out every step, turn around a center and mirror line as it's worded. Each has to agree with
   a slow model that tries every way of laying one outline on another (src/model.tests).
