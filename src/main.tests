@@ -83,6 +83,17 @@ test "a mistake in the drawing exits with 1, and prints no list" with scenarios 
   })
 }
 
+test "a part whose name begins with # stops the run" with scenarios {
+  washer = "#10 washer: POLYGON ((0 0, 6 0, 6 6, 0 6), (2 2, 4 2, 4 4, 2 4))\n"
+  with_tool(() => {
+    expect run_command("", input: "a: {triangle}{washer}") == CommandResult {
+      exit_code: 1,
+      stderr: "match-shapes: line 2, column 1: put a space after the # to leave this outline out, "
+        + "or begin its name with something else\n",
+    }
+  })
+}
+
 test "a missing file or a wrong option exits with 2" with scenarios {
   with_tool(() => {
     expect run_command("x")
