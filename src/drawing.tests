@@ -125,6 +125,52 @@ test "a line with two polygons is refused, whatever is around them" (filler: Tex
   expect parse("{before}{each(spellings)}{between}{spellings[0]}") fails Mistake { line: 1, .. }
 }
 
+// What may come near the start of a line. An invisible mark is not a space.
+table Symbol       | text: Str  | is_space: Bool {
+  space            | " "        | true
+  tab              | "\t"       | true
+  no_break_space   | "\u{a0}"   | true
+  wide_space       | "\u{3000}" | true
+  digit            | "1"        | false
+  letter           | "é"        | false
+  hash             | "#"        | false
+  colon            | ":"        | false
+  zero_width_space | "\u{200b}" | false
+  byte_order_mark  | "\u{feff}" | false
+}
+
+test "a polygon after a # is left out by a space, and otherwise refused at the #" (
+  indent: Indent,
+  filler: Text,
+) {
+  next = each(Symbol.all)
+  drawing = "\n{indent.text}#{next.text}{on_one_line(filler)}{each(spellings)}"
+  if next.is_space {
+    expect parse(drawing) == []
+  } else {
+    expect mistake(drawing).starts_with("2:{indent.text.char_count() + 1} put a space")
+  }
+}
+
+test "a polygon is counted or refused, unless its line begins with # and a space" {
+  start = [each(Symbol.all), each(Symbol.all), each(Symbol.all)]
+  line = start.map(char => char.text).join("") + each("", "a: ") + spellings[0]
+  first_visible = start.find_where(char => char is :digit | :letter | :hash | :colon)
+  is_left_out =
+    first_visible is some(at) and start[at] is :hash and start.get(at + 1)?.is_space == true
+  is_counted_or_refused = (parse(line).size == 1) catch _ { true }
+  expect is_counted_or_refused != is_left_out
+}
+
+test "a polygon after a # is noticed however its beginning is spaced" {
+  (first, second) = (each(Indent.all).text, each(Indent.all).text)
+  expect mistake("  #polygon{first}({second}(0 0, 4 0, 0 3))").starts_with("1:3 put a space")
+}
+
+test "a comment with no polygon needs no space" {
+  expect parse(each("#", "#title", "####", "#1 polygon (large): see over", "#((0 0))")) == []
+}
+
 test "a name that only resembles a polygon is kept" {
   name = each("POLYGON", "polygon (large)", "plate ((rev 2))", "(0 0, 1 0, 0 1)", "washer #10")
   expect parse("{name}: {each(spellings)}").map(outline => outline.name) == [name]
