@@ -12,9 +12,6 @@
 - **Is a corner needless where the line doubles back along itself?** I kept it, since it may be the tip
   of a slit. So the square `0 0, 4 0, 4 4, 0 4, 0 0, 4 0`, which runs on past its start, has six corners
   and doesn't match a plain square. Dropping such corners would make slits disappear too.
-- **May a name begin with `#`?** No. `#10 washer: POLYGON (...)` is skipped as a comment, with no
-  warning, because it looks like an outline that was commented out. Comments could need a space after
-  the `#`, but then an outline that was commented out without one would be counted.
 
 ## Rules that must always hold
 1. The motion that's shown for a copy lands every corner and every hole exactly on its
@@ -26,6 +23,8 @@
    corners or the order of its holes.
 5. Every outline is counted exactly once.
 6. The symmetries that are shown for a piece are real, and none is missing.
+7. A polygon in the drawing is counted, or stops the run, unless its line begins with `#` and a space
+   or tab.
 
 ## Other rules
 - A ring may run in either direction, and needn't repeat its first point at the end.
@@ -37,6 +36,10 @@
   are ignored.
 - A name is whatever comes before the line's first colon. Names may repeat. A line with a polygon
   before that colon is refused, since no outline may be lost in a name.
+- In a name or after a `#`, a polygon begins at `POLYGON ((` in any case, whatever spaces or invisible
+  marks come between.
+- The space after a `#` may be any of Unicode's white space, such as a no-break space. An invisible
+  mark, such as a zero-width space, doesn't count.
 - If several allowed motions fit a copy, the one shown has no flip if that's possible, then the
   smallest turn, and then the counterclockwise one.
 - A piece's representative is its first outline in the drawing, and pieces are listed in that order.

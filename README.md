@@ -36,8 +36,10 @@ Piece 2: plate (line 6)
 | `--scale` | Larger and smaller copies too. |
 
 With no file, or with `-`, it reads standard input. Each line holds a polygon in well-known text
-(WKT): the outline, and then any holes. A name and a colon may come first. Blank lines, and lines that
-begin with `#`, are skipped, so a name can't begin with `#`. The text has to be UTF-8.
+(WKT): the outline, and then any holes. A name and a colon may come first. Blank lines are skipped, and
+so are comments, which begin with `#`. To leave an outline out, put `#` and a space or a tab before it.
+Without that space, as in `#10 washer: POLYGON ((...))`, the line is a mistake, so a name can't begin
+with `#`. The text has to be UTF-8.
 
     echo 'washer: POLYGON ((0 0, 6 0, 6 6, 0 6), (2 2, 4 2, 4 4, 2 4))' | out/match-shapes
 

@@ -23,7 +23,7 @@ pub fn parse(input: [u8]) -> List<Outline> {
     text = bytes.utf8() else fail Mistake { line, column: 1, message: "the line isn't UTF-8" }
     var scanner = scan.new(text.trim_end())
     _ = scanner.eat_chars_while(is_invisible)
-    if scanner.is_at_end() or scanner.eat("#") { continue }
+    if scanner.is_at_end() or is_comment(scanner.rest) { continue }
     outline = parse_outline(edit scanner, line) catch e {
       fail Mistake { line, column: e.column, message: e.message }
     }
@@ -42,7 +42,23 @@ fn lines(input: [u8]) -> List<[u8]> {
 // Any kind of space, or a mark such as the one that begins a file from Windows.
 fn is_invisible(char: Char) -> Bool { char.is_space() or unicode.is_default_ignorable(char) }
 
+// It takes a space after the # to leave a polygon out, since "#10 washer" may be meant as a name.
+fn is_comment(text: Str) -> Bool {
+  remark = text.strip_prefix("#") else return false
+  (remark.chars.first() is some(next) and next.is_space()) or not has_polygon(remark)
+}
+
+fn has_polygon(text: Str) -> Bool {
+  unicode.split_where(text, is_invisible).join("").lower_ascii().contains("polygon((")
+}
+
 fn parse_outline(edit scanner: Scanner, line: Int) -> Outline {
+  if scanner.rest.starts_with("#") {
+    fail scanner.error(
+      "put a space after the # to leave this outline out, or begin its name with something else"
+    )
+  }
+
   name = if has_name(scanner.rest) { parse_name(edit scanner) } else { "" }
   shape = parse_polygon(edit scanner)
   scanner.expect_end()
@@ -52,7 +68,7 @@ fn parse_outline(edit scanner: Scanner, line: Int) -> Outline {
 // What comes before a colon is a name, unless a polygon begins there, which would be lost in it.
 fn has_name(text: Str) -> Bool {
   (name, some(_)) = text.cut(':') else return false
-  not unicode.split_where(name, is_invisible).join("").lower_ascii().contains("polygon((")
+  not has_polygon(name)
 }
 
 fn parse_name(edit scanner: Scanner) -> Text {
