@@ -1,17 +1,7 @@
 # Notes
 
 ## Open questions about the spec
-- **What does "the user's choice of rotation" cover?** I took it to be which turns are allowed: none,
-  half turns, quarter turns or any angle. With no options, any turn is allowed, and flipping and
-  scaling are not.
-- **Which flip is meant when turns are restricted?** Left to right. Top to bottom is that and a half
-  turn, so `--flip --turns no` doesn't allow it.
-- **Should an outline that crosses itself, or a hole that strays outside, be refused?** The spec
-  doesn't say. They're accepted, and matched exactly as they're drawn. So a washer whose hole is
-  written first is a different piece from one whose outline is, with no warning.
-- **Is a corner needless where the line doubles back along itself?** I kept it, since it may be the tip
-  of a slit. So the square `0 0, 4 0, 4 4, 0 4, 0 0, 4 0`, which runs on past its start, has six corners
-  and doesn't match a plain square. Dropping such corners would make slits disappear too.
+None.
 
 ## Rules that must always hold
 1. The motion that's shown for a copy lands every corner and every hole exactly on its
@@ -25,11 +15,15 @@
 6. The symmetries that are shown for a piece are real, and none is missing.
 7. A polygon in the drawing is counted, or stops the run, unless its line begins with `#` and a space
    or tab.
+8. An outline is warned of just when a hole has a real corner outside it, however it's turned, flipped
+   or scaled, and wherever its rings start.
+9. A warning never changes the parts list.
 
 ## Other rules
 - A ring may run in either direction, and needn't repeat its first point at the end.
-- A needless corner is a repeated point, or one where the line goes straight on. The tip of a slit,
-  where the line doubles back, is a real corner.
+- A needless corner is a repeated point, or one where the line goes straight on. A corner where the
+  line doubles back is real, whether it's the tip of a slit or the ring merely runs on past its start.
+- Rings that cross are accepted, and matched as drawn. Crossing alone gets no warning.
 - A ring whose points are all on one line is refused.
 - The first mistake in a drawing stops the run, and no parts list is printed.
 - A line ends with LF, CR LF or a CR by itself. Spaces of any kind and invisible marks at its start
@@ -42,5 +36,6 @@
   mark, such as a zero-width space, doesn't count.
 - If several allowed motions fit a copy, the one shown has no flip if that's possible, then the
   smallest turn, and then the counterclockwise one.
+- A tiny clockwise turn keeps its sign, as "about -0.00°".
 - A piece's representative is its first outline in the drawing, and pieces are listed in that order.
 - A piece's symmetries include its holes, and are listed whatever the options allow.

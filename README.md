@@ -35,11 +35,14 @@ Piece 2: plate (line 6)
 | `--flip` | Mirror images too. |
 | `--scale` | Larger and smaller copies too. |
 
+A flip is left to right, so a top-to-bottom mirror image needs half turns too: `--flip --turns no`
+doesn't match it.
+
 With no file, or with `-`, it reads standard input. Each line holds a polygon in well-known text
 (WKT): the outline, and then any holes. A name and a colon may come first. Blank lines are skipped, and
 so are comments, which begin with `#`. To leave an outline out, put `#` and a space or a tab before it.
 Without that space, as in `#10 washer: POLYGON ((...))`, the line is a mistake, so a name can't begin
-with `#`. The text has to be UTF-8.
+with `#`. The text has to be UTF-8, even in comments.
 
     echo 'washer: POLYGON ((0 0, 6 0, 6 6, 0 6), (2 2, 4 2, 4 4, 2 4))' | out/match-shapes
 

@@ -59,6 +59,47 @@ test "each option changes what matches" with scenarios {
   })
 }
 
+test "a top-to-bottom mirror image needs a half turn as well as a flip" with scenarios {
+  input = triangle + "POLYGON ((0 0, 4 0, 0 -3))\nPOLYGON ((0 0, -4 0, 0 3))\n"
+  stdout = """
+    3 outlines, 2 different pieces (no turning, flipping, no scaling)
+
+    Piece  Quantity  Representative  Corners  Holes  Symmetry
+        1         2  line 1                3      0  none
+        2         1  line 2                3      0  none
+
+    Piece 1: line 1
+      line 3  flip  (x, y) -> (-x, y)
+
+    """
+  with_tool(() => {
+    expect run_command("--flip --turns no", input: input) == CommandResult { stdout }
+    expect run_command("--flip --turns half", input: input).stdout
+      .starts_with("3 outlines, 1 piece")
+  })
+}
+
+test "comments are skipped, and a # inside a name is kept" with scenarios {
+  input = """
+    #title
+    #1 polygon (large): see over
+    # #10 washer: POLYGON ((0 0, 6 0, 6 6, 0 6), (2 2, 4 2, 4 4, 2 4))
+    #\tPOLYGON ((0 0, 2 0, 0 1))
+    #
+    a #10: POLYGON ((0 0, 4 0, 0 3))
+    """
+  stdout = """
+    1 outline, 1 piece (any turn, no flipping, no scaling)
+
+    Piece  Quantity  Representative  Corners  Holes  Symmetry
+        1         1  a #10 (line 6)        3      0  none
+
+    """
+  with_tool(() => {
+    expect run_command("", input: input) == CommandResult { stdout }
+  })
+}
+
 test "an empty drawing has no pieces" with scenarios {
   with_tool(() => {
     expect run_command("", input: "") == CommandResult {
