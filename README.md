@@ -50,8 +50,18 @@ A copy's steps are done in the order shown. A flip swaps left and right (x becom
 scaling are around (0, 0), and a positive turn is counterclockwise when y points up. Only an angle
 marked "about" is rounded. The formula beside it is always exact.
 
-It exits with 0 on success, 1 for a mistake in the drawing, 2 for a wrong option or a file that can't
-be read, and 3 if the output couldn't be written. A closed pipe ends it quietly with 141.
+After the list, each outline that has a hole with a real corner outside it gets a warning on standard
+error. One cause is a hole that was written before its outline.
+
+    match-shapes: warning: line 2: a hole reaches outside its outline
+
+A corner on the outline isn't outside. Any other is outside if a ray from it crosses the outline an even
+number of times. Only corners are checked, so there's no warning for a hole whose edge passes outside
+between two corners, as across a notch.
+
+It exits with 0 on success, even with warnings, 1 for a mistake in the drawing, 2 for a wrong option or
+a file that can't be read, and 3 if the output couldn't be written. A closed pipe ends it quietly with
+141.
 
 ## How it works
 

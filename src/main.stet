@@ -4,6 +4,7 @@ must only panic explicitly
 import cli
 import io
 import system
+import ./containment
 import ./drawing
 import ./report
 import ./rules { Rules, Turns }
@@ -38,6 +39,14 @@ fn main() -> u8 {
   output = report.parts_list(outlines, rules)
   io.with_stdout(add => add(output)) catch e {
     return io.report(3, "match-shapes: the output is incomplete: {e}")
+  }
+
+  for outline in outlines {
+    if containment.has_stray_hole(outline.shape) {
+      io.print_error(
+        "match-shapes: warning: line {outline.line}: a hole reaches outside its outline"
+      )
+    }
   }
 
   0

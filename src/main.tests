@@ -135,6 +135,66 @@ test "a part whose name begins with # stops the run" with scenarios {
   })
 }
 
+const plate = "POLYGON ((0 0, 12 0, 0 9), (1 1, 3 1, 1 2))\n"
+const hole_first = "POLYGON ((1 1, 3 1, 1 2), (0 0, 12 0, 0 9))\n"
+
+fn warning(line: Int) -> Text {
+  "match-shapes: warning: line {line}: a hole reaches outside its outline\n"
+}
+
+test "a hole outside its outline is warned of, and the list is kept" with scenarios {
+  stdout = """
+    2 outlines, 2 different pieces (any turn, no flipping, no scaling)
+
+    Piece  Quantity  Representative  Corners  Holes  Symmetry
+        1         1  a (line 1)            3      1  none
+        2         1  b (line 2)            3      1  none
+
+    """
+  with_tool(() => {
+    expect run_command("", input: "a: {plate}b: {hole_first}")
+      == CommandResult { stdout, stderr: warning(2) }
+  })
+}
+
+test "a copy is warned of too" with scenarios {
+  input = """
+    a: POLYGON ((0 0, 15 0, 15 5, 5 5, 5 10, 0 10), (2 2, 6 6, 2 4))
+    b: POLYGON ((20 0, 35 0, 35 5, 25 5, 25 10, 20 10), (22 2, 26 6, 22 4))
+    """
+  stdout = """
+    2 outlines, 1 piece (any turn, no flipping, no scaling)
+
+    Piece  Quantity  Representative  Corners  Holes  Symmetry
+        1         2  a (line 1)            6      1  none
+
+    Piece 1: a (line 1)
+      b (line 2)  move by (-20, 0)  (x, y) -> (x - 20, y)
+
+    """
+  with_tool(() => {
+    expect run_command("", input: input)
+      == CommandResult { stdout, stderr: warning(1) + warning(2) }
+  })
+}
+
+test "each outline is warned of once, in the drawing's order" with scenarios {
+  two_strays = "POLYGON ((0 0, 4 0, 0 3), (5 5, 6 5, 5 6), (7 7, 8 7, 7 8))\n"
+  touching = "POLYGON ((0 0, 12 0, 0 9), (0 0, 8 3, 1 2))\n"
+  with_tool(() => {
+    expect run_command("", input: "#title\n{hole_first}{two_strays}{touching}{hole_first}").stderr
+      == warning(2) + warning(3) + warning(5)
+  })
+}
+
+test "a run that stops at a mistake gives no warnings" with scenarios {
+  with_tool(() => {
+    stopped = run_command("", input: "b: {hole_first}## a: {triangle}")
+    expect stopped.exit_code == 1 and stopped.stdout == ""
+    expect stopped.stderr.lines() is [message] and message.contains("line 2, column 1")
+  })
+}
+
 test "a missing file or a wrong option exits with 2" with scenarios {
   with_tool(() => {
     expect run_command("x")

@@ -164,10 +164,18 @@ fn matrix_of(motion: Motion) -> Matrix {
   }
 }
 
-fn ring_of(points: [Point]) -> Ring? { Ring.through(points.map(((x, y)) => Vector(x, y))) }
+pub fn ring_of(points: [Point]) -> Ring? { Ring.through(points.map(((x, y)) => Vector(x, y))) }
 
-fn shape_of(polygon: Polygon) -> Shape {
+pub fn shape_of(polygon: Polygon) -> Shape {
   rings = polygon.map(points => ring_of(points) else panic("no flat ring is generated"))
+  Shape(rings[0], rings[1..])
+}
+
+pub fn enlarged(polygon: Polygon, size: Whole) -> Shape {
+  rings = polygon.map(points => {
+    Ring.through(points.map(((x, y)) => Vector(x, y).scaled(size))) else panic("it isn't flat")
+  })
+
   Shape(rings[0], rings[1..])
 }
 
@@ -184,7 +192,7 @@ fn random_ring(edit rng: random.Rng) -> List<Point> {
 }
 
 // Moves a polygon, and draws it again from other corners, in other directions and another order.
-fn random_copy(edit rng: random.Rng, polygon: Polygon) -> Polygon {
+pub fn random_copy(edit rng: random.Rng, polygon: Polygon) -> Polygon {
   factors = [(5, 0), (5, 0), (-5, 0), (0, 5), (0, -5), (3, 4), (-4, 3), (4, 3), (1, 0), (1, 1)]
   (cosine, sine) = factors[rng.below(factors.size)]
   matrix = Matrix { ..similarity(cosine, sine, rng.below(2) == 0), dx: rng.below(9), dy: -3 }
@@ -241,17 +249,12 @@ test "enlarging some copies past an Int changes no group" (
 ) {
   rules = Rules { turns, may_flip, may_scale: true }
   drawn = random_drawing(seed)
-  var enlarged = List<Shape>()
+  var shapes = List<Shape>()
   for at, polygon in drawn {
-    size = Whole(Int.max_value() >> (4 * at)).times(Whole(3))
-    rings = polygon.map(points => {
-      Ring.through(points.map(((x, y)) => Vector(x, y).scaled(size))) else panic("it isn't flat")
-    })
-
-    enlarged.push(Shape(rings[0], rings[1..]))
+    shapes.push(enlarged(polygon, Whole(Int.max_value() >> (4 * at)).times(Whole(3))))
   }
 
-  expect memberships(enlarged, rules) == memberships(drawn.map(polygon => shape_of(polygon)), rules)
+  expect memberships(shapes, rules) == memberships(drawn.map(polygon => shape_of(polygon)), rules)
 }
 
 fn memberships(shapes: [Shape], rules: Rules) -> List<(Size, List<Size>)> {

@@ -26,6 +26,15 @@ echo 'POLYGON ((0 0, 4 0))' > flat
 expect_exit 1 "$PROGRAM" flat
 expect_text err 'line 1, column 10'
 
+# A warning comes after the list, and one that can't be written changes nothing.
+echo 'POLYGON ((1 1, 3 1, 1 2), (0 0, 12 0, 0 9))' > stray
+expect_exit 0 "$PROGRAM" stray
+expect_text err 'warning: line 1'
+"$PROGRAM" stray > both 2>&1
+cat out err | cmp - both
+"$PROGRAM" stray > list 2>&-
+cmp out list
+
 expect_exit 2 "$PROGRAM" missing
 expect_text err 'no such file or folder'
 
