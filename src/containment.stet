@@ -1,4 +1,5 @@
 // Finds the holes that reach outside their outline, by casting a ray to the right from each corner.
+import ./bounds { Bounds }
 import ./shape { Shape }
 import ./vector { Vector }
 
@@ -6,7 +7,7 @@ import ./vector { Vector }
 pub fn has_stray_hole(shape: Shape) -> Bool {
   if shape.holes.is_empty() { return false }
   path = shape.outline.corners + [shape.outline.corners[0]]
-  shape.holes.any(hole => hole.corners.any(corner => path_crossings(path, corner) is :even))
+  cast_rays(path, shape.holes.flat_map(hole => hole.corners)).has(:even)
 }
 
 // How often a ray crosses a path, unless it starts on the path.
@@ -20,20 +21,50 @@ table joined(first: Crossings, second: Crossings) -> Crossings {
   _        | _        => :even
 }
 
-fn path_crossings(path: [Vector], point: Vector) -> Crossings {
+// With no more edges or rays than this, it's quickest to try every pair.
+const few = 4
+
+// Gives each ray's crossings. If a ray starts clear of a path, one straight edge between the path's
+// ends can stand in for it. So only the other rays go on to the path's two halves.
+fn cast_rays(path: [Vector], starts: [Vector]) -> List<Crossings> {
+  if path.size - 1 <= few or starts.size <= few {
+    return starts.map(start => cast_ray(path, start))
+  }
+
+  bounds = Bounds.around(path)
+  near = starts.filter(start => bounds.has(start))
+  middle = path.size / 2
+  (first, second) = (cast_rays(path[..middle + 1], near), cast_rays(path[middle..], near))
+  var found = List<Crossings>(), next_near = 0
+  for start in starts {
+    if bounds.has(start) {
+      found.push(joined(first[next_near], second[next_near]))
+      next_near += 1
+    } else {
+      found.push(edge_crossings(path[0], path[path.size - 1], start))
+    }
+  }
+
+  found
+}
+
+fn cast_ray(path: [Vector], start: Vector) -> Crossings {
   var crossings = Crossings.even
   for at in 1..path.size {
-    crossings = joined(crossings, edge_crossings(path[at - 1].minus(point), path[at].minus(point)))
+    crossings = joined(crossings, edge_crossings(path[at - 1], path[at], start))
   }
 
   crossings
 }
 
-// The ends are measured from the ray's start. One that's level with the ray counts as below it, so
-// a path that crosses at a corner is counted once.
-fn edge_crossings(from: Vector, to: Vector) -> Crossings {
-  side = from.cross(to).sign()
-  if side == 0 and from.dot(to).sign() <= 0 { return :on_path }
-  (starts_above, ends_above) = (from.y.sign() > 0, to.y.sign() > 0)
-  if starts_above != ends_above and ends_above == (side > 0) { :odd } else { :even }
+// An end that's level with the ray counts as below it, so a crossing at a corner is counted once.
+fn edge_crossings(from: Vector, to: Vector, start: Vector) -> Crossings {
+  (from_is_above, to_is_above) = (start.y.is_less(from.y), start.y.is_less(to.y))
+  if from_is_above and to_is_above { return :even }
+  if from.y.is_less(start.y) and to.y.is_less(start.y) { return :even }
+
+  (a, b) = (from.minus(start), to.minus(start))
+  side = a.cross(b).sign()
+  if side == 0 and a.dot(b).sign() <= 0 { return :on_path }
+  if from_is_above != to_is_above and to_is_above == (side > 0) { :odd } else { :even }
 }

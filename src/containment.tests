@@ -75,3 +75,14 @@ test "a plate and its moved copies agree with the model, even past an Int" (seed
       == expected
   }
 }
+
+test "many rays at once agree with the model, even past an Int" (seed: u64) {
+  var rng = random.new(seed)
+  outline = random_plate(edit rng)[0]
+  points = List.filled_by(400, at => (at % 20 - 10, at / 20 - 10))
+  size = Whole(each(1, Int.max_value() >> 2))
+  path = (outline + [outline[0]]).map(((x, y)) => Vector(x, y).scaled(size))
+  found = cast_rays(path, points.map(((x, y)) => Vector(x, y).scaled(size)))
+  expect found.map(crossings => crossings is :even)
+    == points.map(point => is_outside_model(outline, point))
+}

@@ -72,6 +72,17 @@ pub fn Whole.is_zero(self) -> Bool {
   @sign() == 0
 }
 
+// Unlike `<`, this compares the numbers' values.
+pub fn Whole.is_less(self, other: Whole) -> Bool {
+  claim result == (@value() < other.value())
+
+  if are_small(self, other) {
+    @small < other.small
+  } else {
+    @widened().compare(other.widened()) < 0
+  }
+}
+
 pub fn Whole.plus(self, other: Whole) -> Whole {
   claim result.value() == @value() + other.value()
 

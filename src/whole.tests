@@ -5,6 +5,7 @@ fn whole(number: Integer) -> Whole { Whole.parse(number.decimal()) else panic("i
 fn expect_same_arithmetic(a: Integer, b: Integer) {
   expect "{whole(a)}" == a.decimal()
   expect whole(a).sign() == a.sign()
+  expect whole(a).is_less(whole(b)) == (a.sub(b).sign() < 0)
   expect whole(a).abs() == whole(a.abs())
   expect whole(a).plus(whole(b)) == whole(a.add(b))
   expect whole(a).minus(whole(b)) == whole(a.sub(b))

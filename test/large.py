@@ -1,5 +1,6 @@
 #!/usr/bin/env python3
 """Runs the built program on large drawings, and applies each formula that it prints."""
+import math
 import os
 import random
 import re
@@ -59,14 +60,20 @@ def drawn_lines(polygon):
     return edges(polygon[0]), {edges(hole) for hole in polygon[1:]}
 
 
-def check(title, polygons, options, quantities):
+def check(title, polygons, options, quantities, warned=()):
     started = time.monotonic()
-    report = subprocess.run(
+    run = subprocess.run(
         [os.environ["PROGRAM"], *options],
-        input="".join(map(wkt, polygons)), stdout=subprocess.PIPE, encoding="utf-8", check=True,
-    ).stdout
+        input="".join(map(wkt, polygons)), capture_output=True, encoding="utf-8",
+    )
     print(f"{title}: {time.monotonic() - started:.2f} s")
 
+    assert run.returncode == 0, run.stderr
+    assert run.stderr.splitlines() == [
+        f"match-shapes: warning: line {line}: a hole reaches outside its outline" for line in warned
+    ], title
+
+    report = run.stdout
     summary = re.findall(r"^ *\d+ +(\d+)  line (\d+)", report, re.MULTILINE)
     assert [int(quantity) for quantity, _ in summary] == quantities, title
     listed = [int(line) for _, line in summary]
@@ -98,3 +105,33 @@ check("60-digit coordinates", drawing(huge, 10, SCALINGS, True), ["--flip", "--s
 check("one long outline", drawing([plate(0, 30_000, 10_000)], 2, TURNS, True), ["--flip"], [2])
 triangles = [[[(0, 0), (4 * size, 0), (0, 3 * size)]] for size in range(1, 50_001)]
 check("50,000 sizes of one shape", triangles, [], [1] * 50_000)
+
+
+def square(x, y):
+    return [(x, y), (x + 10, y), (x + 10, y + 10), (x, y + 10)]
+
+
+def on_circle(radius, count):
+    angles = (2 * math.pi * step / count for step in range(count))
+    return [(round(radius * math.cos(angle)), round(radius * math.sin(angle))) for angle in angles]
+
+
+def check_holes(title, polygon, stray_hole):
+    """Runs a plate without its stray hole and with it. Each run has about two seconds."""
+    started = os.times().children_user
+    check(title, [polygon], [], [1])
+    check(f"{title} and a stray one", [polygon + [stray_hole]], [], [1], warned=[1])
+    assert os.times().children_user - started < 5, title
+
+
+# These would take far too long if each corner of a hole were tried against most of the edges.
+disc = [on_circle(10**7, 5000)]
+disc += [square(*at) for ring in range(10) for at in on_circle(10**6 * (ring + 1) - 20, 2000)]
+check_holes("a round plate with 20,000 holes", disc, square(10**7 - 10, 0))
+
+teeth = range(0, 50_000, 40)
+comb = [[at for x in teeth for at in [(x, 0), (x, 50_000), (x + 20, 50_000), (x + 20, 0)]]]
+comb[0] += [(50_000, -50), (-9, -50)]
+comb += [square(x + 5, y) for x in teeth for y in range(0, 48_000, 3000)] + [square(411, 999)]
+*comb, between_teeth = [[(x - y, x + y) for x, y in ring] for ring in comb]
+check_holes("a slanting comb with 20,000 holes", comb, between_teeth)
