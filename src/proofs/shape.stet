@@ -1,7 +1,7 @@
 // Whether a point is dropped depends only on its two neighbors, which no change of start affects.
 part of shape
 
-spec fn way(from: Vector, to: Vector) -> Complex { to.value().minus(from.value()) }
+pub spec fn way(from: Vector, to: Vector) -> Complex { to.value().minus(from.value()) }
 
 spec fn lies_between(from: Vector, corner: Vector, to: Vector) -> Bool {
   way(from, corner).points_like(way(corner, to))
