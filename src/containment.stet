@@ -1,18 +1,28 @@
 // Finds the holes that reach outside their outline, by casting a ray to the right from each corner.
 import ./bounds { Bounds }
-import ./ray { crosses, crossing_count, is_on, is_outside, rightward, touches }
+import ./ray { crosses, crossing_count, is_on, rightward, touches }
 import ./shape { Shape, way }
+import ./similarity { Similarity }
 import ./vector { Vector }
 
 // Whether a hole has a real corner outside the outline. A corner on the outline isn't outside.
 pub fn has_stray_hole(shape: Shape) -> Bool {
-  claim result == any hole in shape.holes {
-    any corner in hole.corners { is_outside(shape.outline.corners, corner) }
-  }
+  claim result == ray.has_corner_outside(shape)
 
   if shape.holes.is_empty() { return false }
   path = shape.outline.corners + [shape.outline.corners[0]]
   cast_rays(path, shape.holes.flat_map(hole => hole.corners)).has(:even)
+}
+
+// A copy gets the same answer, however it's turned, flipped or scaled, and wherever its rings
+// start.
+pub proof fn copies_agree(motion: Similarity, shape: Shape, moved: Shape) {
+  require motion.takes_shape(shape, moved)
+  claim has_stray_hole(moved) == has_stray_hole(shape)
+
+  motion.shape_goes_back(shape, moved)
+  ray.corner_stays_outside(motion, shape, moved)
+  ray.corner_stays_outside(motion.undone(), moved, shape)
 }
 
 // How often a ray crosses a path, unless it starts on the path.

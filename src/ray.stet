@@ -3,8 +3,18 @@
 part proofs/ray
 
 import ./complex { Complex }
-import ./shape { way }
+import ./cycle { Route, read_from, walked }
+import ./shape { Ring, Shape, way }
+import ./similarity { Similarity }
 import ./vector { Vector }
+
+pub spec fn has_corner_outside(shape: Shape) -> Bool {
+  any hole in shape.holes { reaches_outside(hole, shape.outline) }
+}
+
+spec fn reaches_outside(hole: Ring, outline: Ring) -> Bool {
+  any corner in hole.corners { is_outside(outline.corners, corner) }
+}
 
 // The point isn't on the ring, and a ray from it crosses the ring an even number of times.
 pub spec fn is_outside(ring: [Vector], point: Vector) -> Bool {

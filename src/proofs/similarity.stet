@@ -326,6 +326,13 @@ pub proof fn Similarity.every_corner_lands(self, from: [Vector], to: [Vector]) {
   @walk_lands(from, to, stay)
 }
 
+pub proof fn Similarity.every_hole_lands(self, from: [List<Vector>], to: [List<Vector>]) {
+  require @takes_holes(from, to)
+  claim every hole in from {
+    any landed in to { @takes_ring(hole, landed) }
+  }
+}
+
 pub proof fn Similarity.common_factor_cancels(self, reduced: Similarity, common: Int) {
   require common > 0, @flips == reduced.flips, @divisor == reduced.divisor * common
   require @factor == reduced.factor.scaled(common), @shift == reduced.shift.scaled(common)
