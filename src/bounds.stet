@@ -66,9 +66,7 @@ fn Span.around(numbers: [Whole]) -> Span {
   claim every number in numbers { result.holds(number.value()) }
 
   var low = numbers[0], high = numbers[0]
-  for at, number in numbers {
-    invariant every earlier in numbers[..at] { low.value() <= earlier.value() <= high.value() }
-
+  for number in numbers {
     if number.is_less(low) { low = number }
     if high.is_less(number) { high = number }
   }

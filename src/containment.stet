@@ -20,8 +20,10 @@ pub proof fn copies_agree(motion: Similarity, shape: Shape, moved: Shape) {
   require motion.takes_shape(shape, moved)
   claim has_stray_hole(moved) == has_stray_hole(shape)
 
-  motion.shape_goes_back(shape, moved)
   ray.corner_stays_outside(motion, shape, moved)
+
+  // The motion can be undone, so the same holds on the way back.
+  motion.shape_goes_back(shape, moved)
   ray.corner_stays_outside(motion.undone(), moved, shape)
 }
 

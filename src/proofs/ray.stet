@@ -9,11 +9,7 @@ pub proof fn path_splits(path: [Vector], at: Int, start: Vector) {
       + crossing_count(path[at..], start, rightward())
 
   last = path.size - 1
-  if at < last {
-    path_splits(path[..last], at, start)
-    prove path[..last][..at + 1] == path[..at + 1]
-    prove path[..last][at..] == path[at..][..last - at]
-  }
+  if at < last { path_splits(path[..last], at, start) }
 }
 
 // If a ray starts clear of a path, one straight edge between the path's ends can stand in for it.
@@ -48,7 +44,6 @@ proof fn edge_left_of_line(a: Complex, b: Complex, line: Complex) {
   claim crosses(rightward(), a, b) == crosses_beside(line, a, b)
 
   prove a.turn_to(b).y * line.y == line.turn_to(b).y * a.y - line.turn_to(a).y * b.y
-  prove line.turn_to(b).scaled(a.squared_length()) == line.turn_to(a).times(a.turn_to(b))
 }
 
 proof fn path_left_of_line(path: [Vector], start: Vector, line: Complex) {
@@ -98,6 +93,7 @@ proof fn edge_between_rays(a: Complex, b: Complex, right: Complex, left: Complex
   prove right.turn_to(left).y * a.turn_to(b).y
     == right.turn_to(a).y * left.turn_to(b).y - right.turn_to(b).y * left.turn_to(a).y
 
+  // An edge that heads straight away from the start crosses neither ray.
   if a.points_like(b) {
     same_way_is_same_side(a, b, right)
     same_way_is_same_side(a, b, left)
@@ -141,12 +137,8 @@ proof fn start_is_forgotten(ring: [Vector], at: Int, point: Vector) {
 
   if 0 < at < ring.size {
     (path, restarted) = (closed(ring), closed(read_from(ring, at)))
-    prove restarted[..ring.size - at + 1] == path[at..]
-    prove restarted[ring.size - at..] == path[..at + 1]
     path_splits(path, at, point)
     path_splits(restarted, ring.size - at, point)
-  } else {
-    prove read_from(ring, at) == ring
   }
 }
 
@@ -161,7 +153,6 @@ proof fn path_reverses(path: [Vector], start: Vector) {
     path_reverses(path[..last], start)
     path_splits(path.reversed(), 1, start)
     prove path.reversed()[1..] == path[..last].reversed()
-    prove path.reversed()[..2] == [path[last], path[last - 1]]
     edge_reverses(way(start, path[last - 1]), way(start, path[last]), rightward())
   }
 }
@@ -218,14 +209,6 @@ proof fn edge_moves(motion: Similarity, a: Complex, b: Complex, new_a: Complex, 
   (turn, new_turn) = (a.turn_to(b).conjugate_if(motion.flips), new_a.turn_to(new_b))
   prove new_turn.scaled(motion.divisor * motion.divisor)
     == turn.scaled(motion.factor.squared_length())
-  prove (new_turn.x > 0) == (turn.x > 0)
-    and (new_turn.y > 0) == (turn.y > 0)
-    and (new_turn.y < 0) == (turn.y < 0)
-  prove new_a.y * motion.divisor == ray_before(motion).turn_to(a).y
-  prove new_b.y * motion.divisor == ray_before(motion).turn_to(b).y
-  prove is_left(rightward(), new_a) == is_left(ray_before(motion), a)
-  prove is_left(rightward(), new_b) == is_left(ray_before(motion), b)
-  prove is_left(new_a, new_b) == if motion.flips { is_left(b, a) } else { is_left(a, b) }
   edge_reverses(a, b, ray_before(motion))
 }
 
