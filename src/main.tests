@@ -1,5 +1,6 @@
 // These tests run the real main on a simulated machine.
 import server/scenarios { CommandResult, run_command, start_command }
+import ./model
 
 const triangle = "POLYGON ((0 0, 4 0, 0 3))\n"
 
@@ -184,6 +185,17 @@ test "each outline is warned of once, in the drawing's order" with scenarios {
   with_tool(() => {
     expect run_command("", input: "#title\n{hole_first}{two_strays}{touching}{hole_first}").stderr
       == warning(2) + warning(3) + warning(5)
+  })
+}
+
+test "a warning never changes the parts list" (seed: u64) with scenarios {
+  input = model.random_drawing(seed).map(polygon => model.wkt(polygon)).join("\n")
+  outlines = drawing.parse(input)
+  stdout = report.parts_list(outlines, Rules { turns: :any, may_flip: true, may_scale: true })
+  warned = outlines.filter(outline => containment.has_stray_hole(outline.shape))
+  stderr = warned.map(outline => warning(outline.line)).join("")
+  with_tool(() => {
+    expect run_command("--flip --scale", input: input) == CommandResult { stdout, stderr }
   })
 }
 

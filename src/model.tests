@@ -171,6 +171,11 @@ pub fn shape_of(polygon: Polygon) -> Shape {
   Shape(rings[0], rings[1..])
 }
 
+pub fn wkt(polygon: Polygon) -> Text {
+  rings = polygon.map(ring => ring.map(((x, y)) => "{x} {y}").join(", "))
+  "POLYGON (({rings.join("), (")}))"
+}
+
 pub fn enlarged(polygon: Polygon, size: Whole) -> Shape {
   rings = polygon.map(points => {
     Ring.through(points.map(((x, y)) => Vector(x, y).scaled(size))) else panic("it isn't flat")

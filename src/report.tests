@@ -2,11 +2,6 @@
 import ./drawing
 import ./model { Matrix, ModelPiece, Point, Polygon }
 
-fn wkt(polygon: Polygon) -> Text {
-  rings = polygon.map(ring => ring.map(((x, y)) => "{x} {y}").join(", "))
-  "POLYGON (({rings.join("), (")}))"
-}
-
 fn cells(row: Str) -> List<Text> {
   row.split_text("  ").map(cell => copy cell.trim()).filter(cell => not cell.is_empty())
 }
@@ -180,7 +175,7 @@ test "every printed step, center, mirror line and formula is the model's motion"
 ) {
   drawn = model.random_drawing(seed)
   pieces = model.expected_pieces(drawn, rules)
-  printed = parts_list(drawing.parse(drawn.map(polygon => wkt(polygon)).join("\n")), rules)
+  printed = parts_list(drawing.parse(drawn.map(polygon => model.wkt(polygon)).join("\n")), rules)
   var sections = printed.split_text("\n\n").list()
   expect sections.remove(0).starts_with("{drawn.size} outlines, {pieces.size} ")
 
