@@ -71,15 +71,21 @@ measured from that edge (src/signature.stet). Shapes are looked up by that signa
 the options don't let a motion change (src/rules.stet, src/parts.stet), so they're never compared in
 pairs. Six hundred outlines take about 0.03 s, and 100,000 take about 2 s.
 
+To check the holes, an outline is halved again and again, and each half is only tried against the
+corners that are near it (src/containment.stet, src/bounds.stet). A round plate of 5,000 corners with
+20,000 square holes takes about 0.4 s in all. It's slower if much of the outline surrounds each hole: at
+that size, a spiral of 50 turns takes about 3 s, and a scribble that crosses itself everywhere 13 s.
+
 ## What's proved, checked and tested
 
-The proofs run from a ring's list of points to the pieces and their exact motions, for coordinates of
-any size. Reading the text before that, and printing after it, are only tested. src/similarity.stet
-says what it means to land, and the longer arguments are in src/proofs/.
+The proofs run from a ring's list of points to the pieces and their exact motions, and to which
+outlines have a stray hole, for coordinates of any size. Reading the text before that, and printing
+after it, are only tested. src/similarity.stet says what it means to land, src/ray.stet says what it
+means to be outside, and the longer arguments are in src/proofs/.
 
 The proofs are about rings as they're drawn, and not the area that they enclose. A real corner is one
 where the line turns or doubles back, and two rings match if their real corners do, in order. Nothing
-checks that a ring doesn't cross or retrace itself, or that a hole is inside its outline.
+checks that a ring doesn't cross or retrace itself, or that a hole's edges stay inside its outline.
 
 **Proved**
 - A ring has all of the real corners that were drawn, in their order, and no others. It's refused just
@@ -95,6 +101,10 @@ checks that a ring doesn't cross or retrace itself, or that a hole is inside its
 - Without `--flip`, an allowed motion never mirrors or flattens a triangle. Without `--scale`, it never
   changes a distance. It only leaves an upright edge pointing in a way that `--turns` permits
   (src/rules.stet).
+- An outline is found to have a stray hole just when a hole has a real corner outside it
+  (`containment.has_stray_hole`). A ray in any direction gives the same answer (`ray.any_ray_will_do`),
+  and so does any copy, however it's turned, flipped or scaled, and wherever its rings start
+  (`containment.copies_agree`).
 - No drawing reaches a panic in the grouping's own code, and no index in this program is out of range.
 
 The proofs rely on the claims of Stet's libraries, such as its big-number arithmetic. They don't rule
@@ -106,7 +116,10 @@ out a panic inside a library, or running out of memory or time.
 
 **Only tested**
 - Reading the drawing and the options. For generated files, src/drawing.tests checks that just the
-  outlines that were written are read, and that a line with two polygons is refused.
+  outlines that were written are read, that a line with two polygons is refused, and that only a `#`
+  and a space or a tab leave a polygon out.
+- That each outline with a stray hole is warned of once, in order and after the list, and that this
+  changes neither the list nor the exit code.
 - What's printed. For generated drawings, src/report.tests reads back every count and formula, and
   carries out every step, turn around a center and mirror line as it's worded. Each has to agree with
   a slow model that tries every way of laying one outline on another (src/model.tests).
