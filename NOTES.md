@@ -7,7 +7,7 @@ None.
 1. The motion that's shown for a copy lands every corner and every hole exactly on its
    representative.
 2. No motion does what I forbade. Without flipping, a piece and its mirror image stay separate,
-   unless turning alone matches them.
+   unless turning alone matches them or, with `--within`, brings them that near.
 3. Two outlines that an allowed motion matches are never listed as different pieces.
 4. The corner that an outline starts at never affects its group. Nor do its direction, its needless
    corners or the order of its holes.
@@ -18,6 +18,9 @@ None.
 8. An outline is warned of just when a hole has a real corner outside it, however it's turned, flipped
    or scaled, and wherever its rings start.
 9. A warning never changes the parts list.
+10. An allowed motion brings every corner of a near copy, holes included, within its shown gap of its
+    partner on the representative, and that gap is never more than the N of `--within`.
+11. With `--within`, no listed representative is near an earlier one.
 
 ## Other rules
 - A ring may run in either direction, and needn't repeat its first point at the end.
@@ -39,3 +42,9 @@ None.
 - A tiny clockwise turn keeps its sign, as "about -0.00°".
 - A piece's representative is its first outline in the drawing, and pieces are listed in that order.
 - A piece's symmetries include its holes, and are listed whatever the options allow.
+- The N of `--within` is written as a coordinate is, so `+2` and `02` are both 2.
+- A piece joins the representative that has the least gap of any allowed fit, flipped or not. So a near
+  copy's row, which prefers a fit without a flip, may show a larger gap than the one that chose its piece.
+- Gaps are rounded up before they're compared, so two that round to the same hundredth are a tie.
+- A piece can only join an earlier one, so a near copy stays where it is even if a later representative
+  is nearer.
