@@ -175,6 +175,23 @@ pub fn Whole.exact_root(self) -> Whole? {
   if root.times(root) == self { root } else { none }
 }
 
+// The square, with this number's sign. Unlike plain squaring, it keeps numbers in their order.
+pub fn Whole.signed_square(self) -> Whole {
+  square = @times(self)
+  if @sign() < 0 { square.negated() } else { square }
+}
+
+// The greatest number whose signed square is at most this one divided by `divisor`.
+pub fn Whole.signed_root_over(self, divisor: Whole) -> Whole {
+  proved require divisor.value() > 0
+
+  division = @widened().div_rem_floor(divisor.widened()) else impossible()
+  root = narrowed(division.quotient.magnitude.sqrt().to_integer())
+  quotient = narrowed(division.quotient)
+  signed = if quotient.sign() < 0 { root.negated() } else { root }
+  if quotient.is_less(signed.signed_square()) { signed.minus(Whole(1)) } else { signed }
+}
+
 // The nearest float to this number divided by `divisor`, or none if there's no finite one.
 pub fn Whole.ratio(self, divisor: Whole) -> F64? { @widened().divide_to_float(divisor.widened()) }
 

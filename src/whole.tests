@@ -32,6 +32,15 @@ test "a division that isn't exact has no result" {
   expect Whole(7).divided_exactly(huge) is none
 }
 
+test "a signed root is rounded down, on both sides of zero" {
+  root = whole(Integer.from_int(each(-7, -1, 0, 2, 7)).pow(each(1, 25, 401)))
+  divisor = Whole(each(1, 3, Int.max_value()))
+  square = root.signed_square().times(divisor)
+  expect square.signed_root_over(divisor) == root
+  expect square.plus(divisor).minus(Whole(1)).signed_root_over(divisor) == root
+  expect square.minus(Whole(1)).signed_root_over(divisor) == root.minus(Whole(1))
+}
+
 test "only whole numbers are read" {
   expect Whole.parse(each("", "-", "1.5", "1e3", "1_000", "0x10", " 1", "--1")) is none
   expect Whole.parse("+007") == Whole(7)
