@@ -78,6 +78,26 @@ pub fn rotated<T: Copy>(items: [T], start: Int) -> List<T> {
   items[start..] + items[..start]
 }
 
+// A Route, for code that runs.
+pub data Walk { start: Size, is_backward: Bool }
+
+pub fn Walk.position(self, step: Int, size: Size) -> Int {
+  require 0 <= step < size
+
+  unwrapped = if @start <= size { @start + step } else { step }
+  forward = wrapped(unwrapped, size)
+  if @is_backward { size - 1 - forward } else { forward }
+}
+
+pub fn Walk.over<T: Copy>(self, items: [T]) -> List<T> {
+  List.filled_by(items.size, step => items[@position(step, items.size)])
+}
+
+pub fn every_walk(size: Size) -> List<Walk> {
+  List.filled_by(size, start => Walk { start, is_backward: false })
+    + List.filled_by(size, start => Walk { start, is_backward: true })
+}
+
 pub spec fn is_least_start<T: Exact + Ordered>(items: [T], start: Int) -> Bool {
   opaque
   0 <= start < items.size

@@ -23,3 +23,8 @@ test "a long cycle that nearly repeats takes linear time" {
   items[150_000] = 1
   expect least_starts(items) == LeastStarts { first: 150_001, period: 200_000 }
 }
+
+test "there's a walk from each start, in each direction" {
+  expect every_walk(3).map(walk => walk.over([1, 2, 3]))
+    == [[1, 2, 3], [2, 3, 1], [3, 1, 2], [3, 2, 1], [2, 1, 3], [1, 3, 2]]
+}

@@ -1,6 +1,6 @@
 // Lays one outline on another, and measures exactly how far apart their corners are. Every gap is a
 // whole number of hundredths.
-import ./vector { Vector }
+import ./vector { Vector, total }
 import ./whole { Whole }
 
 // Flips left to right if `flips`, puts the average of one ring's corners on the average of
@@ -29,12 +29,6 @@ pub fn best_turn(from: [Vector], to: [Vector], flips: Bool) -> Vector {
 
   turns = List.filled_by(from.size, at => from[at].flipped_if(flips).turn_to(to[at]))
   total(turns).scaled(Whole(from.size)).minus(total(from).flipped_if(flips).turn_to(total(to)))
-}
-
-fn total(vectors: [Vector]) -> Vector {
-  var sum = Vector(0, 0)
-  for vector in vectors { sum = sum.plus(vector) }
-  sum
 }
 
 // The least gap from `least` to `most` that has each corner within it of its partner, if any does.

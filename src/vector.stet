@@ -24,6 +24,12 @@ pub fn Vector.plus(self, other: Vector) -> Vector {
   Vector { x: @x.plus(other.x), y: @y.plus(other.y) }
 }
 
+pub fn total(vectors: [Vector]) -> Vector {
+  var sum = Vector(0, 0)
+  for vector in vectors { sum = sum.plus(vector) }
+  sum
+}
+
 pub fn Vector.minus(self, other: Vector) -> Vector {
   claim result.value() == @value().minus(other.value())
 

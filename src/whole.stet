@@ -192,6 +192,11 @@ pub fn Whole.signed_root_over(self, divisor: Whole) -> Whole {
   if quotient.is_less(signed.signed_square()) { signed.minus(Whole(1)) } else { signed }
 }
 
+// The greatest power of 2^256 that's no more than this number's size, or 1 if it's zero.
+pub fn Whole.coarse_size(self) -> Whole {
+  narrowed(Integer.from_int(1).shl(max(@limbs.size - 1, 0) / 4 * 256))
+}
+
 // The nearest float to this number divided by `divisor`, or none if there's no finite one.
 pub fn Whole.ratio(self, divisor: Whole) -> F64? { @widened().divide_to_float(divisor.widened()) }
 
