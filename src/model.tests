@@ -110,7 +110,7 @@ fn simplest_match(from: Polygon, to: Polygon, rules: Rules) -> Matrix? {
 }
 
 // Removes one needless point at a time, until there's none.
-fn needed_corners(ring: [Point]) -> List<Point> {
+pub fn needed_corners(ring: [Point]) -> List<Point> {
   for at, b in ring {
     (a, c) = (ring[(at + ring.size - 1) % ring.size], ring[(at + 1) % ring.size])
     is_in_line = (b.0 - a.0) * (c.1 - a.1) == (b.1 - a.1) * (c.0 - a.0)

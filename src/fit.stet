@@ -1,0 +1,154 @@
+// Finds the fit of one shape to another that has the least gap. Floats put the pairings in order
+// and rule out those that can't do better, and the rest are measured exactly.
+import ./assignment
+import ./cycle { Walk }
+import ./placement { Placement }
+import ./pose { Pose }
+import ./rules { Rules, Turns }
+import ./shape { Shape }
+import ./sketch { Sketch, unit_for }
+import ./vector { Vector }
+import ./whole { Whole }
+
+// The gap is in hundredths.
+pub data Fit { placement: Placement, gap: Whole }
+
+// A shape that's ready to be fitted, or to have others fitted to it.
+pub type Figure { pub readonly shape: Shape, sketch: Sketch }
+
+pub fn Figure.new(take shape: Shape) -> Figure {
+  Figure { sketch: Sketch(shape, unit_for(shape)), shape }
+}
+
+// Shapes can only be paired if these are the same.
+pub fn ring_sizes(shape: Shape) -> List<Int> {
+  [shape.outline.corners.size] + shape.holes.map(hole => hole.corners.size).sorted()
+}
+
+// The allowed fit with the least gap, if that's no more than `most`. It only flips if that does
+// better. The two shapes have rings of the same sizes.
+pub fn Figure.best_fit(self, target: Figure, rules: Rules, most: Whole) -> Fit? {
+  if @sketch.unit.is_less(target.sketch.unit) {
+    return @in_unit_of(target).best_fit(target, rules, most)
+  }
+
+  if target.sketch.unit.is_less(@sketch.unit) {
+    return @best_fit(target.in_unit_of(self), rules, most)
+  }
+
+  var best: Fit? = none, bound = copy most, limit = @sketch.length_of(most)
+  if @sketch.floor(target.sketch, limit) is none { return none }
+  walks = @sketch.likely_walks(target.sketch, limit)
+  for flips in [false, true] {
+    if flips and not rules.may_flip { continue }
+    for trial in trials(@sketch, target.sketch, walks, flips, rules.turns, limit) {
+      if trial.floor > limit { break }
+      fit = @measure(target, trial, bound) else continue
+      bound = fit.gap.minus(Whole(1))
+      limit = @sketch.length_of(bound)
+      best = fit
+    }
+  }
+
+  best
+}
+
+fn Figure.in_unit_of(self, other: Figure) -> Figure {
+  Figure { shape: @shape, sketch: Sketch(@shape, other.sketch.unit) }
+}
+
+// A pairing of the outer corners. With no `turn`, it's turned in whichever way is best.
+type Trial { flips: Bool, walk: Walk, turn: Vector?, pose: Pose, floor: F64 }
+
+// The trials that might be within the limit, likeliest first.
+fn trials(
+  sketch: Sketch,
+  target: Sketch,
+  walks: [Walk],
+  flips: Bool,
+  turns: Turns,
+  limit: F64,
+) -> List<Trial> {
+  var likely = List<Trial>()
+  for turn in turns_to_try(turns) {
+    for walk in walks {
+      pose = match turn {
+        some(way) => Pose.fixed(sketch, target, flips, way)
+        none => Pose.best(sketch, target, flips, walk, limit) else continue
+      }
+
+      floor = pose.floor(sketch.outline, target.outline, walk, limit) else continue
+      likely.push(Trial { flips, walk, turn, pose, floor })
+    }
+  }
+
+  likely.sorted_by(trial => trial.floor)
+}
+
+fn turns_to_try(turns: Turns) -> List<Vector?> {
+  match turns {
+    :no => [Vector(1, 0)]
+    :half => [Vector(1, 0), Vector(-1, 0)]
+    :quarter => [Vector(1, 0), Vector(0, 1), Vector(-1, 0), Vector(0, -1)]
+    :any => [none]
+  }
+}
+
+// The trial's exact fit, with the holes paired in the best way, if its gap is no more than `most`.
+fn Figure.measure(self, target: Figure, trial: Trial, most: Whole) -> Fit? {
+  var links = try trial.pose.hole_links(@sketch, target.sketch, @sketch.length_of(most))
+  var owners = try assignment.owners(links)
+  (from, to) = (trial.walk.over(@shape.outline.corners), target.shape.outline.corners)
+  turn = trial.turn else placement.best_turn(from, to, trial.flips)
+  placed = try Placement.between(from, to, trial.flips, turn)
+  outer_gap = try placed.gap(from, to, Whole(0), most)
+
+  // The links' costs are only floors. So each round either finds a smaller gap, or drops the links
+  // that turn out to be too long for one.
+  var best: Fit? = none, bound = copy most
+  loop {
+    var gap = copy outer_gap, is_paired = true
+    for column, row in owners {
+      if @hole_gap(target, (row, column), trial.pose, placed, gap, bound) is some(wider) {
+        gap = wider
+      } else {
+        links[row].retain(link => link.column != column)
+        is_paired = false
+      }
+    }
+
+    if is_paired {
+      best = Fit { placement: placed, gap }
+      if gap == outer_gap { return best }
+      bound = gap.minus(Whole(1))
+      limit = @sketch.length_of(bound)
+      for edit choices in links { choices.retain(link => link.cost <= limit) }
+    }
+
+    owners = assignment.owners(links) else return best
+  }
+}
+
+// The least gap from `least` to `most` within which one of the holes pairs with one of the
+// target's.
+fn Figure.hole_gap(
+  self,
+  target: Figure,
+  holes: (Int, Int),
+  pose: Pose,
+  placed: Placement,
+  least: Whole,
+  most: Whole,
+) -> Whole? {
+  (from, to) = (@shape.holes[holes.0].corners, target.shape.holes[holes.1].corners)
+  (ours, theirs) = (@sketch.holes[holes.0].corners, target.sketch.holes[holes.1].corners)
+  var best: Whole? = none, bound = copy most
+  for (floor, walk) in pose.likely_walks(ours, theirs, @sketch.length_of(most)) {
+    if best is not none and (bound.is_less(least) or floor > @sketch.length_of(bound)) { break }
+    gap = placed.gap(walk.over(from), to, least, bound) else continue
+    bound = gap.minus(Whole(1))
+    best = gap
+  }
+
+  best
+}

@@ -1,0 +1,138 @@
+// A slow model of `--within`, from the ticket's words. It tries every pairing, and rules none out.
+import random
+import ./model { Point, Polygon }
+import ./rules { Turns }
+
+fn readings(ring: [Point]) -> List<List<Point>> {
+  forward = List.filled_by(ring.size, start => ring[start..] + ring[..start])
+  forward + forward.map(reading => reading.reversed())
+}
+
+// Measures a ring from the average of the outer corners, times their number to keep it whole.
+fn centered(ring: [Point], outer: [Point], flips: Bool) -> List<Point> {
+  (sum_x, sum_y) = (outer.sum(point => point.0), outer.sum(point => point.1))
+  side = if flips { -1 } else { 1 }
+  ring.map(((x, y)) => (side * (x * outer.size - sum_x), y * outer.size - sum_y))
+}
+
+fn angles(from: [Point], to: [Point], turns: Turns) -> List<F64> {
+  var dot = 0, cross = 0
+  for at, (x, y) in from {
+    dot += x * to[at].0 + y * to[at].1
+    cross += x * to[at].1 - y * to[at].0
+  }
+
+  degrees: List<F64> = match turns {
+    :no => [0.0]
+    :half => [0.0, 180.0]
+    :quarter => [0.0, 90.0, 180.0, 270.0]
+    :any => return if (dot, cross) == (0, 0) { [] } else { [F64(cross).atan2(F64(dot))] }
+  }
+
+  degrees.map(angle => angle.to_radians())
+}
+
+fn farthest(from: [Point], to: [Point], angle: F64) -> F64 {
+  (cosine, sine) = (angle.cos(), angle.sin())
+  var worst = 0.0
+  for at, point in from {
+    (x, y) = (F64(point.0), F64(point.1))
+    distance = (cosine * x - sine * y - F64(to[at].0)).hypot(sine * x + cosine * y - F64(to[at].1))
+    worst = max(worst, distance)
+  }
+
+  worst
+}
+
+// The greatest distance in the best pairing of the holes, which is infinite if there's none.
+fn farthest_hole(from: [List<Point>], to: [List<Point>], angle: F64) -> F64 {
+  if from.size != to.size { return F64.infinity() }
+  hole = from.first() else return 0.0
+  var least = F64.infinity()
+  for at, partner in to {
+    if partner.size != hole.size { continue }
+    rest = farthest_hole(from[1..], to[..at] + to[at + 1..], angle)
+    for reading in readings(hole) {
+      least = min(least, max(rest, farthest(reading, partner, angle)))
+    }
+  }
+
+  least
+}
+
+// The least gap in hundredths of the fits that do or don't flip, if it's no more than `within`.
+// The polygons have no needless corners, and are small enough for floats to tell.
+pub fn least_gap(from: Polygon, to: Polygon, flips: Bool, turns: Turns, within: Int) -> Int? {
+  if from[0].size != to[0].size { return none }
+  ours = from.map(ring => centered(ring, from[0], flips))
+  theirs = to.map(ring => centered(ring, to[0], false))
+  var least = F64.infinity()
+  for reading in readings(ours[0]) {
+    for angle in angles(reading, theirs[0], turns) {
+      outer = farthest(reading, theirs[0], angle)
+      if outer < least {
+        least = min(least, max(outer, farthest_hole(ours[1..], theirs[1..], angle)))
+      }
+    }
+  }
+
+  gap = try (least * 100.0 / F64(to[0].size) - 1e-9).ceil().to_int()
+  if gap <= 100 * within { gap } else { none }
+}
+
+fn scatter(edit rng: random.Rng, count: Int, around: Point, spread: Int) -> List<Point> {
+  List.filled_by(count, _ => {
+    (around.0 + rng.below(2 * spread + 1) - spread, around.1 + rng.below(2 * spread + 1) - spread)
+  })
+}
+
+// Outlines are often symmetric, and holes are crowded, so that many pairings come close.
+fn random_plate(edit rng: random.Rng) -> Polygon {
+  var outline = scatter(edit rng, 2 + rng.below(2), (0, 0), 20)
+  match rng.below(3) {
+    0 => outline.append(outline.reversed().map(((x, y)) => (-x, y)))
+    1 => outline.append(outline.map(((x, y)) => (-x, -y)))
+    else => outline.push((20, 20))
+  }
+
+  var plate: Polygon = [outline]
+  for _ in 0..rng.below(4) {
+    corners = 3 + rng.below(4) / 3
+    plate.push(scatter(edit rng, corners, (2, 1), 3))
+  }
+
+  plate
+}
+
+// Turns a polygon, nudges some corners, and rounds it to the grid.
+fn rough_copy(edit rng: random.Rng, polygon: Polygon) -> Polygon {
+  degrees = if rng.below(3) == 0 { rng.below(360) } else { 90 * rng.below(4) }
+  (cosine, sine) = (F64(degrees).to_radians().cos(), F64(degrees).to_radians().sin())
+  side = if rng.below(3) == 0 { -1 } else { 1 }
+  odds = [2, 6, 1000][rng.below(3)]
+  polygon.map(ring => ring.map(point => {
+    nudge = if rng.below(odds) == 0 { rng.below(5) - 2 } else { 0 }
+    (x, y) = (F64(side * point.0 + nudge), F64(point.1))
+    (rounded(cosine * x - sine * y) + 7, rounded(sine * x + cosine * y))
+  }))
+}
+
+fn rounded(number: F64) -> Int { number.round().to_int() else panic("it's small") }
+
+// Has exact and rough copies of two plates, and copies of those copies.
+pub fn random_drawing(seed: u64) -> List<Polygon> {
+  var rng = random.new(seed), drawing = List<Polygon>()
+  while drawing.size < 10 {
+    polygon = if drawing.size < 2 {
+      random_plate(edit rng)
+    } else {
+      original = drawing[rng.below(drawing.size)]
+      rough_copy(edit rng, original)
+    }
+
+    if polygon.all(ring => model.ring_of(ring) is not none) { drawing.push(polygon) }
+  }
+
+  rng.shuffle(edit drawing)
+  drawing
+}
