@@ -1,7 +1,7 @@
 // A slow model of `--within`, from the ticket's words. It tries every pairing, and rules none out.
 import random
-import ./model { Point, Polygon }
-import ./rules { Turns }
+import ./model { ModelPiece, Point, Polygon }
+import ./rules { Rules, Turns }
 
 fn readings(ring: [Point]) -> List<List<Point>> {
   forward = List.filled_by(ring.size, start => ring[start..] + ring[..start])
@@ -78,6 +78,42 @@ pub fn least_gap(from: Polygon, to: Polygon, flips: Bool, turns: Turns, within: 
 
   gap = try (least * 100.0 / F64(to[0].size) - 1e-9).ceil().to_int()
   if gap <= 100 * within { gap } else { none }
+}
+
+// Each near copy is an index, whether it's flipped, and its gap.
+pub data Joined { piece: ModelPiece, near_copies: List<(Int, Bool, Int)> }
+
+pub fn expected_pieces(drawn: [Polygon], rules: Rules, within: Int) -> List<Joined> {
+  var listed = List<Joined>()
+  for piece in model.expected_pieces(drawn, rules) {
+    var choices = List<(Int, Int)>()
+    for at, earlier in listed {
+      for flips in [false, rules.may_flip] {
+        gap = least_gap(piece.polygon, earlier.piece.polygon, flips, rules.turns, within)
+        choices.push((gap else continue, at))
+      }
+    }
+
+    (_, at) = choices.min() else {
+      listed.push(Joined { piece, near_copies: [] })
+      continue
+    }
+
+    edit chosen = listed[at]
+    for index in [piece.representative] + piece.copies.map(member => member.0) {
+      polygon = drawn[index].map(model.needed_corners)
+      gaps = [false, true].filter_map(flips => {
+        gap = try least_gap(polygon, chosen.piece.polygon, flips, rules.turns, within)
+        (index, flips, gap)
+      })
+
+      chosen.near_copies.push(gaps[0])
+    }
+
+    chosen.near_copies.sort()
+  }
+
+  listed
 }
 
 fn scatter(edit rng: random.Rng, count: Int, around: Point, spread: Int) -> List<Point> {

@@ -1,6 +1,7 @@
 // Groups shapes into pieces.
 part proofs/parts
 
+import ./fit { Fit }
 import ./motion { Frame, Motion }
 import ./proved { impossible }
 import ./rules { Rules, Stance }
@@ -12,22 +13,33 @@ import ./vector { Vector }
 // `index` is a position in the list of shapes, and `motion` lands that shape on the representative.
 pub data Member { index: Size, motion: Motion }
 
-// The representative is the piece's first shape, and `copies` are the others. `symmetries` are all
-// the motions that land it on itself, whatever the rules allow, starting with the one that does
-// nothing.
-pub data Piece { representative: Size, copies: List<Member>, symmetries: List<Motion> }
+// A shape that `fit` only brings near the representative.
+pub data NearCopy { index: Size, fit: Fit }
 
-pub fn Piece.quantity(self) -> Int { @copies.size + 1 }
+// The representative is the piece's first shape, and `copies` are those that match it exactly.
+// `symmetries` are all the motions that land it on itself, whatever the rules allow, starting with
+// the one that does nothing.
+pub data Piece {
+  representative: Size,
+  copies: List<Member>,
+  symmetries: List<Motion>,
+  near_copies: List<NearCopy> = [],
+}
 
-spec fn Piece.times_listed(self, index: Int) -> Int {
-  @copies.count(member => member.index == index) + if @representative == index { 1 } else { 0 }
+pub fn Piece.quantity(self) -> Int { @copies.size + @near_copies.size + 1 }
+
+pub spec fn Piece.times_listed(self, index: Int) -> Int {
+  @copies.count(member => member.index == index)
+    + @near_copies.count(member => member.index == index)
+    + if @representative == index { 1 } else { 0 }
 }
 
 // It names only shapes of the drawing, and has at least one symmetry.
 pub spec fn Piece.fits(self, shape_count: Int) -> Bool {
   @representative < shape_count
     and @symmetries.size > 0
-    and every member in @copies { member.index < shape_count }
+    and (every member in @copies { member.index < shape_count })
+    and (every member in @near_copies { member.index < shape_count })
 }
 
 // Every copy lands on the representative by an allowed motion, and every symmetry is a real one.
