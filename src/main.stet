@@ -8,6 +8,7 @@ import ./containment
 import ./drawing
 import ./report
 import ./rules { Rules, Turns }
+import ./whole { Whole }
 
 // Groups the polygons in FILE, or in standard input, that are the same piece.
 //
@@ -18,9 +19,27 @@ data Options {
   turns: Turns = :any,  // how far a copy may be turned
   flip: Bool,           // match mirror images
   scale: Bool,          // match larger and smaller copies
+  within: Tolerance?,   // also count copies whose corners are off by N or less
+} where within is none or not scale, "--within can't be used with --scale"
+
+Options is cli.Cli {
+  file as "FILE", turns as "--turns TURNS", within as "--within N"
 }
 
-Options is cli.Cli { file as "FILE", turns as "--turns TURNS" }
+type Tolerance { units: Whole }
+
+Tolerance is Shown {
+  fn text(self) -> Text { "{@units}" }
+}
+
+Tolerance is FromText {
+  misfit = "must be a whole number, 1 or more"
+
+  fn read(text: Str) -> Tolerance? {
+    units = try Whole.parse(text)
+    if units.sign() > 0 { Tolerance { units } } else { none }
+  }
+}
 
 fn read_input(file: cli.FileOrDash?) -> List<u8> {
   reader = io.reader_or_stdin(file?.path())
@@ -36,7 +55,7 @@ fn main() -> u8 {
   }
 
   rules = Rules { turns: options.turns, may_flip: options.flip, may_scale: options.scale }
-  output = report.parts_list(outlines, rules)
+  output = report.parts_list(outlines, rules, options.within?.units)
   io.with_stdout(add => add(output)) catch e {
     return io.report(3, "match-shapes: the output is incomplete: {e}")
   }

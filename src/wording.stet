@@ -44,6 +44,12 @@ pub fn symmetry(motion: Motion) -> Text {
   "turn {angle(motion.factor)} around {center(motion)}"
 }
 
+// Writes 62 as "0.62". The number isn't negative.
+pub fn hundredths(number: Whole) -> Text {
+  digits = "{number}".pad_start(3, '0')
+  "{digits.first_bytes(digits.size - 2)}.{digits.last_bytes(2)}"
+}
+
 // Solves (factor * p + shift) / divisor = p.
 fn center(turn: Motion) -> Text {
   gap = Vector { x: turn.divisor, y: Whole(0) }.minus(turn.factor)

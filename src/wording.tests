@@ -68,3 +68,6 @@ test "a shape may have only turns, only a mirror line, or neither" {
   expect symmetries_of("1 0, 6 0, 4 4") == ["1 mirror line", "mirror in the line x - 2y = 1"]
   expect symmetries_of("0 0, 4 0, 0 3") == ["none"]
 }
+
+expect [0, 4, 62, 100, 12_345].map(gap => hundredths(Whole(gap)))
+  == ["0.00", "0.04", "0.62", "1.00", "123.45"]
