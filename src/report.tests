@@ -1,6 +1,8 @@
 // Reads a printed parts list as its user would, and checks all that it says against the slow model.
 import ./drawing
 import ./model { Matrix, ModelPiece, Point, Polygon }
+import ./near_model
+import ./rules { Turns }
 
 fn cells(row: Str) -> List<Text> {
   row.split_text("  ").map(cell => copy cell.trim()).filter(cell => not cell.is_empty())
@@ -188,4 +190,41 @@ test "every printed step, center, mirror line and formula is the model's motion"
   }
 
   expect sections.is_empty()
+}
+
+test "every printed count, near copy and gap is the model's" (
+  seed: u64,
+  turns: Turns,
+  may_flip: Bool,
+) {
+  rules = Rules { turns, may_flip, may_scale: false }
+  drawn = near_model.random_drawing(seed)
+  listed = near_model.expected_pieces(drawn, rules, 2)
+  printed = parts_list(drawing.parse(drawn.map(model.wkt).join("\n")), rules, Whole(2))
+  var sections = printed.split_text("\n\n").list()
+  expect sections.remove(0).starts_with("{drawn.size} outlines, {listed.size} ")
+
+  rows = sections.remove(0).lines()
+  expect rows.size == listed.size + 1
+  for at, joined in listed {
+    (piece, near_count) = (joined.piece, joined.near_copies.size)
+    quantity = 1 + piece.copies.size + near_count
+    expect cells(rows[at + 1])[1..4]
+      == ["{quantity}", "{near_count}", "line {piece.representative + 1}"]
+    if quantity == 1 and piece.symmetries.size == 1 { continue }
+
+    details = sections.remove(0).lines()
+    expect details.filter_map(row => cells(row)[0].strip_prefix("line ").map(number)).is_sorted()
+    expect_details(details.filter(row => not row.contains("near")).join("\n"), at + 1, piece)
+    expect details.filter(row => row.contains("near")).map(cells)
+      == joined.near_copies.map(near_cells)
+  }
+
+  expect sections.is_empty()
+}
+
+fn near_cells(near: (Int, Bool, Int)) -> List<Text> {
+  (index, flips, gap) = near
+  kind = if flips { "flipped near copy" } else { "near copy" }
+  ["line {index + 1}", kind, "off by up to {gap / 100}.{(gap % 100).zero_pad(2)}"]
 }

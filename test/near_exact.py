@@ -1,0 +1,153 @@
+#!/usr/bin/env python3
+"""Compares --within with a slow model in long fixed-point numbers, at sizes too great for floats."""
+import functools
+import itertools
+import math
+import os
+import random
+import re
+import subprocess
+
+rng = random.Random(1)
+FIXED_TURNS = {"no": [(1, 0)], "half": [(1, 0), (-1, 0)]}
+FIXED_TURNS["quarter"] = FIXED_TURNS["half"] + [(0, 1), (0, -1)]
+
+
+def readings(ring):
+    return [way[start:] + way[:start] for way in (ring, ring[::-1]) for start in range(len(ring))]
+
+
+def centered(polygon, side):
+    """Measures from the average of the outer corners, times their number to keep it whole."""
+    count = len(polygon[0])
+    sum_x, sum_y = map(sum, zip(*polygon[0]))
+    return [[(side * (x * count - sum_x), y * count - sum_y) for x, y in ring] for ring in polygon]
+
+
+def direction(x, y, bits):
+    """The cosine and the sine, each with `bits` binary places, and that number of places."""
+    length = math.isqrt(x * x + y * y << 2 * bits)
+    return (x << 2 * bits) // length, (y << 2 * bits) // length, bits
+
+
+def farthest(ring, partner, cosine, sine, bits):
+    """The greatest squared distance between paired corners, with twice as many places."""
+    return max(
+        (cosine * x - sine * y - (u << bits)) ** 2 + (sine * x + cosine * y - (v << bits)) ** 2
+        for (x, y), (u, v) in zip(ring, partner)
+    )
+
+
+def least_gap(polygon, target, side, turns, within, bits):
+    """The least gap in hundredths, or None if it's more than `within`. All holes are triangles."""
+    (outline, *holes), (goal, *partners) = centered(polygon, side), centered(target, 1)
+    gaps = []
+    for reading in readings(outline):
+        dot = sum(x * u + y * v for (x, y), (u, v) in zip(reading, goal))
+        cross = sum(x * v - y * u for (x, y), (u, v) in zip(reading, goal))
+        for x, y in FIXED_TURNS.get(turns, [(dot, cross)] if dot or cross else []):
+            turn = direction(x, y, bits)
+            outer = farthest(reading, goal, *turn)
+            if outer > ((within + 1) * len(goal) << bits) ** 2:
+                continue
+            costs = [
+                [min(farthest(way, partner, *turn) for way in readings(hole)) for hole in holes]
+                for partner in partners
+            ]
+            worst = min(
+                max([outer] + [row[at] for row, at in zip(costs, order)])
+                for order in itertools.permutations(range(len(holes)))
+            )
+            noise = 1 << bits // 4
+            gaps.append(-((noise - 100 * math.isqrt(worst)) // (len(goal) << bits)))
+    return min((gap for gap in gaps if gap <= 100 * within), default=None)
+
+
+def expected_rows(polygons, turns, sides, within, bits):
+    """Maps each line to its representative's line, and to its row if it's a near copy."""
+    @functools.cache
+    def gaps(line, target):
+        pair = polygons[line - 1], polygons[target - 1]
+        found = [(least_gap(*pair, side, turns, within, bits), side) for side in sides]
+        return [(gap, side) for gap, side in found if gap is not None]
+
+    rows, listed = {}, []
+    for line in range(1, len(polygons) + 1):
+        twins = [other for other in rows if any(gap == 0 for gap, _ in gaps(line, other))]
+        choices = [(gap, target) for target in listed for gap, _ in gaps(line, target)]
+        if not choices:
+            listed.append(line)
+            rows[line] = (line, None)
+            continue
+        target = rows[twins[0]][0] if twins else min(choices)[1]
+        gap, side = gaps(line, target)[0]
+        kind = "near copy" if side == 1 else "flipped near copy"
+        is_exact = min(gaps(line, target))[0] == 0
+        rows[line] = (target, None if is_exact else (kind, f"{gap // 100}.{gap % 100:02}"))
+    return rows
+
+
+def wkt(polygon):
+    rings = (", ".join(f"{x} {y}" for x, y in ring) for ring in polygon)
+    return "POLYGON ((" + "), (".join(rings) + "))\n"
+
+
+def printed_rows(polygons, options):
+    text = "".join(map(wkt, polygons))
+    report = subprocess.run(
+        [os.environ["PROGRAM"], *options], input=text, capture_output=True, text=True, check=True
+    ).stdout
+    rows = {}
+    for row in report.splitlines():
+        if found := re.match(r" +\d+ +\d+ +\d+  line (\d+)", row):
+            rows[int(found[1])] = (int(found[1]), None)
+        elif found := re.match(r"Piece \d+: line (\d+)", row):
+            target = int(found[1])
+        elif found := re.match(r"  line (\d+) +(?:(.*near copy) +off by up to (.*))?", row):
+            assert int(found[1]) not in rows, row
+            rows[int(found[1])] = (target, (found[2], found[3]) if found[2] else None)
+    return rows
+
+
+def plate(size, spread):
+    """An outline of about `size`, with small holes in a cluster that's about `spread` away."""
+    outline = rng.choice([
+        [(0, 0), (1, 0), (1, 1), (0, 1)],
+        [(0, 0), (2, 0), (2, 1), (0, 1)],
+        [(0, 0), (2, 0), (1, 3)],
+        [(0, 0), (3, 0), (3, 1), (1, 1), (1, 2), (0, 2)],
+    ])
+    places = [(spread + rng.randrange(5), rng.randrange(5)) for _ in range(rng.randrange(4))]
+    holes = [[(x, y), (x + 30, y), (x, y + 30)] for x, y in places]
+    return [[(x * size, y * size) for x, y in outline]] + holes
+
+
+def rough_copy(polygon, bits):
+    x, y = rng.choice([(1, 0), (0, 1), (-1, 0), (rng.randrange(1, 99), rng.randrange(99))])
+    cosine, sine, _ = direction(x, y, bits)
+    side, half = rng.choice([1, 1, -1]), 1 << bits - 1
+    nudges = rng.choice([[0], [0, 0, 0, 0, 1, -2]])
+    moved = [[(side * x + rng.choice(nudges), y) for x, y in ring] for ring in polygon]
+    return [
+        [(cosine * x - sine * y + half >> bits, sine * x + cosine * y + half >> bits) for x, y in ring]
+        for ring in moved
+    ]
+
+
+# The program's floats change their unit at 2^256, and a float's range ends near 10^308.
+SIZES = [100, 10**8, 10**13, 10**16, 10**20, 2**255, 2**256 - 1, 10**170, 10**320]
+near_copies = 0
+for size, spread in [(size, size // 3) for size in SIZES] + [(100, far) for far in SIZES[1:]]:
+    bits = 8 * (size + spread).bit_length() + 128
+    for turns, sides in itertools.product(["any", rng.choice(list(FIXED_TURNS))], [[1], [1, -1]]):
+        polygons = [plate(size, spread)]
+        while len(polygons) < 8:
+            polygons.append(rough_copy(rng.choice(polygons), bits))
+        within = rng.choice([1, 2, 3, 10 * (size + spread)])
+        options = ["--within", str(within), "--turns", turns] + ["--flip"] * (len(sides) - 1)
+        expected = expected_rows(polygons, turns, sides, within, bits)
+        assert printed_rows(polygons, options) == expected, (options, polygons, expected)
+        near_copies += sum(row is not None for _, row in expected.values())
+
+print(f"{near_copies} near copies agree with the model")
+assert near_copies > 100
