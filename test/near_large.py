@@ -1,0 +1,86 @@
+#!/usr/bin/env python3
+"""Runs --within on the ticket's largest drawings, with plates that are hard to tell apart."""
+import cmath
+import math
+import os
+import random
+import re
+import subprocess
+
+rng = random.Random(1)
+
+
+def circle(radius, count, center=0):
+    return [center + cmath.rect(radius, 2 * math.pi * step / count) for step in range(count)]
+
+
+def jagged(number):
+    lengths = (0.6 + step % 2 * 0.3 + rng.random() / 10 for step in range(110))
+    outline = [point * length for point, length in zip(circle(5000, 110), lengths)]
+    return [outline] + [circle(40, 4, center) for center in circle(1000 + number, 10)]
+
+
+def disc(number):
+    """Fits itself in 300 ways."""
+    return [circle(20_000 + 10 * number, 150)]
+
+
+def flange(number):
+    """Only the angle between its two holes tells it from the others."""
+    angle = math.pi * (number + 20) / 420
+    return [circle(20_000, 142)] + [circle(90, 4, cmath.rect(9000, at)) for at in (0, angle)]
+
+
+def gear(_):
+    """Only the order of its long and short teeth tells it from the others."""
+    teeth = rng.sample([1.1] * 37 + [1.2] * 38, 75)
+    lengths = [length for tooth in teeth for length in (1, tooth)]
+    return [[point * length for point, length in zip(circle(5000, 150), lengths)]]
+
+
+def panel(number):
+    """Only the place of one of its 36 holes tells it from the others."""
+    centers = [complex(x, y) * 200 for x in range(-3, 4) for y in range(-2, 3)]
+    centers.append(complex(number % 20 * 10, 600 + number // 20 * 10))
+    return [circle(2000, 4)] + [circle(30, 4, center) for center in centers]
+
+
+def cut(plate, may_flip):
+    """A copy that's turned, moved and rounded to the grid."""
+    turn = cmath.rect(1, rng.uniform(0, 2 * math.pi))
+    shift = complex(rng.uniform(0, 10**6), rng.uniform(0, 10**6))
+    flips = may_flip and rng.random() < 0.5
+    rings = []
+    for ring in plate:
+        points = ((point.conjugate() if flips else point) * turn + shift for point in ring)
+        rings.append(", ".join(f"{round(point.real)} {round(point.imag)}" for point in points))
+    return "POLYGON ((" + "), (".join(rings) + "))\n"
+
+
+def check(kind, plate_count, copies, options, seconds):
+    plates = [kind(number) for number in range(plate_count)]
+    numbers = rng.sample(list(range(plate_count)) * copies, plate_count * copies)
+    text = "".join(cut(plates[number], "--flip" in options) for number in numbers)
+    started = os.times().children_user
+    report = subprocess.run(
+        [os.environ["PROGRAM"], *options], input=text, capture_output=True, text=True, check=True
+    ).stdout
+    took = os.times().children_user - started
+    title = f"{len(numbers)} {kind.__name__} outlines, {' '.join(options)}"
+    print(f"{title}: {took:.2f} s")
+    assert took < seconds, title
+
+    quantities = re.findall(r"^ *\d+ +(\d+) +\d+  line", report, re.MULTILINE)
+    assert quantities == [str(copies)] * plate_count, title
+    for section in report.split("\n\n")[2:]:
+        lines = re.findall(r"line (\d+)", section)
+        assert len(lines) == copies and len({numbers[int(line) - 1] for line in lines}) == 1, title
+
+
+# The ticket asks for about a second, and about twenty. These limits leave room for a busy machine.
+for kind in [jagged, disc, flange, gear, panel]:
+    check(kind, 40, 15, ["--within", "3"], seconds=2)
+    check(kind, 40, 15, ["--within", "3", "--flip"], seconds=2)
+
+check(jagged, 400, 30, ["--within", "2", "--flip"], seconds=30)
+check(flange, 400, 30, ["--within", "2"], seconds=30)
