@@ -15,8 +15,11 @@ pub data Fit { placement: Placement, gap: Whole }
 
 // A shape that's ready to be fitted, or to have others fitted to it.
 pub type Figure { pub readonly shape: Shape, sketch: Sketch }
+  claim @sketch.is_of(@shape)
 
 pub fn Figure.new(take shape: Shape) -> Figure {
+  claim result.shape == old shape
+
   Figure { sketch: Sketch(shape, unit_for(shape)), shape }
 }
 
@@ -26,8 +29,9 @@ pub fn ring_sizes(shape: Shape) -> List<Int> {
 }
 
 // The allowed fit with the least gap, if that's no more than `most`. It only flips if that does
-// better. The two shapes have rings of the same sizes.
+// better.
 pub fn Figure.best_fit(self, target: Figure, rules: Rules, most: Whole) -> Fit? {
+  if not @has_counts_of(target) { return none }
   if @sketch.unit.is_less(target.sketch.unit) {
     return @in_unit_of(target).best_fit(target, rules, most)
   }
@@ -53,6 +57,11 @@ pub fn Figure.best_fit(self, target: Figure, rules: Rules, most: Whole) -> Fit? 
   best
 }
 
+fn Figure.has_counts_of(self, other: Figure) -> Bool {
+  @shape.outline.corners.size == other.shape.outline.corners.size
+    and @shape.holes.size == other.shape.holes.size
+}
+
 fn Figure.in_unit_of(self, other: Figure) -> Figure {
   Figure { shape: @shape, sketch: Sketch(@shape, other.sketch.unit) }
 }
@@ -69,6 +78,8 @@ fn trials(
   turns: Turns,
   limit: F64,
 ) -> List<Trial> {
+  proved require sketch.outline.size == target.outline.size
+
   var likely = List<Trial>()
   for turn in turns_to_try(turns) {
     for walk in walks {
@@ -96,6 +107,8 @@ fn turns_to_try(turns: Turns) -> List<Vector?> {
 
 // The trial's exact fit, with the holes paired in the best way, if its gap is no more than `most`.
 fn Figure.measure(self, target: Figure, trial: Trial, most: Whole) -> Fit? {
+  proved require @has_counts_of(target)
+
   var links = try trial.pose.hole_links(@sketch, target.sketch, @sketch.length_of(most))
   var owners = try assignment.owners(links)
   (from, to) = (trial.walk.over(@shape.outline.corners), target.shape.outline.corners)
@@ -107,6 +120,9 @@ fn Figure.measure(self, target: Figure, trial: Trial, most: Whole) -> Fit? {
   // that turn out to be too long for one.
   var best: Fit? = none, bound = copy most
   loop {
+    invariant links.size == @shape.holes.size and assignment.are_in_range(links)
+    invariant assignment.is_one_for_one(owners, links.size)
+
     var gap = copy outer_gap, is_paired = true
     for column, row in owners {
       if @hole_gap(target, (row, column), trial.pose, placed, gap, bound) is some(wider) {
@@ -140,6 +156,8 @@ fn Figure.hole_gap(
   least: Whole,
   most: Whole,
 ) -> Whole? {
+  proved require 0 <= holes.0 < @shape.holes.size and 0 <= holes.1 < target.shape.holes.size
+
   (from, to) = (@shape.holes[holes.0].corners, target.shape.holes[holes.1].corners)
   (ours, theirs) = (@sketch.holes[holes.0].corners, target.sketch.holes[holes.1].corners)
   var best: Whole? = none, bound = copy most

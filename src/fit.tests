@@ -15,7 +15,6 @@ test "the best fit agrees with the model" (seed: u64, turns: Turns, may_flip: Bo
   target = Figure(model.shape_of(drawn[0]))
   for rings in drawn {
     figure = Figure(model.shape_of(rings))
-    if ring_sizes(figure.shape) != ring_sizes(target.shape) { continue }
     expected = [false, may_flip].filter_map(flips => {
       near_model.least_gap(rings, drawn[0], flips, turns, within).map(gap => (gap, flips))
     })

@@ -10,7 +10,7 @@ const flipping = Rules { ..turning, may_flip: true }
 type Listing = List<(Int, List<(Int, Bool, Whole)>)>
 
 fn listing(shapes: [Shape], rules: Rules, within: Int) -> Listing {
-  join(parts.group(shapes, rules), shapes, rules, Whole(within)).map(piece => {
+  group(shapes, rules, Whole(within)).map(piece => {
     near = piece.near_copies.map(member => {
       (Int(member.index), member.fit.placement.flips, member.fit.gap)
     })

@@ -43,7 +43,7 @@ pub spec fn Piece.fits(self, shape_count: Int) -> Bool {
 }
 
 // Every copy lands on the representative by an allowed motion, and every symmetry is a real one.
-spec fn Piece.is_right(self, shapes: [Shape], rules: Rules) -> Bool {
+pub spec fn Piece.is_right(self, shapes: [Shape], rules: Rules) -> Bool {
   @fits(shapes.size)
     and (every member in @copies {
       member.motion.value().takes_shape(shapes[member.index], shapes[@representative])
@@ -54,14 +54,14 @@ spec fn Piece.is_right(self, shapes: [Shape], rules: Rules) -> Bool {
     })
 }
 
-spec fn Piece.has(self, index: Int) -> Bool { @times_listed(index) > 0 }
+pub spec fn Piece.has(self, index: Int) -> Bool { @times_listed(index) > 0 }
 
-spec fn can_be_matched(shape: Shape, target: Shape, rules: Rules) -> Bool {
+pub spec fn can_be_matched(shape: Shape, target: Shape, rules: Rules) -> Bool {
   opaque
   any motion: Similarity { rules.permits(motion) and motion.takes_shape(shape, target) }
 }
 
-spec fn has_every_match(motions: [Motion], shape: Shape, target: Shape) -> Bool {
+pub spec fn has_every_match(motions: [Motion], shape: Shape, target: Shape) -> Bool {
   opaque
   every motion: Similarity {
     if motion.takes_shape(shape, target) {
@@ -78,7 +78,10 @@ type Found { position: Size, frame: Frame }
 
 // Returns the pieces in the order in which they first appear.
 pub fn group(shapes: [Shape], rules: Rules) -> List<Piece> {
-  claim every piece in result { piece.is_right(shapes, rules) }
+  claim every piece in result {
+    piece.is_right(shapes, rules) and piece.near_copies.is_empty()
+  }
+
   claim every index in 0..shapes.size { result.sum(piece => piece.times_listed(index)) == 1 }
   claim result.sum(piece => piece.quantity()) == shapes.size
 
@@ -98,7 +101,10 @@ pub fn group(shapes: [Shape], rules: Rules) -> List<Piece> {
   spec var keys = List<PieceKey>()
   var pieces = List<Piece>(), seen = Map<PieceKey, Found>()
   for index, shape in shapes {
-    invariant every piece in pieces { piece.is_right(shapes, rules) }
+    invariant every piece in pieces {
+      piece.is_right(shapes, rules) and piece.near_copies.is_empty()
+    }
+
     invariant every other in 0..shapes.size {
       pieces.sum(piece => piece.times_listed(other)) == if other < index { 1 } else { 0 }
     }

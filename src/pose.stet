@@ -67,6 +67,8 @@ pub fn Pose.floor(self, from: [Point], to: [Point], walk: Walk, limit: F64) -> F
 
 // The walks that might pair two rings within the limit, with their floors, least first.
 pub fn Pose.likely_walks(self, from: [Point], to: [Point], limit: F64) -> List<(F64, Walk)> {
+  claim result.is_empty() or from.size == to.size
+
   if from.size != to.size { return [] }
   likely = cycle.every_walk(from.size)
     .filter_map(walk => { @floor(from, to, walk, limit).map(floor => (floor, walk)) })
@@ -77,6 +79,12 @@ pub fn Pose.likely_walks(self, from: [Point], to: [Point], limit: F64) -> List<(
 // For each hole, the target's holes that it might be paired with, at the cost of their floors.
 // Returns none if some hole has no partner within the limit.
 pub fn Pose.hole_links(self, sketch: Sketch, target: Sketch, limit: F64) -> List<List<Link>>? {
+  claim if result is some(links) {
+    links.size == sketch.holes.size and every choices in links {
+      every link in choices { link.column < target.holes.size }
+    }
+  }
+
   allowed = (limit + @slack) * (limit + @slack)
   var all = List<List<Link>>()
   for hole in sketch.holes {

@@ -10,8 +10,11 @@ import ./wording
 
 pub fn parts_list(outlines: [Outline], rules: Rules, within: Whole? = none) -> Text {
   shapes = outlines.map(outline => outline.shape)
-  var pieces = parts.group(shapes, rules)
-  if within is some(units) { pieces = near.join(pieces, shapes, rules, units) }
+  pieces = match within {
+    some(units) => near.group(shapes, rules, units)
+    none => parts.group(shapes, rules)
+  }
+
   var text = heading(outlines.size, pieces.size, rules, within)
   if not pieces.is_empty() {
     text.add("\n{summary(pieces, outlines, within is not none)}")

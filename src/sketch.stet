@@ -51,8 +51,17 @@ pub fn unit_for(shape: Shape) -> Whole {
   longest.coarse_size()
 }
 
+// It has a point for each of the shape's corners.
+pub spec fn Sketch.is_of(self, shape: Shape) -> Bool {
+  @outline.size == shape.outline.corners.size
+    and @holes.size == shape.holes.size
+    and every at in 0..@holes.size { @holes[at].corners.size == shape.holes[at].corners.size }
+}
+
 // The unit has to be at least the shape's own.
 pub fn Sketch.new(shape: Shape, unit: Whole) -> Sketch {
+  claim result.is_of(shape)
+
   (sum, count) = (total(shape.outline.corners), Whole(shape.outline.corners.size))
   outline = centered(shape.outline.corners, sum, count, unit)
   holes = shape.holes.map(hole => {
@@ -117,9 +126,9 @@ pub fn Sketch.length_of(self, gap: Whole) -> F64 {
   gap.ratio(@unit.times(Whole(100))) else F64.infinity()
 }
 
-// A floor for every fit to a shape with rings of the same sizes, or none if it's above the limit.
+// A floor for every fit to the target, or none if no fit is within the limit.
 pub fn Sketch.floor(self, target: Sketch, limit: F64) -> F64? {
-  if @profile.size != target.profile.size { panic("their rings have the same sizes") }
+  if @profile.size != target.profile.size { return none }
   slack = @slack(target)
   var widest = 0.0
   for at, length in @profile {
@@ -134,7 +143,7 @@ pub fn Sketch.floor(self, target: Sketch, limit: F64) -> F64? {
 // The walks around the outline that might pair it with the target's within the limit.
 pub fn Sketch.likely_walks(self, target: Sketch, limit: F64) -> List<Walk> {
   size = @corners.size
-  if size != target.corners.size { panic("their rings have the same sizes") }
+  if size != target.corners.size { return [] }
   widest = limit + @slack(target)
   cycle.every_walk(size).filter(walk => every step in 0..size {
     @corners[walk.position(step, size)].is_like(target.corners[step], widest)
