@@ -81,8 +81,11 @@ pub fn rotated<T: Copy>(items: [T], start: Int) -> List<T> {
 // A Route, for code that runs.
 pub data Walk { start: Size, is_backward: Bool }
 
+pub spec fn Walk.value(self) -> Route { Route { start: @start, is_backward: @is_backward } }
+
 pub fn Walk.position(self, step: Int, size: Size) -> Int {
   require 0 <= step < size
+  claim result == @value().position(step, size)
 
   unwrapped = if @start <= size { @start + step } else { step }
   forward = wrapped(unwrapped, size)
@@ -90,6 +93,8 @@ pub fn Walk.position(self, step: Int, size: Size) -> Int {
 }
 
 pub fn Walk.over<T: Copy>(self, items: [T]) -> List<T> {
+  claim result == walked(items, @value())
+
   List.filled_by(items.size, step => items[@position(step, items.size)])
 }
 

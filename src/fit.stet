@@ -157,6 +157,8 @@ fn Figure.hole_gap(
   most: Whole,
 ) -> Whole? {
   proved require 0 <= holes.0 < @shape.holes.size and 0 <= holes.1 < target.shape.holes.size
+  proved require least.value() >= 0
+  claim if result is some(found) { least.value() <= found.value() }
 
   (from, to) = (@shape.holes[holes.0].corners, target.shape.holes[holes.1].corners)
   (ours, theirs) = (@sketch.holes[holes.0].corners, target.sketch.holes[holes.1].corners)

@@ -175,21 +175,57 @@ pub fn Whole.exact_root(self) -> Whole? {
   if root.times(root) == self { root } else { none }
 }
 
-// The square, with this number's sign. Unlike plain squaring, it keeps numbers in their order.
+// The square, with the number's sign. Unlike plain squaring, it keeps numbers in their order.
+pub spec fn signed_square_of(number: Int) -> Int {
+  if number < 0 { -number * number } else { number * number }
+}
+
+pub proof fn signed_squares_keep_order(a: Int, b: Int, scale: Int) {
+  require scale > 0
+  claim (a <= b) == (signed_square_of(a) * scale <= signed_square_of(b) * scale)
+}
+
 pub fn Whole.signed_square(self) -> Whole {
+  claim result.value() == signed_square_of(@value())
+
   square = @times(self)
   if @sign() < 0 { square.negated() } else { square }
 }
 
-// The greatest number whose signed square is at most this one divided by `divisor`.
+// It's the greatest number whose signed square is at most `top` divided by `divisor`.
+pub spec fn is_signed_root(root: Int, top: Int, divisor: Int) -> Bool {
+  opaque
+  divisor > 0 and signed_square_of(root) * divisor <= top < signed_square_of(root + 1) * divisor
+}
+
+pub proof fn signed_root_tells(number: Int, root: Int, top: Int, divisor: Int) {
+  require is_signed_root(root, top, divisor)
+  claim (number <= root) == (signed_square_of(number) * divisor <= top)
+
+  signed_squares_keep_order(number, root, divisor)
+  signed_squares_keep_order(root + 1, number, divisor)
+}
+
 pub fn Whole.signed_root_over(self, divisor: Whole) -> Whole {
   proved require divisor.value() > 0
+  claim is_signed_root(result.value(), @value(), divisor.value())
 
   division = @widened().div_rem_floor(divisor.widened()) else impossible()
-  root = narrowed(division.quotient.magnitude.sqrt().to_integer())
-  quotient = narrowed(division.quotient)
-  signed = if quotient.sign() < 0 { root.negated() } else { root }
-  if quotient.is_less(signed.signed_square()) { signed.minus(Whole(1)) } else { signed }
+  narrowed(division.quotient).signed_root()
+}
+
+// The library's square root isn't proved, so its answer is checked.
+fn Whole.signed_root(self) -> Whole {
+  claim signed_square_of(result.value()) <= @value() < signed_square_of(result.value() + 1)
+
+  size = narrowed(@widened().magnitude.sqrt().to_integer())
+  var root = if @sign() < 0 { size.negated() } else { size }
+  if @is_less(root.signed_square()) { root = root.minus(Whole(1)) }
+  if @is_less(root.signed_square()) or not @is_less(root.plus(Whole(1)).signed_square()) {
+    panic("a square root is rounded down")
+  }
+
+  root
 }
 
 // The greatest power of 2^256 that's no more than this number's size, or 1 if it's zero.
