@@ -1,6 +1,6 @@
 // Finds the fit of one shape to another that has the least gap. Floats put the pairings in order
 // and rule out those that can't do better, and the rest are measured exactly.
-import ./assignment
+import ./assignment { Link }
 import ./cycle { Walk }
 import ./placement { Placement }
 import ./pose { Pose }
@@ -12,6 +12,34 @@ import ./whole { Whole }
 
 // The gap is in hundredths.
 pub data Fit { placement: Placement, gap: Whole }
+
+// The placement is one that the rules allow, and it brings every corner, holes included, within the
+// gap of its partner.
+pub spec fn Fit.is_right(self, shape: Shape, target: Shape, rules: Rules) -> Bool {
+  (rules.may_flip or not @placement.flips)
+    and rules.turns.permits(@placement.turn.value())
+    and @brings(shape, target)
+}
+
+spec fn Fit.brings(self, shape: Shape, target: Shape) -> Bool {
+  opaque
+  @placement.brings_ring(shape.outline.corners, target.outline.corners, @gap.value())
+    and any owners: List<Int> { @pairs_holes(shape, target, owners) }
+}
+
+// `owners` has the partner of each of the target's holes.
+spec fn Fit.pairs_holes(self, shape: Shape, target: Shape, owners: [Int]) -> Bool {
+  opaque
+  shape.holes.size == target.holes.size
+    and assignment.is_one_for_one(owners, shape.holes.size)
+    and every at in 0..owners.size {
+      @placement.brings_ring(
+        shape.holes[owners[at]].corners,
+        target.holes[at].corners,
+        @gap.value(),
+      )
+    }
+}
 
 // A shape that's ready to be fitted, or to have others fitted to it.
 pub type Figure { pub readonly shape: Shape, sketch: Sketch }
@@ -31,6 +59,10 @@ pub fn ring_sizes(shape: Shape) -> List<Int> {
 // The allowed fit with the least gap, if that's no more than `most`. It only flips if that does
 // better.
 pub fn Figure.best_fit(self, target: Figure, rules: Rules, most: Whole) -> Fit? {
+  claim if result is some(found) {
+    found.is_right(@shape, target.shape, rules) and found.gap.value() <= most.value()
+  }
+
   if not @has_counts_of(target) { return none }
   if @sketch.unit.is_less(target.sketch.unit) {
     return @in_unit_of(target).best_fit(target, rules, most)
@@ -44,8 +76,18 @@ pub fn Figure.best_fit(self, target: Figure, rules: Rules, most: Whole) -> Fit? 
   if @sketch.floor(target.sketch, limit) is none { return none }
   walks = @sketch.likely_walks(target.sketch, limit)
   for flips in [false, true] {
+    invariant bound.value() <= most.value()
+    invariant if best is some(found) {
+      found.is_right(@shape, target.shape, rules) and found.gap.value() <= most.value()
+    }
+
     if flips and not rules.may_flip { continue }
     for trial in trials(@sketch, target.sketch, walks, flips, rules.turns, limit) {
+      invariant bound.value() <= most.value()
+      invariant if best is some(found) {
+        found.is_right(@shape, target.shape, rules) and found.gap.value() <= most.value()
+      }
+
       if trial.floor > limit { break }
       fit = @measure(target, trial, bound) else continue
       bound = fit.gap.minus(Whole(1))
@@ -79,6 +121,7 @@ fn trials(
   limit: F64,
 ) -> List<Trial> {
   proved require sketch.outline.size == target.outline.size
+  claim every trial in result { trial.flips == flips and is_allowed(trial.turn, turns) }
 
   var likely = List<Trial>()
   for turn in turns_to_try(turns) {
@@ -96,7 +139,13 @@ fn trials(
   likely.sorted_by(trial => trial.floor)
 }
 
+spec fn is_allowed(turn: Vector?, turns: Turns) -> Bool {
+  if turn is some(way) { turns.permits(way.value()) } else { turns == :any }
+}
+
 fn turns_to_try(turns: Turns) -> List<Vector?> {
+  claim every turn in result { is_allowed(turn, turns) }
+
   match turns {
     :no => [Vector(1, 0)]
     :half => [Vector(1, 0), Vector(-1, 0)]
@@ -105,9 +154,17 @@ fn turns_to_try(turns: Turns) -> List<Vector?> {
   }
 }
 
+spec fn Fit.follows(self, trial: Trial, shape: Shape, target: Shape, most: Whole) -> Bool {
+  @placement.flips == trial.flips
+    and (trial.turn is none or trial.turn == @placement.turn)
+    and @brings(shape, target)
+    and @gap.value() <= most.value()
+}
+
 // The trial's exact fit, with the holes paired in the best way, if its gap is no more than `most`.
 fn Figure.measure(self, target: Figure, trial: Trial, most: Whole) -> Fit? {
   proved require @has_counts_of(target)
+  claim if result is some(found) { found.follows(trial, @shape, target.shape, most) }
 
   var links = try trial.pose.hole_links(@sketch, target.sketch, @sketch.length_of(most))
   var owners = try assignment.owners(links)
@@ -122,27 +179,86 @@ fn Figure.measure(self, target: Figure, trial: Trial, most: Whole) -> Fit? {
   loop {
     invariant links.size == @shape.holes.size and assignment.are_in_range(links)
     invariant assignment.is_one_for_one(owners, links.size)
+    invariant outer_gap.value() <= bound.value() <= most.value()
+    invariant if best is some(found) { found.follows(trial, @shape, target.shape, most) }
 
-    var gap = copy outer_gap, is_paired = true
-    for column, row in owners {
-      if @hole_gap(target, (row, column), trial.pose, placed, gap, bound) is some(wider) {
-        gap = wider
-      } else {
-        links[row].retain(link => link.column != column)
-        is_paired = false
-      }
-    }
-
-    if is_paired {
-      best = Fit { placement: placed, gap }
-      if gap == outer_gap { return best }
+    if @holes_gap(target, owners, edit links, trial.pose, placed, outer_gap, bound) is some(gap) {
+      fit = Fit { placement: placed, gap }
+      prove placed.brings_ring(@shape.outline.corners, to, outer_gap.value())
+      proof placed.ring_allows_wider_gap(@shape.outline.corners, to, outer_gap.value(), gap.value())
+      prove fit.brings(@shape, target.shape)
+      if not outer_gap.is_less(gap) { return fit }
       bound = gap.minus(Whole(1))
       limit = @sketch.length_of(bound)
       for edit choices in links { choices.retain(link => link.cost <= limit) }
+      best = fit
     }
 
     owners = assignment.owners(links) else return best
   }
+}
+
+// The least gap from `least` to `most` for this pairing of the holes. If there's none, the pairs
+// that are too far apart lose their links.
+fn Figure.holes_gap(
+  self,
+  target: Figure,
+  owners: [Int],
+  edit links: List<List<Link>>,
+  pose: Pose,
+  placed: Placement,
+  least: Whole,
+  most: Whole,
+) -> Whole? {
+  proved require @has_counts_of(target) and 0 <= least.value() <= most.value()
+  proved require links.size == @shape.holes.size and assignment.are_in_range(links)
+  proved require assignment.is_one_for_one(owners, links.size)
+  claim links.size == @shape.holes.size and assignment.are_in_range(links)
+  claim if result is some(found) {
+    least.value() <= found.value() <= most.value()
+      and Fit { placement: placed, gap: found }.pairs_holes(@shape, target.shape, owners)
+  }
+
+  var gap = copy least, is_paired = true
+  for column, row in owners {
+    invariant links.size == @shape.holes.size and assignment.are_in_range(links)
+    invariant least.value() <= gap.value() <= most.value()
+    invariant if is_paired {
+      every at in 0..column {
+        placed.brings_ring(
+          @shape.holes[owners[at]].corners,
+          target.shape.holes[at].corners,
+          gap.value(),
+        )
+      }
+    }
+
+    if @hole_gap(target, (row, column), pose, placed, gap, most) is some(wider) {
+      prove every at in 0..column {
+        if is_paired {
+          placed.brings_ring(
+            @shape.holes[owners[at]].corners,
+            target.shape.holes[at].corners,
+            wider.value(),
+          )
+        }
+      } by {
+        placed.ring_allows_wider_gap(
+          @shape.holes[owners[at]].corners,
+          target.shape.holes[at].corners,
+          gap.value(),
+          wider.value(),
+        )
+      }
+
+      gap = wider
+    } else {
+      links[row].retain(link => link.column != column)
+      is_paired = false
+    }
+  }
+
+  if is_paired { gap } else { none }
 }
 
 // The least gap from `least` to `most` within which one of the holes pairs with one of the
@@ -158,12 +274,24 @@ fn Figure.hole_gap(
 ) -> Whole? {
   proved require 0 <= holes.0 < @shape.holes.size and 0 <= holes.1 < target.shape.holes.size
   proved require least.value() >= 0
-  claim if result is some(found) { least.value() <= found.value() }
+  claim if result is some(found) {
+    least.value() <= found.value() <= most.value()
+      and placed.brings_ring(
+        @shape.holes[holes.0].corners,
+        target.shape.holes[holes.1].corners,
+        found.value(),
+      )
+  }
 
   (from, to) = (@shape.holes[holes.0].corners, target.shape.holes[holes.1].corners)
   (ours, theirs) = (@sketch.holes[holes.0].corners, target.sketch.holes[holes.1].corners)
   var best: Whole? = none, bound = copy most
   for (floor, walk) in pose.likely_walks(ours, theirs, @sketch.length_of(most)) {
+    invariant bound.value() <= most.value()
+    invariant if best is some(found) {
+      least.value() <= found.value() <= most.value() and placed.brings_ring(from, to, found.value())
+    }
+
     if best is not none and (bound.is_less(least) or floor > @sketch.length_of(bound)) { break }
     gap = placed.gap(walk.over(from), to, least, bound) else continue
     bound = gap.minus(Whole(1))

@@ -15,6 +15,9 @@ pub fn group(shapes: [Shape], rules: Rules, within: Whole) -> List<Piece> {
   claim every index in 0..shapes.size { result.sum(piece => piece.times_listed(index)) == 1 }
   claim result.sum(piece => piece.quantity()) == shapes.size
 
+  // An allowed motion brings each near copy within its gap, and that's no more than `within`.
+  claim every piece in result { has_right_fits(piece, shapes, rules, 100 * within.value()) }
+
   // Shapes that match exactly are never parted.
   claim every a in 0..shapes.size {
     every b in 0..shapes.size {
@@ -25,6 +28,17 @@ pub fn group(shapes: [Shape], rules: Rules, within: Whole) -> List<Piece> {
   }
 
   join(parts.group(shapes, rules), shapes, rules, within.times(Whole(100)))
+}
+
+spec fn has_right_fits(piece: Piece, shapes: [Shape], rules: Rules, most: Int) -> Bool {
+  piece.fits(shapes.size) and every member in piece.near_copies {
+    is_near(member.fit, shapes[member.index], shapes[piece.representative], rules, most)
+  }
+}
+
+spec fn is_near(fit: Fit, shape: Shape, target: Shape, rules: Rules, most: Int) -> Bool {
+  opaque
+  fit.is_right(shape, target, rules) and fit.gap.value() <= most
 }
 
 spec fn is_complete(piece: Piece, shapes: [Shape]) -> Bool {
@@ -54,6 +68,7 @@ fn join(exact: [Piece], shapes: [Shape], rules: Rules, most: Whole) -> List<Piec
   }
 
   claim result.sum(piece => piece.quantity()) == exact.sum(piece => piece.quantity())
+  claim every piece in result { has_right_fits(piece, shapes, rules, most.value()) }
   claim every whole in exact {
     any piece in result { holds_all_of(piece, whole) }
   }
@@ -68,6 +83,7 @@ fn join(exact: [Piece], shapes: [Shape], rules: Rules, most: Whole) -> List<Piec
     }
 
     invariant pieces.sum(piece => piece.quantity()) == exact[..done].sum(piece => piece.quantity())
+    invariant every piece in pieces { has_right_fits(piece, shapes, rules, most.value()) }
     invariant homes.size == done and every at in 0..done {
       homes[at] < pieces.size and holds_all_of(pieces[homes[at]], exact[at])
     }
@@ -110,10 +126,18 @@ fn join(exact: [Piece], shapes: [Shape], rules: Rules, most: Whole) -> List<Piec
 
 // The rival with the least gap, or the earliest of those that tie, and the best fit to it.
 fn nearest(figure: Figure, rivals: [Listed], rules: Rules, most: Whole) -> (Size, Fit)? {
-  claim if result is some((at, _)) { at < rivals.size }
+  claim if result is some((at, best)) {
+    at < rivals.size and is_near(best, figure.shape, rivals[at].figure.shape, rules, most.value())
+  }
 
   var found: (Size, Fit)? = none, bound = copy most
   for at, rival in rivals {
+    invariant bound.value() <= most.value()
+    invariant if found is some((chosen, best)) {
+      chosen < rivals.size
+        and is_near(best, figure.shape, rivals[chosen].figure.shape, rules, most.value())
+    }
+
     fit = figure.best_fit(rival.figure, rules, bound) else continue
     bound = fit.gap.minus(Whole(1))
     found = (at, fit)
@@ -132,14 +156,24 @@ fn as_near_copies(
   most: Whole,
 ) -> List<NearCopy> {
   proved require piece.fits(shapes.size) and piece.near_copies.is_empty()
-  claim result.size == piece.quantity() and every member in result { member.index < shapes.size }
+  proved require is_near(fit, shapes[piece.representative], target.shape, rules, most.value())
+  claim result.size == piece.quantity()
+  claim every member in result {
+    member.index < shapes.size
+      and is_near(member.fit, shapes[member.index], target.shape, rules, most.value())
+  }
+
   claim every index: Int {
     result.count(member => member.index == index) == piece.times_listed(index)
   }
 
   var all: List<NearCopy> = [NearCopy { index: piece.representative, fit }]
   for at, next in piece.copies {
-    invariant all.size == at + 1 and every member in all { member.index < shapes.size }
+    invariant all.size == at + 1 and every member in all {
+      member.index < shapes.size
+        and is_near(member.fit, shapes[member.index], target.shape, rules, most.value())
+    }
+
     invariant every index: Int {
       all.count(member => member.index == index)
         == piece.copies[..at].count(member => member.index == index)
@@ -156,6 +190,7 @@ fn as_near_copies(
 fn near_copy(index: Size, shapes: [Shape], target: Figure, rules: Rules, most: Whole) -> NearCopy {
   proved require index < shapes.size
   claim result.index == index
+  claim is_near(result.fit, shapes[index], target.shape, rules, most.value())
 
   figure = Figure(shapes[index])
   best = figure.best_fit(target, rules, most) else panic("an exact copy has the same least gap")
@@ -164,6 +199,9 @@ fn near_copy(index: Size, shapes: [Shape], target: Figure, rules: Rules, most: W
 
 // A fit without a flip is shown if any is near enough, even if the best one flips.
 fn fit_to_show(figure: Figure, target: Figure, best: Fit, rules: Rules, most: Whole) -> Fit {
+  proved require is_near(best, figure.shape, target.shape, rules, most.value())
+  claim is_near(result, figure.shape, target.shape, rules, most.value())
+
   if not best.placement.flips { return best }
   figure.best_fit(target, Rules { ..rules, may_flip: false }, most) else best
 }

@@ -3,6 +3,7 @@
 part proofs/placement
 
 import ./complex { Complex }
+import ./cycle { Route, walked }
 import ./vector { Vector, total }
 import ./whole {
   Whole, is_signed_root, signed_root_tells, signed_square_of, signed_squares_keep_order,
@@ -46,6 +47,12 @@ pub spec fn Placement.brings_all(self, from: [Vector], to: [Vector], gap: Int) -
   opaque
   from.size == to.size
     and every at in 0..from.size { @brings(from[at].value(), to[at].value(), gap) }
+}
+
+// The corners are paired one for one, in order, from some start and in some direction.
+pub spec fn Placement.brings_ring(self, from: [Vector], to: [Vector], gap: Int) -> Bool {
+  opaque
+  any route: Route { @brings_all(walked(from, route), to, gap) }
 }
 
 // Where the turn has a whole length, as (3, 4) does, `brings` can be held against plain geometry:

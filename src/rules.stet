@@ -18,7 +18,7 @@ pub spec fn Rules.permits(self, motion: Similarity) -> Bool {
     and @turns.permits(motion.factor)
 }
 
-spec fn Turns.permits(self, turn: Complex) -> Bool {
+pub spec fn Turns.permits(self, turn: Complex) -> Bool {
   match self {
     :no => turn.y == 0 and turn.x > 0
     :half => turn.y == 0

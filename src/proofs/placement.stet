@@ -54,3 +54,23 @@ proof fn Distance.roots_tell(
   signed_root_tells(-gap, root, quotient - @squares.value(), count * count)
   prove if gap >= 0 { signed_square_of(-gap) * (count * count) == -square }
 }
+
+pub proof fn Placement.ring_allows_wider_gap(
+  self,
+  from: [Vector],
+  to: [Vector],
+  gap: Int,
+  wider: Int,
+) {
+  require @brings_ring(from, to, gap), gap <= wider
+  claim @brings_ring(from, to, wider)
+
+  prove every route: Route {
+    if @brings_all(walked(from, route), to, gap) { @brings_all(walked(from, route), to, wider) }
+  } by {
+    corners = walked(from, route)
+    prove every at in 0..corners.size { @brings(corners[at].value(), to[at].value(), wider) } by {
+      @wider_gap_will_do(corners[at].value(), to[at].value(), gap, wider)
+    }
+  }
+}
