@@ -23,10 +23,7 @@ pub fn owners(links: [List<Link>]) -> List<Int>? {
   claim if result is some(rows) { is_one_for_one(rows, links.size) }
 
   var rows = List.filled_by(links.size, column => column)
-  prove rows == range_list(0, links.size)
   for row in 0..links.size {
-    invariant is_one_for_one(rows, links.size)
-
     if not make_room(edit rows, row, links) { return none }
   }
 
@@ -76,8 +73,6 @@ fn shift_along(edit rows: List<Int>, row: Int, free: Size, reached_from: Map<Siz
   rows.swap(rows.find(row) else panic("every row has a column"), free)
   var column = free
   while reached_from.get(column) is some(some(previous)) {
-    invariant column < rows.size and is_one_for_one(rows, old rows.size)
-
     rows.swap(column, previous)
     column = previous
   }

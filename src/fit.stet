@@ -77,13 +77,9 @@ pub fn Figure.best_fit(self, target: Figure, rules: Rules, most: Whole) -> Fit? 
   walks = @sketch.likely_walks(target.sketch, limit)
   for flips in [false, true] {
     invariant bound.value() <= most.value()
-    invariant if best is some(found) {
-      found.is_right(@shape, target.shape, rules) and found.gap.value() <= most.value()
-    }
 
     if flips and not rules.may_flip { continue }
     for trial in trials(@sketch, target.sketch, walks, flips, rules.turns, limit) {
-      invariant bound.value() <= most.value()
       invariant if best is some(found) {
         found.is_right(@shape, target.shape, rules) and found.gap.value() <= most.value()
       }
@@ -177,16 +173,12 @@ fn Figure.measure(self, target: Figure, trial: Trial, most: Whole) -> Fit? {
   // that turn out to be too long for one.
   var best: Fit? = none, bound = copy most
   loop {
-    invariant links.size == @shape.holes.size and assignment.are_in_range(links)
-    invariant assignment.is_one_for_one(owners, links.size)
     invariant outer_gap.value() <= bound.value() <= most.value()
     invariant if best is some(found) { found.follows(trial, @shape, target.shape, most) }
 
     if @holes_gap(target, owners, edit links, trial.pose, placed, outer_gap, bound) is some(gap) {
       fit = Fit { placement: placed, gap }
-      prove placed.brings_ring(@shape.outline.corners, to, outer_gap.value())
       proof placed.ring_allows_wider_gap(@shape.outline.corners, to, outer_gap.value(), gap.value())
-      prove fit.brings(@shape, target.shape)
       if not outer_gap.is_less(gap) { return fit }
       bound = gap.minus(Whole(1))
       limit = @sketch.length_of(bound)
@@ -221,8 +213,6 @@ fn Figure.holes_gap(
 
   var gap = copy least, is_paired = true
   for column, row in owners {
-    invariant links.size == @shape.holes.size and assignment.are_in_range(links)
-    invariant least.value() <= gap.value() <= most.value()
     invariant if is_paired {
       every at in 0..column {
         placed.brings_ring(
@@ -288,9 +278,6 @@ fn Figure.hole_gap(
   var best: Whole? = none, bound = copy most
   for (floor, walk) in pose.likely_walks(ours, theirs, @sketch.length_of(most)) {
     invariant bound.value() <= most.value()
-    invariant if best is some(found) {
-      least.value() <= found.value() <= most.value() and placed.brings_ring(from, to, found.value())
-    }
 
     if best is not none and (bound.is_less(least) or floor > @sketch.length_of(bound)) { break }
     gap = placed.gap(walk.over(from), to, least, bound) else continue

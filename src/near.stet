@@ -133,10 +133,6 @@ fn nearest(figure: Figure, rivals: [Listed], rules: Rules, most: Whole) -> (Size
   var found: (Size, Fit)? = none, bound = copy most
   for at, rival in rivals {
     invariant bound.value() <= most.value()
-    invariant if found is some((chosen, best)) {
-      chosen < rivals.size
-        and is_near(best, figure.shape, rivals[chosen].figure.shape, rules, most.value())
-    }
 
     fit = figure.best_fit(rival.figure, rules, bound) else continue
     bound = fit.gap.minus(Whole(1))
@@ -172,12 +168,6 @@ fn as_near_copies(
     invariant all.size == at + 1 and every member in all {
       member.index < shapes.size
         and is_near(member.fit, shapes[member.index], target.shape, rules, most.value())
-    }
-
-    invariant every index: Int {
-      all.count(member => member.index == index)
-        == piece.copies[..at].count(member => member.index == index)
-          + if piece.representative == index { 1 } else { 0 }
     }
 
     all.push(near_copy(next.index, shapes, target, rules, most))

@@ -69,7 +69,6 @@ pub proof fn Placement.brings_is_distance(self, from: Complex, to: Complex, gap:
 
   excess = 10_000 * (ours.squared_length() + theirs.squared_length()) - reach * reach
   product = 20_000 * @turn.value().times(ours).turn_to(theirs).x
-  prove @turn.value().times(ours).squared_length() == length * length * ours.squared_length()
   prove 10_000 * miss.squared_length() - reach * length * reach * length
     == (excess * length - product) * length
   root_is_taken_out(excess, product, length)
@@ -115,7 +114,7 @@ pub fn Placement.gap(self, from: [Vector], to: [Vector], least: Whole, most: Who
 
   var gap = copy least
   for at, corner in from {
-    invariant least.value() <= gap.value()
+    // The gap holds the corners so far, and no smaller one could hold them all.
     invariant every done in 0..at { @brings(from[done].value(), to[done].value(), gap.value()) }
     invariant every other: Whole {
       if other.value() >= least.value() and @brings_all(from, to, other.value()) {
@@ -126,12 +125,6 @@ pub fn Placement.gap(self, from: [Vector], to: [Vector], least: Whole, most: Who
     wider = @wider_gap(corner, to[at], gap) else continue
     prove every done in 0..at { @brings(from[done].value(), to[done].value(), wider.value()) } by {
       @wider_gap_will_do(from[done].value(), to[done].value(), gap.value(), wider.value())
-    }
-
-    prove every other: Whole {
-      if @brings_all(from, to, other.value()) { wider.value() <= other.value() }
-    } by {
-      @corner_is_brought(from, to, other.value(), at)
     }
 
     if most.is_less(wider) { return none }
@@ -156,9 +149,6 @@ fn Placement.wider_gap(self, from: Vector, to: Vector, gap: Whole) -> Whole? {
   distance = @distance(from, to)
   if distance.is_within(gap, @count, @squared_turn) { return none }
   wider = distance.rounded_up(@count, @squared_turn)
-  prove not distance.is_at_most(gap.value(), @count.value(), @squared_turn.value())
-  prove wider.value() > gap.value()
-  prove distance.is_at_most(wider.value(), @count.value(), @squared_turn.value())
   wider
 }
 

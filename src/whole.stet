@@ -202,6 +202,7 @@ pub proof fn signed_root_tells(number: Int, root: Int, top: Int, divisor: Int) {
   require is_signed_root(root, top, divisor)
   claim (number <= root) == (signed_square_of(number) * divisor <= top)
 
+  // A number is either at most the root, or at least the one after it.
   signed_squares_keep_order(number, root, divisor)
   signed_squares_keep_order(root + 1, number, divisor)
 }

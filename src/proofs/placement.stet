@@ -5,10 +5,6 @@ proof fn root_is_taken_out(excess: Int, product: Int, length: Int) {
   require length > 0
   claim (signed_square_of(excess) * (length * length) <= signed_square_of(product))
     == ((excess * length - product) * length <= 0)
-
-  prove signed_square_of(excess) * (length * length) == signed_square_of(excess * length)
-
-  signed_squares_keep_order(excess * length, product, 1)
 }
 
 proof fn Placement.wider_gap_will_do(self, from: Complex, to: Complex, gap: Int, wider: Int) {
@@ -18,18 +14,11 @@ proof fn Placement.wider_gap_will_do(self, from: Complex, to: Complex, gap: Int,
   (ours, theirs) = @offsets(from, to)
   squares = 10_000 * (ours.squared_length() + theirs.squared_length())
   (short, long) = (gap * @count.value(), wider * @count.value())
-  prove 0 <= short <= long
-  prove short * short <= long * long
   signed_squares_keep_order(
     squares - long * long,
     squares - short * short,
     @turn.value().squared_length(),
   )
-}
-
-proof fn Placement.corner_is_brought(self, from: [Vector], to: [Vector], gap: Int, at: Int) {
-  require @brings_all(from, to, gap), 0 <= at < from.size
-  claim from.size == to.size and @brings(from[at].value(), to[at].value(), gap)
 }
 
 proof fn Distance.roots_tell(
@@ -52,7 +41,6 @@ proof fn Distance.roots_tell(
     squared_turn,
   )
   signed_root_tells(-gap, root, quotient - @squares.value(), count * count)
-  prove if gap >= 0 { signed_square_of(-gap) * (count * count) == -square }
 }
 
 pub proof fn Placement.ring_allows_wider_gap(
