@@ -2,7 +2,8 @@
 
 `match-shapes` groups the polygons in a drawing that are the same piece turned, flipped or scaled.
 It prints a parts list with quantities, each piece's symmetries, and the motion that takes every copy
-onto its representative. Coordinates are whole numbers of any size, and there is no tolerance.
+onto its representative. Coordinates are whole numbers of any size, and there is no tolerance unless
+you ask for one.
 
 ## Running it
 
@@ -34,6 +35,7 @@ Piece 2: plate (line 6)
 | `--turns no`, `half`, `quarter` or `any` | Copies that are turned that way. The default is `any`. |
 | `--flip` | Mirror images too. |
 | `--scale` | Larger and smaller copies too. |
+| `--within N` | Near copies too, whose corners are off by N or less. It can't be used with `--scale`. |
 
 A flip is left to right, so a top-to-bottom mirror image needs half turns too: `--flip --turns no`
 doesn't match it.
@@ -63,6 +65,42 @@ It exits with 0 on success, even with warnings, 1 for a mistake in the drawing, 
 a file that can't be read, and 3 if the output couldn't be written. A closed pipe ends it quietly with
 141.
 
+## Near copies
+
+A copy that was turned by 30° has its corners rounded to the grid, so it matches nothing exactly.
+`--within N` counts it anyway. N is a whole number, 1 or more, in the drawing's units. Two copies that
+were both rounded are often more than 1 apart, so start with 2 or 3.
+
+    out/match-shapes --flip --within 2 examples/rounded.txt
+
+```
+4 outlines, 1 piece (any turn, flipping, no scaling, within 2)
+
+Piece  Quantity  Near  Representative    Corners  Holes  Symmetry
+    1         4     2  bracket (line 2)        6      0  none
+
+Piece 1: bracket (line 2)
+  turned (line 3)    near copy          off by up to 0.43
+  moved (line 4)     move by (0, -200)  (x, y) -> (x, y - 200)
+  mirrored (line 5)  flipped near copy  off by up to 0.04
+```
+
+To fit an outline to a representative, it's flipped or not, as `--flip` allows, and the real corners of
+the two outer rings are paired in order. The averages of those corners are put together, and it's turned
+around that point: in each way that `--turns` allows or, for `any`, so that the sum of squared distances
+is least. Then the holes are paired, without moving it again. The fit's *gap* is the greatest distance
+between paired corners, rounded up to hundredths, and the outline is *near* if some gap is N or less.
+
+The exact pieces are taken in order. If a piece's first outline is near the representative of an earlier
+piece that's still listed, all of its outlines join the one with the least gap, or the earliest on a
+tie. Being near a near copy counts for nothing. Quantity includes the near copies, and Near counts them.
+A near copy's row has no motion, since none is exact. It shows the least gap without a flip, or if no
+such fit is within N, the least with one.
+
+**Rings with different numbers of real corners are never near.** Rounding can add or remove a real
+corner, as on a finely divided arc, or at a point along a straight edge. Such a copy is listed as a
+different piece, however large N is.
+
 ## How it works
 
 Each ring loses its needless corners (src/shape.stet). An outline is then described by its cycle of
@@ -71,6 +109,16 @@ measured from that edge (src/signature.stet). Shapes are looked up by that signa
 the options don't let a motion change (src/rules.stet, src/parts.stet), so they're never compared in
 pairs. Six hundred outlines take about 0.03 s, and 100,000 take about 2 s.
 
+With `--within`, each piece is tried against the listed ones that have rings of the same sizes
+(src/near.stet). Floats rule out the fits that can't be near enough, allowing for their own rounding
+(src/sketch.stet, src/pose.stet), and the rest are measured in whole numbers (src/fit.stet,
+src/placement.stet). Six hundred outlines of 150 corners take 0.1 to 0.5 s, and 12,000 from 400 plates
+3 to 12 s. These take longer:
+- Many thousands of pieces that stay listed and have as many corners: 36 s for 50,000 triangles.
+- Round plates that differ only in how a round hole is twisted: 2.5 s for 600.
+- Plates with dozens of holes, and an N that's larger than the plates: 6 s for 600.
+- Round plates that are 10^12 or more across, where floats can't choose among the turns: 20 s for 600.
+
 To check the holes, an outline is halved again and again, and each half is only tried against the
 corners that are near it (src/containment.stet, src/bounds.stet). A round plate of 5,000 corners with
 20,000 square holes takes about 0.4 s in all. It's slower if much of the outline surrounds each hole: at
@@ -78,10 +126,11 @@ that size, a spiral of 50 turns takes about 3 s, and a scribble that crosses its
 
 ## What's proved, checked and tested
 
-The proofs run from a ring's list of points to the pieces and their exact motions, and to which
-outlines have a stray hole, for coordinates of any size. Reading the text before that, and printing
-after it, are only tested. src/similarity.stet says what it means to land, src/ray.stet says what it
-means to be outside, and the longer arguments are in src/proofs/.
+The proofs run from a ring's list of points to the pieces, their exact motions and their gaps, and to
+which outlines have a stray hole, for coordinates of any size. Reading the text before that, and printing
+after it, are only tested. src/similarity.stet says what it means to land, src/placement.stet what it
+means to be within a gap, and src/ray.stet what it means to be outside. The longer arguments are in
+src/proofs/.
 
 The proofs are about rings as they're drawn, and not the area that they enclose. A real corner is one
 where the line turns or doubles back, and two rings match if their real corners do, in order. Nothing
@@ -93,11 +142,16 @@ checks that a ring doesn't cross or retrace itself, or that a hole's edges stay 
 - A ring's starting corner, its direction, a repeated point, a point along an edge and the order of the
   holes make no difference to the form that's stored. That form is all that the grouping is given
   (src/shape.stet).
-- Each copy's motion is one that the options allow. It, and each symmetry, lands the outline on the
+- Each exact copy's motion is one that the options allow. It, and each symmetry, lands the outline on the
   representative's outline corner for corner, and the holes on its holes one for one (`parts.group`).
 - Two outlines that an allowed motion matches are always in the same piece, and every motion that
   lands a representative on itself is among its symmetries (`parts.group`).
 - Every outline is in exactly one piece, once, and the quantities add up to the number of outlines.
+- Those three still hold with `--within` (`near.group`).
+- A motion that the options allow brings every corner of a near copy, holes included, within its gap of
+  its partner on the representative, and that gap is no more than N (`near.group`). For that motion and
+  those partners, a ring's gap is exact to the hundredth (`Placement.gap`). That no near copy is missed,
+  and that no other fit has a smaller gap, are only tested.
 - Without `--flip`, an allowed motion never mirrors or flattens a triangle. Without `--scale`, it never
   changes a distance. It only leaves an upright edge pointing in a way that `--turns` permits
   (src/rules.stet).
@@ -105,7 +159,7 @@ checks that a ring doesn't cross or retrace itself, or that a hole's edges stay 
   (`containment.has_stray_hole`). A ray in any direction gives the same answer (`ray.any_ray_will_do`),
   and so does any copy, however it's turned, flipped or scaled, and wherever its rings start
   (`containment.copies_agree`).
-- No drawing reaches a panic in the grouping's own code, and no index in this program is out of range.
+- No drawing reaches a panic in the code that finds the exact pieces, and no index in this program is out of range.
 
 The proofs rely on the claims of Stet's libraries, such as its big-number arithmetic. They don't rule
 out a panic inside a library, or running out of memory or time.
@@ -113,6 +167,7 @@ out a panic inside a library, or running out of memory or time.
 **Also checked on every run**
 - Each motion is applied to every corner and compared with the representative before it's listed.
   That check is proved never to fail.
+- Each square root behind a gap, since the library's isn't proved.
 
 **Only tested**
 - Reading the drawing and the options. For generated files, src/drawing.tests checks that just the
@@ -128,4 +183,11 @@ out a panic inside a library, or running out of memory or time.
 - Against the same model: which of several fitting motions is shown, which outline is the
   representative, the order of the pieces, and that each symmetry is printed once, apart from the one
   that does nothing.
+- That `--within` centers and turns as described above, finds the least gap, and chooses the right
+  representative, so that no listed one is near an earlier one. These rely on the floats never ruling
+  out too much. The list is compared with slow models that try every pairing, on small drawings
+  (src/near_model.tests) and at sizes up to 10^320 (test/near_exact.py). test/near_large.py checks the
+  pieces and the time on large drawings.
+- That `--within` never reaches one of the panics in src/near.stet, src/sketch.stet or
+  src/assignment.stet.
 - That a ring's real corners are on one line only when all of its drawn points are.
