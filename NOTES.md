@@ -1,7 +1,10 @@
 # Notes
 
 ## Open questions about the spec
-None.
+- Should a piece be shown by its most symmetric outline even where that breaks rule 10 or 11? The
+  ticket that asks for that outline names neither rule. But outlines are grouped by how near they are to
+  the piece's first, so the most symmetric one may be more than N from another of them, or near another
+  piece's representative. For now both rules are kept, and just there a less symmetric outline is shown.
 
 ## Rules that must always hold
 1. The motion that's shown for a copy lands every corner and every hole exactly on its
@@ -40,11 +43,17 @@ None.
 - If several allowed motions fit a copy, the one shown has no flip if that's possible, then the
   smallest turn, and then the counterclockwise one.
 - A tiny clockwise turn keeps its sign, as "about -0.00°".
-- A piece's representative is its first outline in the drawing, and pieces are listed in that order.
+- Pieces are listed in the order of their first outlines, and grouped by those, whichever are shown.
+- A piece's representative is its outline with the most exact symmetries, or the earliest on a tie. Each
+  turn and each mirror line counts as one. Without `--within` that's always its first outline.
+- An outline is passed over for the next best if another of its piece isn't near it (rule 10).
+- If two representatives would be near each other (rule 11), the later piece goes back to its first
+  outline, and so does any piece whose representative is near that. Those pieces then take, in order and
+  until none can do better, their best outline that keeps both rules.
 - A piece's symmetries include its holes, and are listed whatever the options allow.
 - The N of `--within` is written as a coordinate is, so `+2` and `02` are both 2.
-- A piece joins the representative that has the least gap of any allowed fit, flipped or not. So a near
-  copy's row, which prefers a fit without a flip, may show a larger gap than the one that chose its piece.
+- A piece joins the first outline that has the least gap of any allowed fit, flipped or not. A near copy's
+  row is measured from the representative and prefers a fit without a flip, so it may show another gap.
 - Gaps are rounded up before they're compared, so two that round to the same hundredth are a tie.
-- A piece can only join an earlier one, so a near copy stays where it is even if a later representative
-  is nearer.
+- A piece can only join an earlier one, so a near copy stays where it is even if a later piece, or
+  another piece's representative, is nearer.
