@@ -54,6 +54,30 @@ pub spec fn is_complete(piece: Piece, shapes: [Shape]) -> Bool {
     )
 }
 
+// The shape at `index` isn't near the piece that would head its family.
+pub data TooFar { index: Size }
+
+// The same pieces, with the joiner at `at` as their head. `figure` is that one's representative.
+pub fn Family.headed_by(
+  self,
+  at: Int,
+  take figure: Figure,
+  shapes: [Shape],
+  rules: Rules,
+  most: Whole,
+) -> Family {
+  var others = @joiners.map(joiner => joiner.piece)
+  head = replace(edit others[at], @head)
+  var joiners = List<Joiner>()
+  for piece in take others {
+    ours = Figure(shapes[piece.representative])
+    best = ours.best_fit(figure, rules, most) else fail TooFar { index: piece.representative }
+    joiners.push(Joiner { piece, fit: fit_to_show(ours, figure, best, rules, most) })
+  }
+
+  Family { head, figure, joiners }
+}
+
 // The head, with all of the joiners' shapes as its near copies.
 pub fn Family.as_piece(self, shapes: [Shape], rules: Rules, most: Whole) -> Piece {
   proved require @is_right(shapes, rules, most.value())

@@ -2,12 +2,14 @@
 import ./family { Family, Joiner, fit_to_show, has_right_fits, is_complete, is_exact, is_near }
 import ./fit { Figure, Fit, ring_sizes }
 import ./parts { Piece, can_be_matched }
+import ./representative
 import ./rules { Rules }
 import ./shape { Shape }
 import ./whole { Whole }
 
-// Finds the exact pieces, and joins each one to an earlier piece if it's near that. What
-// `parts.group` claims of its pieces is still true of those that are left.
+// Finds the exact pieces, and joins each one to an earlier piece if it's near that. Those that are
+// left are shown by their most symmetric shapes, and what `parts.group` claims is still true of
+// them.
 pub fn group(shapes: [Shape], rules: Rules, within: Whole) -> List<Piece> {
   claim every piece in result { piece.is_right(shapes, rules) and is_complete(piece, shapes) }
   claim every index in 0..shapes.size { result.sum(piece => piece.times_listed(index)) == 1 }
@@ -26,7 +28,8 @@ pub fn group(shapes: [Shape], rules: Rules, within: Whole) -> List<Piece> {
   }
 
   most = within.times(Whole(100))
-  families = join(parts.group(shapes, rules), shapes, rules, most)
+  firsts = join(parts.group(shapes, rules), shapes, rules, most)
+  families = representative.choose(firsts, shapes, rules, most)
   families.map(joined => joined.as_piece(shapes, rules, most))
 }
 

@@ -30,7 +30,19 @@ test "the pieces and their near copies agree with the model" (
 ) {
   within = [1, 2, 4, 100][Int(seed % 4)]
   rules = Rules { turns, may_flip, may_scale: false }
-  drawn = near_model.random_drawing(seed)
+  expect_as_in_model(near_model.random_drawing(seed), rules, within)
+}
+
+test "the representatives of a crowded drawing agree with the model" (
+  seed: u64,
+  turns: Turns,
+  may_flip: Bool,
+) {
+  rules = Rules { turns, may_flip, may_scale: false }
+  expect_as_in_model(near_model.crowded_drawing(seed), rules, 1 + Int(seed % 2))
+}
+
+fn expect_as_in_model(drawn: [model.Polygon], rules: Rules, within: Int) {
   expected = near_model.expected_pieces(drawn, rules, within).map(joined => {
     near = joined.near_copies.map(((index, flips, gap)) => (index, flips, Whole(gap)))
     (joined.piece.representative, near)
@@ -62,4 +74,25 @@ test "a mirror image needs a flip unless turning alone brings it near" {
   expect listing(shapes[..2], turning, 2) == [(0, [(1, false, Whole(144))])]
   expect listing([shapes[0], shapes[2]], flipping, 1) == [(0, [(1, true, Whole(36))])]
   expect listing([shapes[0], shapes[2]], flipping, 3) == [(0, [(1, false, Whole(180))])]
+}
+
+// A plate whose top right corner is pushed out, so that it has no symmetry.
+fn skewed(length: Int) -> Shape { polygon("0 0, {length} 0, {length + 1} 40, 0 40") }
+
+fn representatives(shapes: [Shape], within: Int) -> List<Int> {
+  listing(shapes, turning, within).map(piece => piece.0)
+}
+
+test "an outline is passed over for the next best if another isn't near it" {
+  expect representatives([skewed(100)] + plates([103, 100]), 2) == [1]
+  expect representatives([skewed(100)] + plates([103, 100, 98]), 2) == [2]
+}
+
+test "a piece keeps its first outline if the others aren't all near a better one" {
+  expect representatives([skewed(100)] + plates([103, 98]), 2) == [0]
+}
+
+test "an outline is chosen if the farthest from it is just N away" {
+  expect listing([skewed(100)] + plates([102, 98]), turning, 2)[0].1.last()
+    == (2, false, Whole(200))
 }

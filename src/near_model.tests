@@ -83,37 +83,62 @@ pub fn least_gap(from: Polygon, to: Polygon, flips: Bool, turns: Turns, within: 
 // Each near copy is an index, whether it's flipped, and its gap.
 pub data Joined { piece: ModelPiece, near_copies: List<(Int, Bool, Int)> }
 
-pub fn expected_pieces(drawn: [Polygon], rules: Rules, within: Int) -> List<Joined> {
-  var listed = List<Joined>()
+// Every outline of each listed piece, in the drawing's order.
+pub fn expected_groups(drawn: [Polygon], rules: Rules, within: Int) -> List<List<Int>> {
+  var groups = List<List<Int>>()
   for piece in model.expected_pieces(drawn, rules) {
     var choices = List<(Int, Int)>()
-    for at, earlier in listed {
+    for at, earlier in groups {
+      first = drawn[earlier[0]].map(model.needed_corners)
       for flips in [false, rules.may_flip] {
-        gap = least_gap(piece.polygon, earlier.piece.polygon, flips, rules.turns, within)
+        gap = least_gap(piece.polygon, first, flips, rules.turns, within)
         choices.push((gap else continue, at))
       }
     }
 
-    (_, at) = choices.min() else {
-      listed.push(Joined { piece, near_copies: [] })
-      continue
-    }
-
-    edit chosen = listed[at]
-    for index in [piece.representative] + piece.copies.map(member => member.0) {
-      polygon = drawn[index].map(model.needed_corners)
-      gaps = [false, true].filter_map(flips => {
-        gap = try least_gap(polygon, chosen.piece.polygon, flips, rules.turns, within)
-        (index, flips, gap)
-      })
-
-      chosen.near_copies.push(gaps[0])
-    }
-
-    chosen.near_copies.sort()
+    outlines = [piece.representative] + piece.copies.map(member => member.0)
+    if choices.min() is some((_, at)) { groups[at] += outlines } else { groups.push(outlines) }
   }
 
-  listed
+  groups.map(outlines => outlines.sorted())
+}
+
+// Whether an outline is shown as flipped beside another, and its gap, if it's near that.
+pub fn row_for(from: Polygon, to: Polygon, rules: Rules, within: Int) -> (Bool, Int)? {
+  (ours, theirs) = (from.map(model.needed_corners), to.map(model.needed_corners))
+  for flips in [false, rules.may_flip] {
+    if least_gap(ours, theirs, flips, rules.turns, within) is some(gap) { return (flips, gap) }
+  }
+
+  none
+}
+
+// Puts the outlines with the most symmetries first, and otherwise keeps their order.
+pub fn by_symmetry(outlines: [Int], drawn: [Polygon], rules: Rules) -> List<Int> {
+  outlines.sorted_by(index => -model.expected_pieces([drawn[index]], rules)[0].symmetries.size)
+}
+
+fn shown_by(chosen: Int, outlines: [Int], drawn: [Polygon], rules: Rules, within: Int) -> Joined {
+  order = [chosen] + outlines.filter(index => index != chosen)
+  alike = model.expected_pieces(order.map(index => drawn[index]), rules)[0]
+  copies = alike.copies.map(((at, matrix)) => (order[at], matrix))
+  near = order[1..].filter(index => not copies.any(member => member.0 == index))
+  near_copies = near.map(index => {
+    (flips, gap) = row_for(drawn[index], drawn[chosen], rules, within) else panic("it's near")
+    (index, flips, gap)
+  })
+
+  Joined { piece: ModelPiece { ..alike, representative: chosen, copies }, near_copies }
+}
+
+pub fn expected_pieces(drawn: [Polygon], rules: Rules, within: Int) -> List<Joined> {
+  groups = expected_groups(drawn, rules, within)
+  choices = groups.map(outlines => by_symmetry(outlines, drawn, rules).filter(chosen => {
+    outlines.all(index => row_for(drawn[index], drawn[chosen], rules, within) is not none)
+  }))
+
+  chosen = choices.map(outlines => outlines[0])
+  List.filled_by(groups.size, at => shown_by(chosen[at], groups[at], drawn, rules, within))
 }
 
 fn scatter(edit rng: random.Rng, count: Int, around: Point, spread: Int) -> List<Point> {
@@ -171,4 +196,15 @@ pub fn random_drawing(seed: u64) -> List<Polygon> {
 
   rng.shuffle(edit drawing)
   drawing
+}
+
+// Has four-cornered plates that are all nearly square, with every kind of symmetry. Each is near
+// only some of the others, so the most symmetric outline often can't be shown.
+pub fn crowded_drawing(seed: u64) -> List<Polygon> {
+  var rng = random.new(seed)
+  List.filled_by(12, _ => {
+    (width, height) = (30 + rng.below(6), 30 + rng.below(4))
+    (left, right) = if rng.below(3) == 0 { (0, 0) } else { (rng.below(3) - 1, rng.below(3) - 1) }
+    [[(0, 0), (width, 0), (width + right, height), (left, height)]]
+  })
 }

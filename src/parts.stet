@@ -16,7 +16,7 @@ pub data Member { index: Size, motion: Motion }
 // A shape that `fit` only brings near the representative.
 pub data NearCopy { index: Size, fit: Fit }
 
-// The representative is the piece's first shape, and `copies` are those that match it exactly.
+// `copies` are the shapes that match the representative exactly, and it comes before them all.
 // `symmetries` are all the motions that land it on itself, whatever the rules allow, starting with
 // the one that does nothing.
 pub data Piece {
