@@ -113,6 +113,10 @@ pub fn row_for(from: Polygon, to: Polygon, rules: Rules, within: Int) -> (Bool, 
   none
 }
 
+pub fn is_near(from: Polygon, to: Polygon, rules: Rules, within: Int) -> Bool {
+  row_for(from, to, rules, within) is not none
+}
+
 // Puts the outlines with the most symmetries first, and otherwise keeps their order.
 pub fn by_symmetry(outlines: [Int], drawn: [Polygon], rules: Rules) -> List<Int> {
   outlines.sorted_by(index => -model.expected_pieces([drawn[index]], rules)[0].symmetries.size)
@@ -131,13 +135,54 @@ fn shown_by(chosen: Int, outlines: [Int], drawn: [Polygon], rules: Rules, within
   Joined { piece: ModelPiece { ..alike, representative: chosen, copies }, near_copies }
 }
 
+// Settles clashes as NOTES.md says. Each piece's choices are in order, and include its first
+// outline.
+fn kept_apart(choices: [List<Int>], drawn: [Polygon], rules: Rules, within: Int) -> List<Int> {
+  firsts = choices.map(outlines => outlines.min() else panic("the first will do"))
+  var chosen = choices.map(outlines => outlines[0])
+  for later in 0..chosen.size {
+    if chosen[..later].any(index => is_near(drawn[chosen[later]], drawn[index], rules, within)) {
+      go_back(edit chosen, later, firsts, drawn, rules, within)
+    }
+  }
+
+  loop {
+    before = copy chosen
+    for at, outlines in choices {
+      others = chosen[..at] + chosen[at + 1..]
+      clear = outlines.filter(
+        ours => not others.any(theirs => is_near(drawn[ours], drawn[theirs], rules, within))
+      )
+      chosen[at] = clear[0]
+    }
+
+    if chosen == before { return chosen }
+  }
+}
+
+fn go_back(
+  edit chosen: List<Int>,
+  at: Int,
+  firsts: [Int],
+  drawn: [Polygon],
+  rules: Rules,
+  within: Int,
+) {
+  chosen[at] = firsts[at]
+  for other in 0..chosen.size {
+    if other != at and is_near(drawn[chosen[other]], drawn[chosen[at]], rules, within) {
+      go_back(edit chosen, other, firsts, drawn, rules, within)
+    }
+  }
+}
+
 pub fn expected_pieces(drawn: [Polygon], rules: Rules, within: Int) -> List<Joined> {
   groups = expected_groups(drawn, rules, within)
   choices = groups.map(outlines => by_symmetry(outlines, drawn, rules).filter(chosen => {
-    outlines.all(index => row_for(drawn[index], drawn[chosen], rules, within) is not none)
+    outlines.all(index => is_near(drawn[index], drawn[chosen], rules, within))
   }))
 
-  chosen = choices.map(outlines => outlines[0])
+  chosen = kept_apart(choices, drawn, rules, within)
   List.filled_by(groups.size, at => shown_by(chosen[at], groups[at], drawn, rules, within))
 }
 
