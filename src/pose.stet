@@ -22,19 +22,13 @@ pub fn Pose.fixed(sketch: Sketch, target: Sketch, flips: Bool, turn: Vector) -> 
 pub fn Pose.best(sketch: Sketch, target: Sketch, flips: Bool, walk: Walk, limit: F64) -> Pose? {
   require sketch.outline.size == target.outline.size
 
+  // A round outline has hundreds of walks, and a few corners rule out those that run the wrong way.
   side = side_of(flips)
-  var dot = 0.0, cross = 0.0, squares = 0.0
-  for step, to in target.outline {
-    from = sketch.outline[walk.position(step, sketch.outline.size)]
-    dot += side * from.x * to.x + from.y * to.y
-    cross += side * from.x * to.y - from.y * to.x
-    squares += from.squared_length() + to.squared_length()
+  if target.outline.size > 2 * sample_stride {
+    _ = try near_sums(sketch, target, side, walk, sample_stride, limit)
   }
 
-  // The constant covers underflow, for an outline that's tiny beside its distance from a hole.
-  doubt = sketch.precision() * squares + 1e-300
-  length = dot.hypot(cross)
-  if (squares - 2.0 * (length + doubt)) / F64(target.outline.size) > limit * limit { return none }
+  Sums { dot, cross, length, doubt } = try near_sums(sketch, target, side, walk, 1, limit)
 
   // The nearer that all turns come to a tie, the less that floats can tell of the best one.
   if length <= doubt {
@@ -43,6 +37,39 @@ pub fn Pose.best(sketch: Sketch, target: Sketch, flips: Bool, walk: Walk, limit:
 
   slack = sketch.slack(target) + 2.0 * sketch.reach * (doubt / length)
   Pose { side, cosine: dot / length, sine: cross / length, slack }
+}
+
+const sample_stride = 16
+
+// The best turn is (dot, cross). It has that `length`, and `doubt` is more than its error.
+type Sums { dot: F64, cross: F64, length: F64, doubt: F64 }
+
+// Sums over one corner in every `stride`. Returns none if no turn could bring even those within the
+// limit.
+inline fn near_sums(
+  sketch: Sketch,
+  target: Sketch,
+  side: F64,
+  walk: Walk,
+  stride: Int,
+  limit: F64,
+) -> Sums? {
+  require sketch.outline.size == target.outline.size, stride > 0
+
+  var dot = 0.0, cross = 0.0, squares = 0.0
+  for step in 0..target.outline.size by stride {
+    (from, to) = (sketch.outline[walk.position(step, sketch.outline.size)], target.outline[step])
+    dot += side * from.x * to.x + from.y * to.y
+    cross += side * from.x * to.y - from.y * to.x
+    squares += from.squared_length() + to.squared_length()
+  }
+
+  // The constant covers underflow, for an outline that's tiny beside its distance from a hole.
+  doubt = sketch.precision() * squares + 1e-300
+  length = dot.hypot(cross)
+  count = target.outline.size.ceil_div(stride)
+  if (squares - 2.0 * (length + doubt)) / F64(count) > limit * limit { return none }
+  Sums { dot, cross, length, doubt }
 }
 
 fn Pose.moved(self, point: Point) -> Point {

@@ -145,6 +145,13 @@ pub fn Sketch.likely_walks(self, target: Sketch, limit: F64) -> List<Walk> {
   size = @corners.size
   if size != target.corners.size { return [] }
   widest = limit + @slack(target)
+
+  // On a round outline all corners are alike, so comparing them walk by walk would rule out little.
+  if @corners.all(ours => ours.is_like(target.corners[0], widest))
+      and target.corners.all(theirs => theirs.is_like(@corners[0], widest)) {
+    return cycle.every_walk(size)
+  }
+
   cycle.every_walk(size).filter(walk => every step in 0..size {
     @corners[walk.position(step, size)].is_like(target.corners[step], widest)
   })

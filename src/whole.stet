@@ -235,6 +235,15 @@ pub fn Whole.coarse_size(self) -> Whole {
 }
 
 // The nearest float to this number divided by `divisor`, or none if there's no finite one.
-pub fn Whole.ratio(self, divisor: Whole) -> F64? { @widened().divide_to_float(divisor.widened()) }
+pub fn Whole.ratio(self, divisor: Whole) -> F64? {
+  if @fits_a_float() and divisor.fits_a_float() and not divisor.is_zero() {
+    return F64(@small) / F64(divisor.small)
+  }
+
+  @widened().divide_to_float(divisor.widened())
+}
+
+// A float holds every whole number up to 2^53 exactly.
+fn Whole.fits_a_float(self) -> Bool { @limbs.is_empty() and -(1 << 53) <= @small <= 1 << 53 }
 
 fn are_small(a: Whole, b: Whole) -> Bool { a.limbs.is_empty() and b.limbs.is_empty() }

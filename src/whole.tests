@@ -11,6 +11,7 @@ fn expect_same_arithmetic(a: Integer, b: Integer) {
   expect whole(a).minus(whole(b)) == whole(a.sub(b))
   expect whole(a).times(whole(b)) == whole(a.mul(b))
   expect whole(a).gcd(whole(b)) == whole(a.magnitude.gcd(b.magnitude).to_integer())
+  expect whole(a).ratio(whole(b)) == a.divide_to_float(b)
   if b.sign() > 0 { expect whole(a.mul(b)).divided_exactly(whole(b)) == whole(a) }
 }
 
@@ -21,6 +22,12 @@ test "agrees with big.Integer" (a: i128, b: i128) {
 test "agrees with big.Integer around the ends of an Int" {
   a = Integer.from_int(each(Int.min_value(), 0, Int.max_value())).add_int(each(-1..=1))
   b = Integer.from_int(each(Int.min_value(), 0, Int.max_value())).add_int(each(-1..=1))
+  expect_same_arithmetic(a, b)
+}
+
+test "agrees with big.Integer around the last whole numbers that a float holds" {
+  a = Integer.from_int(each(-(1 << 53), 0, 1 << 53)).add_int(each(-1..=1))
+  b = Integer.from_int(each(-(1 << 53), 4, 1 << 53)).add_int(each(-1..=1))
   expect_same_arithmetic(a, b)
 }
 
