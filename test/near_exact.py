@@ -38,8 +38,8 @@ def farthest(ring, partner, cosine, sine, bits):
     )
 
 
-def least_gap(polygon, target, side, turns, within, bits):
-    """The least gap in hundredths, or None if it's more than `within`. All holes are triangles."""
+def fit_gaps(polygon, target, side, turns, within, bits):
+    """The gap in hundredths of each fit that's no more than `within`. All holes are triangles."""
     (outline, *holes), (goal, *partners) = centered(polygon, side), centered(target, 1)
     gaps = []
     for reading in readings(outline):
@@ -60,7 +60,7 @@ def least_gap(polygon, target, side, turns, within, bits):
             )
             noise = 1 << bits // 4
             gaps.append(-((noise - 100 * math.isqrt(worst)) // (len(goal) << bits)))
-    return min((gap for gap in gaps if gap <= 100 * within), default=None)
+    return [gap for gap in gaps if gap <= 100 * within]
 
 
 def expected_rows(polygons, turns, sides, within, bits):
@@ -68,23 +68,61 @@ def expected_rows(polygons, turns, sides, within, bits):
     @functools.cache
     def gaps(line, target):
         pair = polygons[line - 1], polygons[target - 1]
-        found = [(least_gap(*pair, side, turns, within, bits), side) for side in sides]
-        return [(gap, side) for gap, side in found if gap is not None]
+        found = [(fit_gaps(*pair, side, turns, within, bits), side) for side in sides]
+        return [(min(fits), side) for fits, side in found if fits]
 
-    rows, listed = {}, []
+    def symmetries(line):
+        polygon = polygons[line - 1]
+        return sum(fit_gaps(polygon, polygon, side, "any", 0, bits).count(0) for side in (1, -1))
+
+    def is_exact(line, target):
+        return any(gap == 0 for gap, _ in gaps(line, target))
+
+    groups = {}
     for line in range(1, len(polygons) + 1):
-        twins = [other for other in rows if any(gap == 0 for gap, _ in gaps(line, other))]
-        choices = [(gap, target) for target in listed for gap, _ in gaps(line, target)]
-        if not choices:
-            listed.append(line)
-            rows[line] = (line, None)
-            continue
-        target = rows[twins[0]][0] if twins else min(choices)[1]
-        gap, side = gaps(line, target)[0]
-        kind = "near copy" if side == 1 else "flipped near copy"
-        is_exact = min(gaps(line, target))[0] == 0
-        rows[line] = (target, None if is_exact else (kind, f"{gap // 100}.{gap % 100:02}"))
+        twins = (first for first in groups for other in groups[first] if is_exact(line, other))
+        near = [(gap, first) for first in groups for gap, _ in gaps(line, first)]
+        first = next(twins, min(near)[1] if near else line)
+        groups.setdefault(first, []).append(line)
+
+    choices = []
+    for first, lines in groups.items():
+        ranked = sorted(lines, key=lambda line: -symmetries(line))
+        better = ranked[: ranked.index(first)]
+        choices.append([to for to in better if all(gaps(line, to) for line in lines)] + [first])
+
+    rows = {}
+    for lines, target in zip(groups.values(), kept_apart(choices, gaps)):
+        for line in lines:
+            gap, side = gaps(line, target)[0]
+            kind = "near copy" if side == 1 else "flipped near copy"
+            row = None if is_exact(line, target) else (kind, f"{gap // 100}.{gap % 100:02}")
+            rows[line] = (target, row)
     return rows
+
+
+def kept_apart(choices, is_near):
+    """Settles clashes as NOTES.md says. Each piece's choices are in order, and end with its first."""
+    chosen = [lines[0] for lines in choices]
+
+    def clashes(at, line):
+        return [other for other, shown in enumerate(chosen) if other != at and is_near(line, shown)]
+
+    def go_back(at):
+        chosen[at] = choices[at][-1]
+        while others := clashes(at, chosen[at]):
+            go_back(others[0])
+
+    for later in range(len(chosen)):
+        if any(other < later for other in clashes(later, chosen[later])):
+            go_back(later)
+
+    before = None
+    while chosen != before:
+        before = chosen[:]
+        for at, lines in enumerate(choices):
+            chosen[at] = next(line for line in lines if not clashes(at, line))
+    return chosen
 
 
 def wkt(polygon):
@@ -134,20 +172,33 @@ def rough_copy(polygon, bits):
     ]
 
 
-# The program's floats change their unit at 2^256, and a float's range ends near 10^308.
-SIZES = [100, 10**8, 10**13, 10**16, 10**20, 2**255, 2**256 - 1, 10**170, 10**320]
-near_copies = 0
-for size, spread in [(size, size // 3) for size in SIZES] + [(100, far) for far in SIZES[1:]]:
+def check(size, spread, has_holes):
+    """Returns the model's rows for a few drawings of one plate and its rough copies."""
     bits = 8 * (size + spread).bit_length() + 128
     for turns, sides in itertools.product(["any", rng.choice(list(FIXED_TURNS))], [[1], [1, -1]]):
-        polygons = [plate(size, spread)]
+        polygons = [plate(size, spread)[: None if has_holes else 1]]
         while len(polygons) < 8:
             polygons.append(rough_copy(rng.choice(polygons), bits))
+        if not has_holes:
+            polygons.reverse()  # The plate comes after the copies that have lost its symmetries.
         within = rng.choice([1, 2, 3, 10 * (size + spread)])
         options = ["--within", str(within), "--turns", turns] + ["--flip"] * (len(sides) - 1)
         expected = expected_rows(polygons, turns, sides, within, bits)
         assert printed_rows(polygons, options) == expected, (options, polygons, expected)
-        near_copies += sum(row is not None for _, row in expected.values())
+        yield expected
 
-print(f"{near_copies} near copies agree with the model")
-assert near_copies > 100
+
+# The program's floats change their unit at 2^256, and a float's range ends near 10^308.
+SIZES = [100, 10**8, 10**13, 10**16, 10**20, 2**255, 2**256 - 1, 10**170, 10**320]
+near_copies = 0
+for size, spread in [(size, size // 3) for size in SIZES] + [(100, far) for far in SIZES[1:]]:
+    for rows in check(size, spread, has_holes=True):
+        near_copies += sum(row is not None for _, row in rows.values())
+
+replaced = 0
+for size in SIZES:
+    for rows in check(size, 0, has_holes=False):
+        replaced += len({target for line, (target, _) in rows.items() if line < target})
+
+print(f"{near_copies} near copies and {replaced} later representatives agree with the model")
+assert near_copies > 100 and replaced > 10

@@ -45,10 +45,19 @@ def panel(number):
     return [circle(2000, 4)] + [circle(30, 4, center) for center in centers]
 
 
-def cut(plate, may_flip):
-    """A copy that's turned, moved and rounded to the grid."""
+def rotor(number):
+    """A half turn takes it to itself."""
+    lengths = [0.6 + step % 2 * 0.3 + rng.random() / 10 for step in range(55)] * 2
+    outline = [point * length for point, length in zip(circle(5000, 110), lengths)]
+    return [outline] + [circle(40, 4, center) for center in circle(1000 + number, 10)]
+
+
+def cut(plate, may_flip, is_upright):
+    """A copy that's turned, moved and rounded to the grid. An upright one is only rounded."""
     turn = cmath.rect(1, rng.uniform(0, 2 * math.pi))
     shift = complex(rng.uniform(0, 10**6), rng.uniform(0, 10**6))
+    if is_upright:
+        turn, shift = 1, 0
     flips = may_flip and rng.random() < 0.5
     rings = []
     for ring in plate:
@@ -57,10 +66,15 @@ def cut(plate, may_flip):
     return "POLYGON ((" + "), (".join(rings) + "))\n"
 
 
-def check(kind, plate_count, copies, options, seconds):
+def check(kind, plate_count, copies, options, seconds, ends_upright=False):
+    """With `ends_upright`, each plate's last copy is symmetric, so all the rest are fitted twice."""
     plates = [kind(number) for number in range(plate_count)]
     numbers = rng.sample(list(range(plate_count)) * copies, plate_count * copies)
-    text = "".join(cut(plates[number], "--flip" in options) for number in numbers)
+    upright = {number: at for at, number in enumerate(numbers) if ends_upright}
+    text = "".join(
+        cut(plates[number], "--flip" in options, upright.get(number) == at)
+        for at, number in enumerate(numbers)
+    )
     started = os.times().children_user
     report = subprocess.run(
         [os.environ["PROGRAM"], *options], input=text, capture_output=True, text=True, check=True
@@ -72,6 +86,7 @@ def check(kind, plate_count, copies, options, seconds):
 
     quantities = re.findall(r"^ *\d+ +(\d+) +\d+  line", report, re.MULTILINE)
     assert quantities == [str(copies)] * plate_count, title
+    assert not (ends_upright and " none\n" in report), title
     for section in report.split("\n\n")[2:]:
         lines = re.findall(r"line (\d+)", section)
         assert len(lines) == copies and len({numbers[int(line) - 1] for line in lines}) == 1, title
@@ -84,3 +99,5 @@ for kind in [jagged, disc, flange, gear, panel]:
 
 check(jagged, 400, 30, ["--within", "2", "--flip"], seconds=30)
 check(flange, 400, 30, ["--within", "2"], seconds=30)
+check(disc, 40, 15, ["--within", "3", "--flip"], seconds=2, ends_upright=True)
+check(rotor, 400, 30, ["--within", "2"], seconds=30, ends_upright=True)
