@@ -25,6 +25,13 @@ pub spec fn Family.is_right(self, shapes: [Shape], rules: Rules, most: Int) -> B
     and every joiner in @joiners { joiner.is_right(@figure.shape, shapes, rules, most) }
 }
 
+// It has just the other's shapes, each as often.
+pub spec fn Family.lists_same(self, other: Family) -> Bool {
+  opaque
+  @quantity() == other.quantity()
+    and every index: Int { @times_listed(index) == other.times_listed(index) }
+}
+
 pub spec fn Joiner.is_right(self, target: Shape, shapes: [Shape], rules: Rules, most: Int) -> Bool {
   is_exact(@piece, shapes, rules)
     and is_near(@fit, shapes[@piece.representative], target, rules, most)
@@ -66,10 +73,23 @@ pub fn Family.headed_by(
   rules: Rules,
   most: Whole,
 ) -> Family {
+  proved require @is_right(shapes, rules, most.value()) and 0 <= at < @joiners.size
+  proved require figure.shape == shapes[@joiners[at].piece.representative]
+  claim if succeeds {
+    result.is_right(shapes, rules, most.value())
+      and result.lists_same(self)
+      and result.head == @joiners[at].piece
+  }
+
+  claim if fails TooFar(e) { e.index < shapes.size }
+
   var others = @joiners.map(joiner => joiner.piece)
   head = replace(edit others[at], @head)
   var joiners = List<Joiner>()
-  for piece in take others {
+  for done, piece in others {
+    invariant joiners.map(joiner => joiner.piece) == others[..done]
+    invariant every joiner in joiners { joiner.is_right(figure.shape, shapes, rules, most.value()) }
+
     ours = Figure(shapes[piece.representative])
     best = ours.best_fit(figure, rules, most) else fail TooFar { index: piece.representative }
     joiners.push(Joiner { piece, fit: fit_to_show(ours, figure, best, rules, most) })
@@ -84,7 +104,7 @@ pub fn Family.as_piece(self, shapes: [Shape], rules: Rules, most: Whole) -> Piec
   claim result.is_right(shapes, rules) and is_complete(result, shapes)
   claim has_right_fits(result, shapes, rules, most.value())
   claim every index: Int { result.times_listed(index) == @times_listed(index) }
-  claim result.quantity() == @quantity()
+  claim result.quantity() == @quantity() and result.symmetries == @head.symmetries
 
   var near_copies = List<NearCopy>()
   for joiner in @joiners {

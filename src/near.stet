@@ -28,9 +28,53 @@ pub fn group(shapes: [Shape], rules: Rules, within: Whole) -> List<Piece> {
   }
 
   most = within.times(Whole(100))
-  firsts = join(parts.group(shapes, rules), shapes, rules, most)
+  exact = parts.group(shapes, rules)
+  firsts = join(exact, shapes, rules, most)
+  pieces = as_pieces(firsts, shapes, rules, most)
+  proof counts_carry_over(pieces, firsts, exact)
+  pieces
+}
+
+// Choosing the representatives moves no shape to another piece, and no piece to another place.
+fn as_pieces(firsts: [Family], shapes: [Shape], rules: Rules, most: Whole) -> List<Piece> {
+  proved require every first in firsts { first.is_right(shapes, rules, most.value()) }
+  claim every piece in result { piece.is_right(shapes, rules) and is_complete(piece, shapes) }
+  claim every piece in result { has_right_fits(piece, shapes, rules, most.value()) }
+  claim list_same(result, firsts)
+  claim every at in 0..firsts.size {
+    result[at].symmetries.size >= firsts[at].head.symmetries.size
+  }
+
   families = representative.choose(firsts, shapes, rules, most)
   families.map(joined => joined.as_piece(shapes, rules, most))
+}
+
+spec fn list_same(pieces: [Piece], families: [Family]) -> Bool {
+  pieces.size == families.size and every at in 0..pieces.size {
+    pieces[at].quantity() == families[at].quantity() and every index: Int {
+      pieces[at].times_listed(index) == families[at].times_listed(index)
+    }
+  }
+}
+
+proof fn counts_carry_over(pieces: [Piece], families: [Family], exact: [Piece]) {
+  require list_same(pieces, families)
+  require every whole in exact {
+    any joined in families { holds_all_of(joined, whole) }
+  }
+
+  claim every index: Int {
+    pieces.sum(piece => piece.times_listed(index))
+      == families.sum(joined => joined.times_listed(index))
+  }
+
+  claim every whole in exact {
+    every a: Int, b: Int {
+      if whole.has(a) and whole.has(b) {
+        any piece in pieces { piece.has(a) and piece.has(b) }
+      }
+    }
+  }
 }
 
 spec fn holds_all_of(joined: Family, piece: Piece) -> Bool {

@@ -10,13 +10,42 @@ import ./whole { Whole }
 // `firsts` are headed by their first pieces. All change heads before any two are compared, since
 // one that's only near a head that's being replaced is in nobody's way.
 pub fn choose(firsts: [Family], shapes: [Shape], rules: Rules, most: Whole) -> List<Family> {
+  proved require every first in firsts { first.is_right(shapes, rules, most.value()) }
+  claim stand_for(result, firsts, shapes, rules, most.value())
+
   var shown = firsts.map(first => improved(first, shapes, rules, most, _ => true) else first)
   for _, rivals in positions(firsts.size).group_by(at => ring_sizes(firsts[at].figure.shape)) {
+    invariant stand_for(shown, firsts, shapes, rules, most.value())
+
     set_back = keep_apart(edit shown, firsts, rivals, rules, most)
     improve_again(edit shown, set_back, rivals, shapes, rules, most)
   }
 
   shown
+}
+
+// Each place in the list has the same shapes, and its head has at least as many symmetries.
+pub spec fn stand_for(
+  shown: [Family],
+  firsts: [Family],
+  shapes: [Shape],
+  rules: Rules,
+  most: Int,
+) -> Bool {
+  shown.size == firsts.size
+    and every at in 0..shown.size { stands_for(shown[at], firsts[at], shapes, rules, most) }
+}
+
+pub spec fn stands_for(
+  shown: Family,
+  first: Family,
+  shapes: [Shape],
+  rules: Rules,
+  most: Int,
+) -> Bool {
+  shown.is_right(shapes, rules, most)
+    and shown.lists_same(first)
+    and shown.head.symmetries.size >= first.head.symmetries.size
 }
 
 fn positions(count: Size) -> List<Size> { List.filled_by(count, at => at) }
@@ -37,6 +66,9 @@ fn improved(
   most: Whole,
   is_clear: fn(Figure) -> Bool,
 ) -> Family? {
+  proved require joined.is_right(shapes, rules, most.value())
+  claim if result is some(found) { stands_for(found, joined, shapes, rules, most.value()) }
+
   ranks = joined.joiners.map(joiner => rank(joiner.piece))
   better = positions(ranks.size).filter(at => ranks[at] < rank(joined.head))
 
@@ -65,9 +97,17 @@ fn keep_apart(
   rules: Rules,
   most: Whole,
 ) -> List<Size> {
+  proved require shown.size == firsts.size and every at in rivals { at < firsts.size }
+  claim shown.size == firsts.size and every at in result { at < firsts.size }
+  claim every at in 0..shown.size {
+    identical(shown[at], (old shown)[at]) or identical(shown[at], firsts[at])
+  }
+
   var changed = rivals.filter(at => rank(shown[at].head) != rank(firsts[at].head))
   var set_back = List<Size>()
   for done, later in rivals {
+    invariant shown.size == firsts.size and every at in changed { at < shown.size }
+
     // Two first pieces are known to be apart.
     earlier = if changed.has(later) {
       rivals[..done]
@@ -81,6 +121,10 @@ fn keep_apart(
 
     var waiting: List<Size> = [later]
     while waiting.pop() is some(next) {
+      invariant shown.size == firsts.size
+      invariant (every at in changed { at < shown.size })
+        and every at in waiting { at < shown.size }
+
       if changed.has(next) {
         changed.retain(at => at != next)
         shown[next] = firsts[next]
@@ -104,10 +148,18 @@ fn improve_again(
   rules: Rules,
   most: Whole,
 ) {
+  proved require every at in set_back + rivals { at < shown.size }
+  proved require every joined in shown { joined.is_right(shapes, rules, most.value()) }
+  claim stand_for(shown, old shown, shapes, rules, most.value())
+
   var is_settled = false
   while not is_settled {
+    invariant stand_for(shown, old shown, shapes, rules, most.value())
+
     is_settled = true
     for at in set_back {
+      invariant stand_for(shown, old shown, shapes, rules, most.value())
+
       better = improved(shown[at], shapes, rules, most, figure => {
         not rivals.any(other => other != at and is_near(figure, shown[other].figure, rules, most))
       })
