@@ -136,14 +136,7 @@ fn as_near_copies(
   }
 
   var all: List<NearCopy> = [NearCopy { index: piece.representative, fit }]
-  for at, next in piece.copies {
-    invariant all.size == at + 1 and every member in all {
-      member.index < shapes.size
-        and is_near(member.fit, shapes[member.index], target.shape, rules, most.value())
-    }
-
-    all.push(near_copy(next.index, shapes, target, rules, most))
-  }
+  for next in piece.copies { all.push(near_copy(next.index, shapes, target, rules, most)) }
 
   all
 }

@@ -14,10 +14,18 @@ pub fn choose(firsts: [Family], shapes: [Shape], rules: Rules, most: Whole) -> L
   claim stand_for(result, firsts, shapes, rules, most.value())
 
   var shown = firsts.map(first => improved(first, shapes, rules, most, _ => true) else first)
-  for _, rivals in positions(firsts.size).group_by(at => ring_sizes(firsts[at].figure.shape)) {
+  var by_sizes = Map<List<Int>, List<Size>>()
+  for at, first in firsts {
+    by_sizes.get_or_insert(ring_sizes(first.figure.shape), []).push(at)
+  }
+
+  for _, rivals in by_sizes {
     invariant stand_for(shown, firsts, shapes, rules, most.value())
 
     set_back = keep_apart(edit shown, firsts, rivals, rules, most)
+
+    // A family that was set back stands for itself.
+    prove stand_for(shown, firsts, shapes, rules, most.value())
     improve_again(edit shown, set_back, rivals, shapes, rules, most)
   }
 
@@ -48,8 +56,6 @@ pub spec fn stands_for(
     and shown.head.symmetries.size >= first.head.symmetries.size
 }
 
-fn positions(count: Size) -> List<Size> { List.filled_by(count, at => at) }
-
 fn is_near(figure: Figure, target: Figure, rules: Rules, most: Whole) -> Bool {
   figure.best_fit(target, rules, most) is not none
 }
@@ -70,7 +76,7 @@ fn improved(
   claim if result is some(found) { stands_for(found, joined, shapes, rules, most.value()) }
 
   ranks = joined.joiners.map(joiner => rank(joiner.piece))
-  better = positions(ranks.size).filter(at => ranks[at] < rank(joined.head))
+  better = List.filled_by(ranks.size, at => at).filter(at => ranks[at] < rank(joined.head))
 
   // A shape that's too far from one piece is likely to be too far from the next, so it's tried
   // first.
@@ -158,8 +164,6 @@ fn improve_again(
 
     is_settled = true
     for at in set_back {
-      invariant stand_for(shown, old shown, shapes, rules, most.value())
-
       better = improved(shown[at], shapes, rules, most, figure => {
         not rivals.any(other => other != at and is_near(figure, shown[other].figure, rules, most))
       })
