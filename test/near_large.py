@@ -66,6 +66,17 @@ def cut(plate, may_flip, is_upright):
     return "POLYGON ((" + "), (".join(rings) + "))\n"
 
 
+def timed_report(title, text, options, seconds):
+    started = os.times().children_user
+    report = subprocess.run(
+        [os.environ["PROGRAM"], *options], input=text, capture_output=True, text=True, check=True
+    ).stdout
+    took = os.times().children_user - started
+    print(f"{title}: {took:.2f} s")
+    assert took < seconds, title
+    return report
+
+
 def check(kind, plate_count, copies, options, seconds, ends_upright=False):
     """With `ends_upright`, each plate's last copy is symmetric, so all the rest are fitted twice."""
     plates = [kind(number) for number in range(plate_count)]
@@ -75,14 +86,8 @@ def check(kind, plate_count, copies, options, seconds, ends_upright=False):
         cut(plates[number], "--flip" in options, upright.get(number) == at)
         for at, number in enumerate(numbers)
     )
-    started = os.times().children_user
-    report = subprocess.run(
-        [os.environ["PROGRAM"], *options], input=text, capture_output=True, text=True, check=True
-    ).stdout
-    took = os.times().children_user - started
     title = f"{len(numbers)} {kind.__name__} outlines, {' '.join(options)}"
-    print(f"{title}: {took:.2f} s")
-    assert took < seconds, title
+    report = timed_report(title, text, options, seconds)
 
     quantities = re.findall(r"^ *\d+ +(\d+) +\d+  line", report, re.MULTILINE)
     assert quantities == [str(copies)] * plate_count, title
@@ -90,6 +95,17 @@ def check(kind, plate_count, copies, options, seconds, ends_upright=False):
     for section in report.split("\n\n")[2:]:
         lines = re.findall(r"line (\d+)", section)
         assert len(lines) == copies and len({numbers[int(line) - 1] for line in lines}) == 1, title
+
+
+def check_outlier(copies, seconds):
+    """Every copy but the first and the last is symmetric, and only the last rules each of them out."""
+    outline, *holes = rotor(0)
+    bent = [[[outline[0] + offset] + outline[1:]] + holes for offset in (5, 10)]
+    turns = (cmath.rect(1, rng.uniform(0, 2 * math.pi)) for _ in range(copies))
+    turned = [[[point * turn for point in ring] for ring in [outline] + holes] for turn in turns]
+    text = "".join(cut(plate, False, is_upright=True) for plate in [bent[0], *turned, bent[1]])
+    report = timed_report(f"{copies} symmetric copies and an outlier", text, ["--within", "7"], seconds)
+    assert re.search(rf"^ +1 +{copies + 2} +{copies + 1}  line 1 .* none$", report, re.MULTILINE)
 
 
 # The ticket asks for about a second, and about twenty. These limits leave room for a busy machine.
@@ -101,3 +117,4 @@ check(jagged, 400, 30, ["--within", "2", "--flip"], seconds=30)
 check(flange, 400, 30, ["--within", "2"], seconds=30)
 check(disc, 40, 15, ["--within", "3", "--flip"], seconds=2, ends_upright=True)
 check(rotor, 400, 30, ["--within", "2"], seconds=30, ends_upright=True)
+check_outlier(3000, seconds=10)
