@@ -85,17 +85,31 @@ Piece 1: bracket (line 2)
   mirrored (line 5)  flipped near copy  off by up to 0.04
 ```
 
-To fit an outline to a representative, it's flipped or not, as `--flip` allows, and the real corners of
+To fit one outline to another, it's flipped or not, as `--flip` allows, and the real corners of
 the two outer rings are paired in order. The averages of those corners are put together, and it's turned
 around that point: in each way that `--turns` allows or, for `any`, so that the sum of squared distances
 is least. Then the holes are paired, without moving it again. The fit's *gap* is the greatest distance
 between paired corners, rounded up to hundredths, and the outline is *near* if some gap is N or less.
 
-The exact pieces are taken in order. If a piece's first outline is near the representative of an earlier
+The exact pieces are taken in order. If a piece's first outline is near the first outline of an earlier
 piece that's still listed, all of its outlines join the one with the least gap, or the earliest on a
-tie. Being near a near copy counts for nothing. Quantity includes the near copies, and Near counts them.
-A near copy's row has no motion, since none is exact. It shows the least gap without a flip, or if no
-such fit is within N, the least with one.
+tie. Being near any other outline counts for nothing. Pieces stay in the order of their first outlines.
+
+Then each piece's *representative* is its outline with the most exact symmetries, or the earliest on a
+tie. Holes are included, whatever the options allow, and each turn and each mirror line counts as one.
+(Without `--within`, all of a piece's outlines have as many, so it's the first.) There are two
+exceptions, where the next best outline is shown, or in the end the first:
+- **No gap is ever more than N,** so an outline is passed over if another of its piece isn't near it.
+- **No two representatives are near each other,** so an outline is passed over if it's near another
+  piece's. If either piece could give way, the later one does so first.
+
+Both are most likely when N is barely large enough. So if a plate says `none` although it has a symmetric
+copy, a larger N may help.
+
+An outline that an allowed motion lands exactly on the representative shows that motion, and any other
+is a near copy. Quantity includes the near copies, and Near counts them. A near copy's row has no motion,
+since none is exact. It shows the least gap from the representative without a flip, or if no such fit is
+within N, the least with one.
 
 **Rings with different numbers of real corners are never near.** Rounding can add or remove a real
 corner, as on a finely divided arc, or at a point along a straight edge. Such a copy is listed as a
@@ -112,8 +126,9 @@ pairs. Six hundred outlines take about 0.03 s, and 100,000 take about 2 s.
 With `--within`, each piece is tried against the listed ones that have rings of the same sizes
 (src/near.stet). Floats rule out the fits that can't be near enough, allowing for their own rounding
 (src/sketch.stet, src/pose.stet), and the rest are measured in whole numbers (src/fit.stet,
-src/placement.stet). Six hundred outlines of 150 corners take 0.1 to 0.5 s, and 12,000 from 400 plates
-3 to 12 s. These take longer:
+src/placement.stet). If a piece is then shown by a later outline, its others are measured again from
+that (src/representative.stet, src/family.stet). Six hundred outlines of 150 corners take 0.1 to 0.5 s,
+and 12,000 from 400 plates 3 to 12 s. These take longer:
 - Many thousands of pieces that stay listed and have as many corners: 36 s for 50,000 triangles.
 - Round plates that differ only in how a round hole is twisted: 2.5 s for 600.
 - Plates with dozens of holes, and an N that's larger than the plates: 6 s for 600.
@@ -148,6 +163,8 @@ checks that a ring doesn't cross or retrace itself, or that a hole's edges stay 
   lands a representative on itself is among its symmetries (`parts.group`).
 - Every outline is in exactly one piece, once, and the quantities add up to the number of outlines.
 - Those three still hold with `--within` (`near.group`).
+- Choosing the representatives moves no outline to another piece, and no piece to another place in the
+  list (`near.as_pieces`). That the most symmetric outline is the one chosen is only tested.
 - A motion that the options allow brings every corner of a near copy, holes included, within its gap of
   its partner on the representative, and that gap is no more than N (`near.group`). For that motion and
   those partners, a ring's gap is exact to the hundredth (`Placement.gap`). That no near copy is missed,
@@ -183,11 +200,12 @@ out a panic inside a library, or running out of memory or time.
 - Against the same model: which of several fitting motions is shown, which outline is the
   representative, the order of the pieces, and that each symmetry is printed once, apart from the one
   that does nothing.
-- That `--within` centers and turns as described above, finds the least gap, and chooses the right
-  representative, so that no listed one is near an earlier one. These rely on the floats never ruling
-  out too much. The list is compared with slow models that try every pairing, on small drawings
-  (src/near_model.tests) and at sizes up to 10^320 (test/near_exact.py). test/near_large.py checks the
-  pieces and the time on large drawings.
-- That `--within` never reaches one of the panics in src/near.stet, src/sketch.stet or
+- That `--within` centers and turns as described above, finds the least gap, joins the right pieces and
+  chooses their representatives as described, so that none is near an earlier one. These rely on the
+  floats never ruling out too much. The list is compared with slow models that try every pairing, on
+  small drawings (src/near_model.tests) and at sizes up to 10^320 (test/near_exact.py). On crowded
+  drawings, src/near.tests also checks that only the two exceptions ever keep a better outline from
+  being shown. test/near_large.py checks the pieces and the time on large drawings.
+- That `--within` never reaches one of the panics in src/family.stet, src/sketch.stet or
   src/assignment.stet.
 - That a ring's real corners are on one line only when all of its drawn points are.
