@@ -155,23 +155,21 @@ checks that a ring doesn't cross or retrace itself, or that a hole's edges stay 
 - A ring has all of the real corners that were drawn, in their order, and no others. It's refused just
   when those are all on one line (`Ring.through`).
 - A ring's starting corner, its direction, a repeated point, a point along an edge and the order of the
-  holes make no difference to the form that's stored. That form is all that the grouping is given
-  (src/shape.stet).
-- Each exact copy's motion is one that the options allow. It, and each symmetry, lands the outline on the
-  representative's outline corner for corner, and the holes on its holes one for one (`parts.group`).
-- Two outlines that an allowed motion matches are always in the same piece, and every motion that
-  lands a representative on itself is among its symmetries (`parts.group`).
-- Every outline is in exactly one piece, once, and the quantities add up to the number of outlines.
-- Those three still hold with `--within` (`near.group`).
+  holes make no difference to the pieces or their motions (src/shape.stet).
+- Each exact copy's motion is one that the options allow. That motion, and each symmetry, lands every
+  corner and every hole exactly on the representative's, one for one (`parts.group`, `near.group`).
+- Two outlines that an allowed motion matches are always in the same piece, and none of a
+  representative's symmetries is missed (`parts.group`, `near.group`).
+- Every outline is in exactly one piece, once, and the quantities add up to the number of outlines
+  (`parts.group`, `near.group`).
+- A near copy is never further off than its gap says, and no gap is more than N. That is, a motion that
+  the options allow brings each of its corners, holes included, that close to its partner on the
+  representative (`near.group`). That the gap is no larger than it need be, and that no near copy is
+  missed, are only tested.
 - Choosing the representatives moves no outline to another piece, and no piece to another place in the
-  list (`near.as_pieces`). That the most symmetric outline is the one chosen is only tested.
-- A motion that the options allow brings every corner of a near copy, holes included, within its gap of
-  its partner on the representative, and that gap is no more than N (`near.group`). For that motion and
-  those partners, a ring's gap is exact to the hundredth (`Placement.gap`). That no near copy is missed,
-  and that no other fit has a smaller gap, are only tested.
-- Without `--flip`, an allowed motion never mirrors or flattens a triangle. Without `--scale`, it never
-  changes a distance. It only leaves an upright edge pointing in a way that `--turns` permits
-  (src/rules.stet).
+  list (`near.as_pieces`). Which outline is chosen is only tested.
+- An exact motion never mirrors a piece without `--flip`, never changes a distance without `--scale`, and
+  only turns a piece as `--turns` permits (src/rules.stet).
 - An outline is found to have a stray hole just when a hole has a real corner outside it
   (`containment.has_stray_hole`). A ray in any direction gives the same answer (`ray.any_ray_will_do`),
   and so does any copy, however it's turned, flipped or scaled, and wherever its rings start
@@ -182,9 +180,10 @@ The proofs rely on the claims of Stet's libraries, such as its big-number arithm
 out a panic inside a library, or running out of memory or time.
 
 **Also checked on every run**
-- Each motion is applied to every corner and compared with the representative before it's listed.
+- Each exact motion is applied to every corner and compared with the representative before it's listed.
   That check is proved never to fail.
-- Each square root behind a gap, since the library's isn't proved.
+- Each square root behind a gap is checked, since the library's isn't proved. A wrong one would stop the
+  run.
 
 **Only tested**
 - Reading the drawing and the options. For generated files, src/drawing.tests checks that just the
@@ -206,6 +205,7 @@ out a panic inside a library, or running out of memory or time.
   small drawings (src/near_model.tests) and at sizes up to 10^320 (test/near_exact.py). On crowded
   drawings, src/near.tests also checks that only the two exceptions ever keep a better outline from
   being shown. test/near_large.py checks the pieces and the time on large drawings.
+- That with `--within`, an exact copy of the representative shows its motion, and isn't counted as near.
 - That `--within` never reaches one of the panics in src/family.stet, src/sketch.stet or
   src/assignment.stet.
 - That a ring's real corners are on one line only when all of its drawn points are.
