@@ -591,3 +591,75 @@ test "holes count toward symmetry, and so do turns that aren't allowed" with sce
     expect run_command("--turns no --within 2", input: input) == CommandResult { stdout }
   })
 }
+
+fn straight_warning(line: Int) -> Text {
+  "match-shapes: warning: line {line}: a corner is almost straight, "
+    + "so rounded copies may be listed as other pieces\n"
+}
+
+test "a plate that's split by a point along its edge is warned of" with scenarios {
+  input = """
+    a: POLYGON ((0 0, 500 0, 1000 0, 1000 400, 0 400))
+    b: POLYGON ((0 0, 453 211, 906 423, 737 785, -169 363))
+    """
+  stdout = """
+    2 outlines, 2 different pieces (any turn, no flipping, no scaling, within 3)
+
+    Piece  Quantity  Near  Representative  Corners  Holes  Symmetry
+        1         1     0  a (line 1)            4      0  half turn, 2 mirror lines
+        2         1     0  b (line 2)            5      0  none
+
+    Piece 1: a (line 1)
+      symmetry  turn 180° around (500, 200)  (x, y) -> (-x + 1000, -y + 400)
+      symmetry  mirror in the line x = 500   (x, y) -> (-x + 1000, y)
+      symmetry  mirror in the line y = 200   (x, y) -> (x, -y + 400)
+
+    """
+  with_tool(() => {
+    expect run_command("--within 3", input: input)
+      == CommandResult { stdout, stderr: straight_warning(2) }
+  })
+}
+
+test "a hole's almost straight corner is warned of once, at the representative" with scenarios {
+  input = """
+    a: POLYGON ((0 0, 200 0, 201 200, 0 200), (50 50, 100 49, 150 50, 150 120, 50 120))
+    b: POLYGON ((0 0, 200 0, 200 200, 0 200), (50 50, 100 49, 150 50, 150 120, 50 120))
+    c: POLYGON ((300 0, 500 0, 500 200, 300 200), (350 50, 400 49, 450 50, 450 120, 350 120))
+    """
+  stdout = """
+    3 outlines, 1 piece (any turn, no flipping, no scaling, within 2)
+
+    Piece  Quantity  Near  Representative  Corners  Holes  Symmetry
+        1         3     1  b (line 2)            4      1  1 mirror line
+
+    Piece 1: b (line 2)
+      symmetry    mirror in the line x = 100  (x, y) -> (-x + 200, y)
+      a (line 1)  near copy                   off by up to 0.64
+      c (line 3)  move by (-300, 0)           (x, y) -> (x - 300, y)
+
+    """
+  with_tool(() => {
+    expect run_command("--within 2", input: input)
+      == CommandResult { stdout, stderr: straight_warning(2) }
+  })
+}
+
+test "a corner is almost straight at 1.4 from the edge, but not at 1.6" with scenarios {
+  input = """
+    a: POLYGON ((0 0, 40 32, 80 60, 80 0))
+    b: POLYGON ((0 0, 123 94, 160 120, 160 0))
+    """
+  stdout = """
+    2 outlines, 2 different pieces (any turn, no flipping, no scaling, within 1)
+
+    Piece  Quantity  Near  Representative  Corners  Holes  Symmetry
+        1         1     0  a (line 1)            4      0  none
+        2         1     0  b (line 2)            4      0  none
+
+    """
+  with_tool(() => {
+    expect run_command("--within 1", input: input)
+      == CommandResult { stdout, stderr: straight_warning(2) }
+  })
+}
