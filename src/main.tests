@@ -1,6 +1,8 @@
 // These tests run the real main on a simulated machine.
 import server/scenarios { CommandResult, run_command, start_command }
 import ./model
+import ./near_model
+import ./warning_model
 
 const triangle = "POLYGON ((0 0, 4 0, 0 3))\n"
 
@@ -661,5 +663,31 @@ test "a corner is almost straight at 1.4 from the edge, but not at 1.6" with sce
   with_tool(() => {
     expect run_command("--within 1", input: input)
       == CommandResult { stdout, stderr: straight_warning(2) }
+  })
+}
+
+test "each warning is given just when its rule says, in order, and changes nothing else" (
+  seed: u64,
+  may_flip: Bool,
+) with scenarios {
+  (within, rules) = (each(0, 1, 3), Rules { turns: :any, may_flip, may_scale: false })
+  drawn = warning_model.random_drawing(seed)
+  shown =
+    near_model.expected_pieces(drawn, rules, within).map(joined => joined.piece.representative)
+  var stderr = ""
+  for index, polygon in drawn {
+    if containment.has_stray_hole(model.shape_of(polygon)) { stderr.add(warning(index + 1)) }
+    if within > 0 and shown.has(index) and warning_model.has_almost_straight_corner(polygon) {
+      stderr.add(straight_warning(index + 1))
+    }
+  }
+
+  input = drawn.map(model.wkt).join("\n")
+  units: Whole? = if within > 0 { Whole(within) } else { none }
+  stdout = report.parts_list(drawing.parse(input), rules, units)
+  options = (if may_flip { "--flip " } else { "" })
+    + if within > 0 { "--within {within}" } else { "" }
+  with_tool(() => {
+    expect run_command(options, input: input) == CommandResult { stdout, stderr }
   })
 }

@@ -186,7 +186,7 @@ pub fn expected_pieces(drawn: [Polygon], rules: Rules, within: Int) -> List<Join
   List.filled_by(groups.size, at => shown_by(chosen[at], groups[at], drawn, rules, within))
 }
 
-fn scatter(edit rng: random.Rng, count: Int, around: Point, spread: Int) -> List<Point> {
+pub fn scatter(edit rng: random.Rng, count: Int, around: Point, spread: Int) -> List<Point> {
   List.filled_by(count, _ => {
     (around.0 + rng.below(2 * spread + 1) - spread, around.1 + rng.below(2 * spread + 1) - spread)
   })
@@ -211,7 +211,7 @@ fn random_plate(edit rng: random.Rng) -> Polygon {
 }
 
 // Turns a polygon, nudges some corners, and rounds it to the grid.
-fn rough_copy(edit rng: random.Rng, polygon: Polygon) -> Polygon {
+pub fn rough_copy(edit rng: random.Rng, polygon: Polygon) -> Polygon {
   degrees = if rng.below(3) == 0 { rng.below(360) } else { 90 * rng.below(4) }
   (cosine, sine) = (F64(degrees).to_radians().cos(), F64(degrees).to_radians().sin())
   side = if rng.below(3) == 0 { -1 } else { 1 }
