@@ -20,16 +20,19 @@
    or tab.
 8. An outline is warned of just when a hole has a real corner outside it, however it's turned, flipped
    or scaled, and wherever its rings start.
-9. A warning never changes the parts list.
+9. A warning never changes the parts list or the exit code.
 10. An allowed motion brings every corner of a near copy, holes included, within its shown gap of its
     partner on the representative, and that gap is never more than the N of `--within`.
 11. With `--within`, no listed representative is near an earlier one.
+12. With `--within`, a piece is warned of just when its representative has an almost straight corner,
+    however it's exactly turned or flipped, wherever its rings start, and for coordinates of any size.
 
 ## Other rules
 - A ring may run in either direction, and needn't repeat its first point at the end.
 - A needless corner is a repeated point, or one where the line goes straight on. A corner where the
   line doubles back is real, whether it's the tip of a slit or the ring merely runs on past its start.
 - Rings that cross are accepted, and matched as drawn. Crossing alone gets no warning.
+- The tip of a slit is almost straight if it's less than 1.5 from the slit's mouth.
 - A ring whose points are all on one line is refused.
 - The first mistake in a drawing stops the run, and no parts list is printed.
 - A line ends with LF, CR LF or a CR by itself. Spaces of any kind and invisible marks at its start

@@ -113,7 +113,15 @@ within N, the least with one.
 
 **Rings with different numbers of real corners are never near.** Rounding can add or remove a real
 corner, as on a finely divided arc, or at a point along a straight edge. Such a copy is listed as a
-different piece, however large N is.
+different piece, however large N is. So with `--within`, each piece whose representative has an almost
+straight corner, holes included, gets a warning:
+
+    match-shapes: warning: line 2: a corner is almost straight, so rounded copies may be listed as other pieces
+
+A real corner is *almost straight* if it's less than 1.5 from the nearest point of the edge that would join
+the real corners on either side of it, whatever N is. **This is only a hint.** A piece that's warned of may
+be counted rightly, and one that isn't may still be split, as when N is too small. The copies that have
+lost the corner get no warning themselves.
 
 ## How it works
 
@@ -142,7 +150,7 @@ that size, a spiral of 50 turns takes about 3 s, and a scribble that crosses its
 ## What's proved, checked and tested
 
 The proofs run from a ring's list of points to the pieces, their exact motions and their gaps, and to
-which outlines have a stray hole, for coordinates of any size. Reading the text before that, and printing
+what an outline could be warned of, for coordinates of any size. Reading the text before that, and printing
 after it, are only tested. src/similarity.stet says what it means to land, src/placement.stet what it
 means to be within a gap, and src/ray.stet what it means to be outside. The longer arguments are in
 src/proofs/.
@@ -174,6 +182,8 @@ checks that a ring doesn't cross or retrace itself, or that a hole's edges stay 
   (`containment.has_stray_hole`). A ray in any direction gives the same answer (`ray.any_ray_will_do`),
   and so does any copy, however it's turned, flipped or scaled, and wherever its rings start
   (`containment.copies_agree`).
+- An outline is found to have an almost straight corner just when one of its rings has a real corner that's
+  less than 1.5 from some point of the edge between its neighbors (src/straightness.stet).
 - No drawing reaches a panic in the code that finds the exact pieces, and no index in this program is out of range.
 
 The proofs rely on the claims of Stet's libraries, such as its big-number arithmetic. They don't rule
@@ -189,8 +199,9 @@ out a panic inside a library, or running out of memory or time.
 - Reading the drawing and the options. For generated files, src/drawing.tests checks that just the
   outlines that were written are read, that a line with two polygons is refused, and that only a `#`
   and a space or a tab leave a polygon out.
-- That each outline with a stray hole is warned of once, in order and after the list, and that this
-  changes neither the list nor the exit code.
+- That each warning is printed just for the outlines that it applies to, once, in order and after the list,
+  and that this changes neither the list nor the exit code. Also that an exactly turned or flipped copy has
+  an almost straight corner just when its original does.
 - What's printed. For generated drawings, src/report.tests reads back every count and formula, and
   carries out every step, turn around a center and mirror line as it's worded. Each has to agree with
   a slow model that tries every way of laying one outline on another (src/model.tests).

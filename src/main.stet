@@ -4,10 +4,10 @@ must only panic explicitly
 import cli
 import io
 import system
-import ./containment
 import ./drawing
 import ./report
 import ./rules { Rules, Turns }
+import ./warnings
 import ./whole { Whole }
 
 // Groups the polygons in FILE, or in standard input, that are the same piece.
@@ -55,17 +55,13 @@ fn main() -> u8 {
   }
 
   rules = Rules { turns: options.turns, may_flip: options.flip, may_scale: options.scale }
-  output = report.parts_list(outlines, rules, options.within?.units)
-  io.with_stdout(add => add(output)) catch e {
+  list = report.parts_list(outlines, rules, options.within?.units)
+  io.with_stdout(add => add(list.text)) catch e {
     return io.report(3, "match-shapes: the output is incomplete: {e}")
   }
 
-  for outline in outlines {
-    if containment.has_stray_hole(outline.shape) {
-      io.print_error(
-        "match-shapes: warning: line {outline.line}: a hole reaches outside its outline"
-      )
-    }
+  for warning in warnings.find(outlines, list.pieces, options.within is not none) {
+    io.print_error("match-shapes: warning: line {warning.line}: {warning.concern.message}")
   }
 
   0

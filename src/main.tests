@@ -1,5 +1,6 @@
 // These tests run the real main on a simulated machine.
 import server/scenarios { CommandResult, run_command, start_command }
+import ./containment
 import ./model
 import ./near_model
 import ./warning_model
@@ -193,7 +194,7 @@ test "each outline is warned of once, in the drawing's order" with scenarios {
 test "a warning never changes the parts list" (seed: u64) with scenarios {
   input = model.random_drawing(seed).map(polygon => model.wkt(polygon)).join("\n")
   outlines = drawing.parse(input)
-  stdout = report.parts_list(outlines, Rules { turns: :any, may_flip: true, may_scale: true })
+  stdout = report.parts_list(outlines, Rules { turns: :any, may_flip: true, may_scale: true }).text
   warned = outlines.filter(outline => containment.has_stray_hole(outline.shape))
   stderr = warned.map(outline => warning(outline.line)).join("")
   with_tool(() => {
@@ -333,7 +334,8 @@ test "a near copy is only turned as the options allow, and has as many corners" 
 
     """
   with_tool(() => {
-    expect run_command("--turns quarter --within 2", input: input) == CommandResult { stdout }
+    expect run_command("--turns quarter --within 2", input: input)
+      == CommandResult { stdout, stderr: straight_warning(4) }
   })
 }
 
@@ -684,7 +686,7 @@ test "each warning is given just when its rule says, in order, and changes nothi
 
   input = drawn.map(model.wkt).join("\n")
   units: Whole? = if within > 0 { Whole(within) } else { none }
-  stdout = report.parts_list(drawing.parse(input), rules, units)
+  stdout = report.parts_list(drawing.parse(input), rules, units).text
   options = (if may_flip { "--flip " } else { "" })
     + if within > 0 { "--within {within}" } else { "" }
   with_tool(() => {

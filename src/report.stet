@@ -8,7 +8,10 @@ import ./rules { Rules, Turns }
 import ./whole { Whole }
 import ./wording
 
-pub fn parts_list(outlines: [Outline], rules: Rules, within: Whole? = none) -> Text {
+// The list as it's printed, and the pieces that are in it.
+pub data PartsList { text: Text, pieces: List<Piece> }
+
+pub fn parts_list(outlines: [Outline], rules: Rules, within: Whole? = none) -> PartsList {
   shapes = outlines.map(outline => outline.shape)
   pieces = match within {
     some(units) => near.group(shapes, rules, units)
@@ -21,7 +24,7 @@ pub fn parts_list(outlines: [Outline], rules: Rules, within: Whole? = none) -> T
   }
 
   for at, piece in pieces { text.add(details(at + 1, piece, outlines)) }
-  text
+  PartsList { text, pieces }
 }
 
 fn heading(outline_count: Int, piece_count: Int, rules: Rules, within: Whole?) -> Text {

@@ -178,7 +178,7 @@ test "every printed step, center, mirror line and formula is the model's motion"
   drawn = model.random_drawing(seed)
   pieces = model.expected_pieces(drawn, rules)
   printed = parts_list(drawing.parse(drawn.map(polygon => model.wkt(polygon)).join("\n")), rules)
-  var sections = printed.split_text("\n\n").list()
+  var sections = printed.text.split_text("\n\n").list()
   expect sections.remove(0).starts_with("{drawn.size} outlines, {pieces.size} ")
 
   rows = sections.remove(0).lines()
@@ -201,7 +201,7 @@ test "every printed count, near copy and gap is the model's" (
   drawn = near_model.random_drawing(seed)
   listed = near_model.expected_pieces(drawn, rules, 2)
   printed = parts_list(drawing.parse(drawn.map(model.wkt).join("\n")), rules, Whole(2))
-  var sections = printed.split_text("\n\n").list()
+  var sections = printed.text.split_text("\n\n").list()
   expect sections.remove(0).starts_with("{drawn.size} outlines, {listed.size} ")
 
   rows = sections.remove(0).lines()
