@@ -693,3 +693,36 @@ test "each warning is given just when its rule says, in order, and changes nothi
     expect run_command(options, input: input) == CommandResult { stdout, stderr }
   })
 }
+
+fn twice_warning(line: Int) -> Text {
+  "match-shapes: warning: line {line}: a hole is written twice\n"
+}
+
+test "a hole that's written twice is warned of, but not one inside another" with scenarios {
+  input = """
+    a: POLYGON ((0 0, 12 0, 0 9), (1 1, 5 1, 1 4))
+    b: POLYGON ((0 0, 12 0, 0 9), (1 1, 5 1, 1 4), (5 1, 3 1, 1 1, 1 4, 5 1))
+    c: POLYGON ((0 0, 12 0, 0 9), (1 1, 7 1, 1 5), (2 2, 4 2, 2 3))
+    """
+  stdout = """
+    3 outlines, 3 different pieces (any turn, no flipping, no scaling)
+
+    Piece  Quantity  Representative  Corners  Holes  Symmetry
+        1         1  a (line 1)            3      1  none
+        2         1  b (line 2)            3      2  none
+        3         1  c (line 3)            3      2  none
+
+    """
+  with_tool(() => {
+    expect run_command("", input: input) == CommandResult { stdout, stderr: twice_warning(2) }
+  })
+}
+
+test "one line's warnings are in the order outside, twice, almost straight" with scenarios {
+  input =
+    "POLYGON ((0 0, 50 1, 100 0, 0 90), (-5 5, 9 5, 5 9), (9 5, -5 5, 5 9), (5 9, 9 5, -5 5))\n"
+  with_tool(() => {
+    expect run_command("--within 1", input: input.repeat(2)).stderr
+      == warning(1) + twice_warning(1) + straight_warning(1) + warning(2) + twice_warning(2)
+  })
+}
