@@ -191,12 +191,26 @@ test "each outline is warned of once, in the drawing's order" with scenarios {
   })
 }
 
+// `rough` has the representatives, if `--within` is given.
+fn expected_warnings(drawn: [model.Polygon], rough: [Int]) -> Text {
+  var text = ""
+  for index, polygon in drawn {
+    if containment.has_stray_hole(model.shape_of(polygon)) { text.add(warning(index + 1)) }
+    if warning_model.has_repeated_hole(polygon) { text.add(twice_warning(index + 1)) }
+    if rough.has(index) and warning_model.has_almost_straight_corner(polygon) {
+      text.add(straight_warning(index + 1))
+    }
+  }
+
+  text
+}
+
 test "a warning never changes the parts list" (seed: u64) with scenarios {
-  input = model.random_drawing(seed).map(polygon => model.wkt(polygon)).join("\n")
+  drawn = model.random_drawing(seed)
+  input = drawn.map(model.wkt).join("\n")
   outlines = drawing.parse(input)
   stdout = report.parts_list(outlines, Rules { turns: :any, may_flip: true, may_scale: true }).text
-  warned = outlines.filter(outline => containment.has_stray_hole(outline.shape))
-  stderr = warned.map(outline => warning(outline.line)).join("")
+  stderr = expected_warnings(drawn, [])
   with_tool(() => {
     expect run_command("--flip --scale", input: input) == CommandResult { stdout, stderr }
   })
@@ -676,14 +690,7 @@ test "each warning is given just when its rule says, in order, and changes nothi
   drawn = warning_model.random_drawing(seed)
   shown =
     near_model.expected_pieces(drawn, rules, within).map(joined => joined.piece.representative)
-  var stderr = ""
-  for index, polygon in drawn {
-    if containment.has_stray_hole(model.shape_of(polygon)) { stderr.add(warning(index + 1)) }
-    if within > 0 and shown.has(index) and warning_model.has_almost_straight_corner(polygon) {
-      stderr.add(straight_warning(index + 1))
-    }
-  }
-
+  stderr = expected_warnings(drawn, if within > 0 { shown } else { [] })
   input = drawn.map(model.wkt).join("\n")
   units: Whole? = if within > 0 { Whole(within) } else { none }
   stdout = report.parts_list(drawing.parse(input), rules, units).text

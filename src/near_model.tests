@@ -3,7 +3,7 @@ import random
 import ./model { ModelPiece, Point, Polygon }
 import ./rules { Rules, Turns }
 
-fn readings(ring: [Point]) -> List<List<Point>> {
+pub fn readings(ring: [Point]) -> List<List<Point>> {
   forward = List.filled_by(ring.size, start => ring[start..] + ring[..start])
   forward + forward.map(reading => reading.reversed())
 }
