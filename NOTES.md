@@ -26,12 +26,15 @@
 11. With `--within`, no listed representative is near an earlier one.
 12. With `--within`, a piece is warned of just when its representative has an almost straight corner,
     however it's exactly turned or flipped, wherever its rings start, and for coordinates of any size.
+13. In the same way, and with any options, an outline is warned of just when two of its holes have the same
+    real corners in order.
 
 ## Other rules
 - A ring may run in either direction, and needn't repeat its first point at the end.
 - A needless corner is a repeated point, or one where the line goes straight on. A corner where the
   line doubles back is real, whether it's the tip of a slit or the ring merely runs on past its start.
 - Rings that cross are accepted, and matched as drawn. Crossing alone gets no warning.
+- A hole that's written twice counts as two holes. One that only repeats the outline gets no warning.
 - The tip of a slit is almost straight if it's less than 1.5 from the slit's mouth.
 - A ring whose points are all on one line is refused.
 - The first mistake in a drawing stops the run, and no parts list is printed.

@@ -61,6 +61,15 @@ A corner on the outline isn't outside. Any other is outside if a ray from it cro
 number of times. Only corners are checked, so there's no warning for a hole whose edge passes outside
 between two corners, as across a notch.
 
+A hole that's written twice counts as two, so its outline isn't the same piece as one that has it once. Each
+outline in which two holes have the same real corners in order, from any start and in either direction, gets
+a warning. Holes that only overlap, or lie inside each other, get none.
+
+    match-shapes: warning: line 2: a hole is written twice
+
+`--within` has a third warning, which is described below. Warnings are in the drawing's order, and for one
+line they're in the order in which they're given here.
+
 It exits with 0 on success, even with warnings, 1 for a mistake in the drawing, 2 for a wrong option or
 a file that can't be read, and 3 if the output couldn't be written. A closed pipe ends it quietly with
 141.
@@ -182,6 +191,8 @@ checks that a ring doesn't cross or retrace itself, or that a hole's edges stay 
   (`containment.has_stray_hole`). A ray in any direction gives the same answer (`ray.any_ray_will_do`),
   and so does any copy, however it's turned, flipped or scaled, and wherever its rings start
   (`containment.copies_agree`).
+- An outline is found to have a hole that's written twice just when two of its holes have the same real
+  corners in order, from any start and in either direction (`Shape.has_repeated_hole`).
 - An outline is found to have an almost straight corner just when one of its rings has a real corner that's
   less than 1.5 from some point of the edge between its neighbors (src/straightness.stet).
 - No drawing reaches a panic in the code that finds the exact pieces, and no index in this program is out of range.

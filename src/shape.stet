@@ -195,3 +195,14 @@ pub proof fn hole_order_is_forgotten(outline: Ring, holes: List<Ring>, shuffled:
 
   sorted_order_is_unique(Shape(outline, shuffled).holes, Shape(outline, holes).holes)
 }
+
+// Whether two holes have the same real corners in order, from any start and in either direction.
+pub fn Shape.has_repeated_hole(self) -> Bool {
+  claim result == any later in 0..@holes.size {
+    any earlier in 0..later { is_walk_of(@holes[later].corners, @holes[earlier].corners) }
+  }
+
+  // In the standard form, those two are equal, and so are next to each other.
+  proof repeats_are_neighbors(@holes)
+  any at in 1..@holes.size { @holes[at] == @holes[at - 1] }
+}

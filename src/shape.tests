@@ -1,4 +1,6 @@
 import ./helpers { points, polygon, ring }
+import ./model
+import ./whole { Whole }
 
 test "repeated points and points along an edge are dropped" {
   expect ring("2 0, 3 0, 4 0, 4 0, 4 2, 2 1, 2 1, 0 0, 1 0, 2 0").corners == points("0 0, 4 0, 4 2")
@@ -17,6 +19,15 @@ test "points on one line make no ring" {
 test "the order of the holes is forgotten" {
   expect polygon("0 0, 9 0, 0 9 / 1 1, 2 1, 1 2 / 3 3, 4 3, 3 4")
     == polygon("0 0, 9 0, 0 9 / 3 3, 4 3, 3 4 / 1 1, 2 1, 1 2")
+}
+
+test "a repeated hole is found among others, even past an Int" {
+  size = Whole(each(1, Int.max_value() >> 1))
+  plate: model.Polygon = [[(0, 0), (9, 0), (0, 9)], [(1, 1), (3, 1), (3, 3), (1, 2)]]
+  others: model.Polygon = [[(1, 1), (3, 1), (3, 3)], [(1, 1), (3, 3), (3, 1), (1, 2)], plate[0]]
+  again: model.Polygon = [[(3, 3), (3, 1), (2, 1), (1, 1), (1, 2)]]
+  expect not model.enlarged(plate + others, size).has_repeated_hole()
+  expect model.enlarged(plate + others + again, size).has_repeated_hole()
 }
 
 // On so small a grid, points often repeat and line up.

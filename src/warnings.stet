@@ -6,6 +6,7 @@ import ./straightness
 
 pub table Concern | message: Str {
   stray_hole      | "a hole reaches outside its outline"
+  repeated_hole   | "a hole is written twice"
   almost_straight | "a corner is almost straight, so rounded copies may be listed as other pieces"
 }
 
@@ -18,6 +19,7 @@ pub fn find(outlines: [Outline], pieces: [Piece], is_rough: Bool) -> List<Warnin
   for index, outline in outlines {
     Outline { line, shape, .. } = outline
     if containment.has_stray_hole(shape) { found.push(Warning { line, concern: :stray_hole }) }
+    if shape.has_repeated_hole() { found.push(Warning { line, concern: :repeated_hole }) }
     if is_rough and representatives.has(index) and straightness.has_almost_straight_corner(shape) {
       found.push(Warning { line, concern: :almost_straight })
     }

@@ -377,3 +377,22 @@ proof fn point_on_last_edge_is_dropped(points: [Vector], extra: Vector) {
 proof fn holes_can_be_sorted(holes: [List<Vector>]) {
   claim is_strict_weak_order(holes, (a, b) => a < b)
 }
+
+proof fn repeats_are_neighbors(holes: [Ring]) {
+  require is_in_order(holes)
+  claim every at in 1..holes.size {
+    if holes[at] == holes[at - 1] { is_walk_of(holes[at].corners, holes[at - 1].corners) }
+  } by {
+    cycle.is_its_own_walk(holes[at].corners)
+  }
+
+  claim every later in 0..holes.size {
+    every earlier in 0..later {
+      if is_walk_of(holes[later].corners, holes[earlier].corners) {
+        holes[later] == holes[later - 1]
+      }
+    }
+  } by {
+    standard_order_is_unique(holes[later].corners, holes[earlier].corners)
+  }
+}
