@@ -108,6 +108,10 @@ test "where two new representatives would be near, the earlier piece has its way
   expect representatives([skewed(100), skewed(108)] + plates([102, 106, 108]), 2) == [2, 4]
 }
 
+test "the later piece may give way to an outline that's worse than its first" {
+  expect representatives([skewed(100)] + plates([103, 106]) + [skewed(108)], 2) == [1, 3]
+}
+
 const unturned = Rules { ..turning, turns: :no }
 
 // Each plate is a width, a height, and how far its top right corner is pushed out.
