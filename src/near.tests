@@ -163,6 +163,31 @@ test "no representative is near another, and only a rule keeps a better one from
   }
 }
 
+// Nor does this. It tries every other way of showing each two pieces.
+test "no piece could have a better outline if a later one gave way" (
+  seed: u64,
+  turns: Turns,
+  may_flip: Bool,
+) {
+  (rules, within) = (Rules { turns, may_flip, may_scale: false }, 1 + Int(seed % 2))
+  drawn = near_model.crowded_drawing(seed)
+  groups = near_model.expected_groups(drawn, rules, within)
+  shown = listing(drawn.map(model.shape_of), rules, within).map(piece => piece.0)
+  for earlier, outlines in groups {
+    for better in near_model.by_symmetry(outlines, drawn, rules) {
+      if better == shown[earlier] { break }
+      for later in earlier + 1..groups.size {
+        for instead in groups[later] {
+          var changed = copy shown
+          changed[earlier] = better
+          changed[later] = instead
+          expect not keeps_rules(changed, groups, drawn, rules, within)
+        }
+      }
+    }
+  }
+}
+
 fn keeps_rules(
   shown: [Int],
   groups: [List<Int>],
