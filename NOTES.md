@@ -1,10 +1,7 @@
 # Notes
 
 ## Open questions about the spec
-- Should a piece be shown by its most symmetric outline even where that breaks rule 10 or 11? The
-  ticket that asks for that outline names neither rule. But outlines are grouped by how near they are to
-  the piece's first, so the most symmetric one may be more than N from another of them, or near another
-  piece's representative. For now both rules are kept, and just there a less symmetric outline is shown.
+None.
 
 ## Rules that must always hold
 1. The motion that's shown for a copy lands every corner and every hole exactly on its
@@ -52,10 +49,7 @@
 - Pieces are listed in the order of their first outlines, and grouped by those, whichever are shown.
 - A piece's representative is its outline with the most exact symmetries, or the earliest on a tie. Each
   turn and each mirror line counts as one. Without `--within` that's always its first outline.
-- An outline is passed over for the next best if another of its piece isn't near it (rule 10).
-- If two representatives would be near each other (rule 11), the later piece goes back to its first
-  outline, and so does any piece whose representative is near that. Those pieces then take, in order and
-  until none can do better, their best outline that keeps both rules.
+- Rules 10 and 11 win over the most symmetric outline. README.md says which is shown instead.
 - A piece's symmetries include its holes, and are listed whatever the options allow.
 - The N of `--within` is written as a coordinate is, so `+2` and `02` are both 2.
 - A piece joins the first outline that has the least gap of any allowed fit, flipped or not. A near copy's

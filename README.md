@@ -107,13 +107,22 @@ tie. Being near any other outline counts for nothing. Pieces stay in the order o
 Then each piece's *representative* is its outline with the most exact symmetries, or the earliest on a
 tie. Holes are included, whatever the options allow, and each turn and each mirror line counts as one.
 (Without `--within`, all of a piece's outlines have as many, so it's the first.) There are two
-exceptions, where the next best outline is shown, or in the end the first:
+exceptions, where the next best outline is shown:
 - **No gap is ever more than N,** so an outline is passed over if another of its piece isn't near it.
 - **No two representatives are near each other,** so an outline is passed over if it's near another
-  piece's. If either piece could give way, the later one does so first.
+  piece's. If two pieces are in each other's way, the earlier gets its best outline for which the later has
+  any that keeps both rules. The later then gets the best of those, even if it loses symmetries.
 
 Both are most likely when N is barely large enough. So if a plate says `none` although it has a symmetric
 copy, a larger N may help.
+
+These steps settle a clash among any number of pieces, using only outlines that keep the first rule:
+1. Each piece starts with its best outline.
+2. In order, a piece whose outline is near an earlier piece's goes back to its first outline, and so does any
+   whose outline is then near one that went back.
+3. The pieces take turns, in order, until none can do better. Each takes its best outline for which all that
+   are in the way are later pieces, and can give way. They do that in order, each to its best outline that's
+   near no other piece's.
 
 An outline that an allowed motion lands exactly on the representative shows that motion, and any other
 is a near copy. Quantity includes the near copies, and Near counts them. A near copy's row has no motion,
@@ -148,6 +157,8 @@ that (src/representative.stet, src/family.stet). Six hundred outlines of 150 cor
 and 12,000 from 400 plates 3 to 12 s. These take longer:
 - Many thousands of pieces that stay listed and have as many corners: 36 s for 50,000 triangles.
 - Round plates that differ only in how a round hole is twisted: 2.5 s for 600.
+- Two pieces with hundreds of different rounded copies each, where every symmetric copy of the earlier is
+  near every copy of the later: 14 s for 600, and four times as long for twice as many.
 - Plates with dozens of holes, and an N that's larger than the plates: 6 s for 600.
 - Round plates that are 10^12 or more across, where floats can't choose among the turns: 20 s for 600.
 
@@ -226,7 +237,7 @@ out a panic inside a library, or running out of memory or time.
   floats never ruling out too much. The list is compared with slow models that try every pairing, on
   small drawings (src/near_model.tests) and at sizes up to 10^320 (test/near_exact.py). On crowded
   drawings, src/near.tests also checks that only the two exceptions ever keep a better outline from
-  being shown. test/near_large.py checks the pieces and the time on large drawings.
+  being shown, and that no piece could do better if a later one gave way. test/near_large.py checks the pieces and the time on large drawings.
 - That with `--within`, an exact copy of the representative shows its motion, and isn't counted as near.
 - That `--within` never reaches one of the panics in src/family.stet, src/sketch.stet or
   src/assignment.stet.

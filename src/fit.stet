@@ -95,6 +95,10 @@ pub fn Figure.best_fit(self, target: Figure, rules: Rules, most: Whole) -> Fit? 
   best
 }
 
+pub fn Figure.is_near(self, target: Figure, rules: Rules, most: Whole) -> Bool {
+  @best_fit(target, rules, most) is not none
+}
+
 fn Figure.has_counts_of(self, other: Figure) -> Bool {
   @shape.outline.corners.size == other.shape.outline.corners.size
     and @shape.holes.size == other.shape.holes.size

@@ -41,9 +41,6 @@ fn as_pieces(firsts: [Family], shapes: [Shape], rules: Rules, most: Whole) -> Li
   claim every piece in result { piece.is_right(shapes, rules) and is_complete(piece, shapes) }
   claim every piece in result { has_right_fits(piece, shapes, rules, most.value()) }
   claim list_same(result, firsts)
-  claim every at in 0..firsts.size {
-    result[at].symmetries.size >= firsts[at].head.symmetries.size
-  }
 
   families = representative.choose(firsts, shapes, rules, most)
   families.map(joined => joined.as_piece(shapes, rules, most))

@@ -135,7 +135,7 @@ fn shown_by(chosen: Int, outlines: [Int], drawn: [Polygon], rules: Rules, within
   Joined { piece: ModelPiece { ..alike, representative: chosen, copies }, near_copies }
 }
 
-// Settles clashes as NOTES.md says. Each piece's choices are in order, and include its first
+// Settles clashes as README.md says. Each piece's choices are in order, and include its first
 // outline.
 fn kept_apart(choices: [List<Int>], drawn: [Polygon], rules: Rules, within: Int) -> List<Int> {
   firsts = choices.map(outlines => outlines.min() else panic("the first will do"))
@@ -149,15 +149,38 @@ fn kept_apart(choices: [List<Int>], drawn: [Polygon], rules: Rules, within: Int)
   loop {
     before = copy chosen
     for at, outlines in choices {
-      others = chosen[..at] + chosen[at + 1..]
-      clear = outlines.filter(
-        ours => not others.any(theirs => is_near(drawn[ours], drawn[theirs], rules, within))
-      )
-      chosen[at] = clear[0]
+      chosen =
+        outlines.filter_map(ours => once_shown(ours, at, chosen, choices, drawn, rules, within))[0]
     }
 
     if chosen == before { return chosen }
   }
+}
+
+// What's chosen once a piece is shown by `ours`, if those in its way are later and can give way.
+fn once_shown(
+  ours: Int,
+  at: Int,
+  chosen: [Int],
+  choices: [List<Int>],
+  drawn: [Polygon],
+  rules: Rules,
+  within: Int,
+) -> List<Int>? {
+  var kept: List<Int?> = chosen.map(theirs => {
+    if is_near(drawn[ours], drawn[theirs], rules, within) { none } else { theirs }
+  })
+
+  kept[at] = ours
+  while kept.find(none) is some(other) {
+    if other < at { return none }
+    others = kept.filter_map(index => index)
+    kept[other] = try choices[other].first_where(instead => {
+      not others.any(index => is_near(drawn[instead], drawn[index], rules, within))
+    })
+  }
+
+  kept.filter_map(index => index)
 }
 
 fn go_back(

@@ -1,10 +1,12 @@
 // Chooses which of a family's pieces it's shown by. That's the most symmetric, unless another of
 // them isn't near it, or it's near another family's head. Under first pieces, neither ever happens.
-import ./family { Family, TooFar }
+// README.md gives the steps that settle a clash.
+import ./family { Family }
 import ./fit { Figure, ring_sizes }
 import ./parts { Piece }
 import ./rules { Rules }
 import ./shape { Shape }
+import ./sieve { Sieve }
 import ./whole { Whole }
 
 // `firsts` are headed by their first pieces. All change heads before any two are compared, since
@@ -13,26 +15,35 @@ pub fn choose(firsts: [Family], shapes: [Shape], rules: Rules, most: Whole) -> L
   proved require every first in firsts { first.is_right(shapes, rules, most.value()) }
   claim stand_for(result, firsts, shapes, rules, most.value())
 
-  var shown = firsts.map(first => improved(first, shapes, rules, most, _ => true) else first)
+  var shown = List<Family>(), sieves = List<Sieve>()
+  for done, first in firsts {
+    invariant stand_for(shown, firsts[..done], shapes, rules, most.value()) and sieves.size == done
+
+    var sieve = Sieve()
+    best = reheaded(first, better_joiners(first), edit sieve, shapes, rules, most, _ => true)
+    shown.push(best else first)
+    sieves.push(sieve)
+  }
+
   var by_sizes = Map<List<Int>, List<Size>>()
   for at, first in firsts {
     by_sizes.get_or_insert(ring_sizes(first.figure.shape), []).push(at)
   }
 
   for _, rivals in by_sizes {
-    invariant stand_for(shown, firsts, shapes, rules, most.value())
+    invariant stand_for(shown, firsts, shapes, rules, most.value()) and sieves.size == shown.size
 
     set_back = keep_apart(edit shown, firsts, rivals, rules, most)
 
     // A family that was set back stands for itself.
     prove stand_for(shown, firsts, shapes, rules, most.value())
-    improve_again(edit shown, set_back, rivals, shapes, rules, most)
+    take_turns(edit shown, edit sieves, set_back, rivals, shapes, rules, most)
   }
 
   shown
 }
 
-// Each place in the list has the same shapes, and its head has at least as many symmetries.
+// Each place in the list has the same shapes.
 pub spec fn stand_for(
   shown: [Family],
   firsts: [Family],
@@ -51,51 +62,50 @@ pub spec fn stands_for(
   rules: Rules,
   most: Int,
 ) -> Bool {
-  shown.is_right(shapes, rules, most)
-    and shown.lists_same(first)
-    and shown.head.symmetries.size >= first.head.symmetries.size
-}
-
-fn is_near(figure: Figure, target: Figure, rules: Rules, most: Whole) -> Bool {
-  figure.best_fit(target, rules, most) is not none
+  shown.is_right(shapes, rules, most) and shown.lists_same(first)
 }
 
 // The most symmetries come first, and then the earliest. Exact copies have as many as each other.
 fn rank(piece: Piece) -> (Int, Int) { (-piece.symmetries.size, piece.representative) }
 
-// The family under the best head that outranks its own, is clear, and has all of the others near
-// it.
-fn improved(
+// The positions of a family's joiners, best first.
+fn ranked_joiners(joined: Family) -> List<Int> {
+  claim every at in result { 0 <= at < joined.joiners.size }
+
+  List.filled_by(joined.joiners.size, at => at).sorted_by(at => rank(joined.joiners[at].piece))
+}
+
+fn better_joiners(joined: Family) -> List<Int> {
+  claim every at in result { 0 <= at < joined.joiners.size }
+
+  ranked_joiners(joined).filter(at => rank(joined.joiners[at].piece) < rank(joined.head))
+}
+
+// The family under the first of these joiners that's clear, and has all of the others near it.
+fn reheaded(
   joined: Family,
+  choices: [Int],
+  edit sieve: Sieve,
   shapes: [Shape],
   rules: Rules,
   most: Whole,
   is_clear: fn(Figure) -> Bool,
 ) -> Family? {
   proved require joined.is_right(shapes, rules, most.value())
+  proved require every at in choices { 0 <= at < joined.joiners.size }
   claim if result is some(found) { stands_for(found, joined, shapes, rules, most.value()) }
 
-  ranks = joined.joiners.map(joiner => rank(joiner.piece))
-  better = List.filled_by(ranks.size, at => at).filter(at => ranks[at] < rank(joined.head))
-
-  // A shape that's too far from one piece is likely to be too far from the next, so it's tried
-  // first.
-  var outliers = List<Figure>()
-  for at in better.sorted_by(at => ranks[at]) {
-    figure = Figure(shapes[joined.joiners[at].piece.representative])
-    if outliers.any(outlier => not is_near(outlier, figure, rules, most)) { continue }
+  for at in choices {
+    figure = sieve.sift(joined.joiners[at].piece.representative, shapes, rules, most) else continue
     if not is_clear(figure) { continue }
-    return joined.headed_by(at, figure, shapes, rules, most) catch TooFar(e) {
-      outliers.push(Figure(shapes[e.index]))
-      continue
-    }
+    return sieve.try_head(joined, at, figure, shapes, rules, most) else continue
   }
 
   none
 }
 
 // Where two rivals' heads are near, the later goes back to its first piece, and so does any whose
-// head is near that. Returns those that were set back, in order.
+// head is near that. Returns those that were set back.
 fn keep_apart(
   edit shown: List<Family>,
   firsts: [Family],
@@ -104,7 +114,7 @@ fn keep_apart(
   most: Whole,
 ) -> List<Size> {
   proved require shown.size == firsts.size and every at in rivals { at < firsts.size }
-  claim shown.size == firsts.size and every at in result { at < firsts.size }
+  claim shown.size == firsts.size
   claim every at in 0..shown.size {
     identical(shown[at], (old shown)[at]) or identical(shown[at], firsts[at])
   }
@@ -121,7 +131,7 @@ fn keep_apart(
       changed[..changed.partition_point(at => at < later)]
     }
 
-    if not earlier.any(at => is_near(shown[later].figure, shown[at].figure, rules, most)) {
+    if not earlier.any(at => shown[later].figure.is_near(shown[at].figure, rules, most)) {
       continue
     }
 
@@ -137,39 +147,134 @@ fn keep_apart(
         set_back.push(next)
       }
 
-      waiting += changed.filter(at => is_near(shown[at].figure, shown[next].figure, rules, most))
+      waiting += changed.filter(at => shown[at].figure.is_near(shown[next].figure, rules, most))
     }
   }
 
-  set_back.sorted()
+  set_back
 }
 
-// Gives each family that was set back the best head that's near no rival's. That may make room for
-// one that came before it, so they take turns until none can do better.
-fn improve_again(
+// Gives each family that was set back the best head that there's room for. That may set back a
+// later one, or make room for an earlier one, so they take turns until none can do better. This
+// ends, since a family only does worse when an earlier one does better.
+fn take_turns(
   edit shown: List<Family>,
+  edit sieves: List<Sieve>,
   set_back: [Size],
   rivals: [Size],
   shapes: [Shape],
   rules: Rules,
   most: Whole,
 ) {
-  proved require every at in set_back + rivals { at < shown.size }
+  proved require sieves.size == shown.size and every at in rivals { at < shown.size }
   proved require every joined in shown { joined.is_right(shapes, rules, most.value()) }
-  claim stand_for(shown, old shown, shapes, rules, most.value())
+  claim stand_for(shown, old shown, shapes, rules, most.value()) and sieves.size == shown.size
 
-  var is_settled = false
+  var waiting = Set.of(set_back), is_settled = false
   while not is_settled {
     invariant stand_for(shown, old shown, shapes, rules, most.value())
 
     is_settled = true
-    for at in set_back {
-      better = improved(shown[at], shapes, rules, most, figure => {
-        not rivals.any(other => other != at and is_near(figure, shown[other].figure, rules, most))
-      })
+    for at in rivals {
+      invariant stand_for(shown, old shown, shapes, rules, most.value())
+        and sieves.size == shown.size
 
-      shown[at] = better else continue
+      if not waiting.has(at) { continue }
+      moves = best_moves(at, shown, edit sieves, rivals, shapes, rules, most) else continue
       is_settled = false
+      for move in moves {
+        invariant stand_for(shown, old shown, shapes, rules, most.value())
+
+        waiting.add(move.at)
+        shown[move.at] = move.family
+      }
     }
   }
+}
+
+// The family at `at`, under a new head.
+data Move { at: Size, family: Family }
+
+spec fn are_right(
+  moves: [Move],
+  shown: [Family],
+  shapes: [Shape],
+  rules: Rules,
+  most: Int,
+) -> Bool {
+  every move in moves {
+    move.at < shown.size and stands_for(move.family, shown[move.at], shapes, rules, most)
+  }
+}
+
+// Gives the family at `at` the best head that outranks its own and that there's room for.
+fn best_moves(
+  at: Size,
+  shown: [Family],
+  edit sieves: List<Sieve>,
+  rivals: [Size],
+  shapes: [Shape],
+  rules: Rules,
+  most: Whole,
+) -> List<Move>? {
+  proved require at < shown.size == sieves.size and every other in rivals { other < shown.size }
+  proved require every joined in shown { joined.is_right(shapes, rules, most.value()) }
+  claim sieves.size == shown.size
+  claim if result is some(moves) { are_right(moves, shown, shapes, rules, most.value()) }
+
+  joined = shown[at]
+  for choice in better_joiners(joined) {
+    index = joined.joiners[choice].piece.representative
+    figure = sieves[at].sift(index, shapes, rules, most) else continue
+    var moves = room_for(figure, at, shown, edit sieves, rivals, shapes, rules, most) else continue
+    family = sieves[at].try_head(joined, choice, figure, shapes, rules, most) else continue
+    moves.push(Move { at, family })
+    return moves
+  }
+
+  none
+}
+
+// The moves that would let the family at `at` be shown by `figure`. Each later rival that's in the
+// way takes its best head that's near no other. Returns none if one can't, or is earlier.
+fn room_for(
+  figure: Figure,
+  at: Size,
+  shown: [Family],
+  edit sieves: List<Sieve>,
+  rivals: [Size],
+  shapes: [Shape],
+  rules: Rules,
+  most: Whole,
+) -> List<Move>? {
+  proved require sieves.size == shown.size and every other in rivals { other < shown.size }
+  proved require every joined in shown { joined.is_right(shapes, rules, most.value()) }
+  claim sieves.size == shown.size
+  claim if result is some(moves) { are_right(moves, shown, shapes, rules, most.value()) }
+
+  var in_the_way = List<Size>(), staying = List<Size>()
+  for other in rivals {
+    if other == at { continue }
+    if not figure.is_near(shown[other].figure, rules, most) {
+      staying.push(other)
+    } else if other > at {
+      in_the_way.push(other)
+    } else {
+      return none
+    }
+  }
+
+  var moves = List<Move>()
+  for later in in_the_way {
+    (joined, choices) = (shown[later], ranked_joiners(shown[later]))
+    family = try reheaded(joined, choices, edit sieves[later], shapes, rules, most, theirs => {
+      not theirs.is_near(figure, rules, most)
+        and not moves.any(move => theirs.is_near(move.family.figure, rules, most))
+        and not staying.any(other => theirs.is_near(shown[other].figure, rules, most))
+    })
+
+    moves.push(Move { at: later, family })
+  }
+
+  moves
 }

@@ -86,10 +86,9 @@ def expected_rows(polygons, turns, sides, within, bits):
         groups.setdefault(first, []).append(line)
 
     choices = []
-    for first, lines in groups.items():
+    for lines in groups.values():
         ranked = sorted(lines, key=lambda line: -symmetries(line))
-        better = ranked[: ranked.index(first)]
-        choices.append([to for to in better if all(gaps(line, to) for line in lines)] + [first])
+        choices.append([to for to in ranked if all(gaps(line, to) for line in lines)])
 
     rows = {}
     for lines, target in zip(groups.values(), kept_apart(choices, gaps)):
@@ -102,14 +101,14 @@ def expected_rows(polygons, turns, sides, within, bits):
 
 
 def kept_apart(choices, is_near):
-    """Settles clashes as NOTES.md says. Each piece's choices are in order, and end with its first."""
+    """Settles clashes as README.md says. Each piece's choices are in order, and include its first."""
     chosen = [lines[0] for lines in choices]
 
     def clashes(at, line):
         return [other for other, shown in enumerate(chosen) if other != at and is_near(line, shown)]
 
     def go_back(at):
-        chosen[at] = choices[at][-1]
+        chosen[at] = min(choices[at])
         while others := clashes(at, chosen[at]):
             go_back(others[0])
 
@@ -117,11 +116,24 @@ def kept_apart(choices, is_near):
         if any(other < later for other in clashes(later, chosen[later])):
             go_back(later)
 
+    def once_shown(at, line):
+        in_the_way = clashes(at, line)
+        if any(other < at for other in in_the_way):
+            return None
+        kept = {other: shown for other, shown in enumerate(chosen) if other not in in_the_way}
+        kept[at] = line
+        for other in in_the_way:
+            clear = [to for to in choices[other] if not any(is_near(to, shown) for shown in kept.values())]
+            if not clear:
+                return None
+            kept[other] = clear[0]
+        return [kept[other] for other in sorted(kept)]
+
     before = None
     while chosen != before:
         before = chosen[:]
         for at, lines in enumerate(choices):
-            chosen[at] = next(line for line in lines if not clashes(at, line))
+            chosen = next(filter(None, (once_shown(at, line) for line in lines)))
     return chosen
 
 
