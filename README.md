@@ -154,9 +154,11 @@ With `--within`, each piece is tried against the listed ones that have rings of 
 (src/sketch.stet, src/pose.stet), and the rest are measured in whole numbers (src/fit.stet,
 src/placement.stet). If a piece is then shown by a later outline, its others are measured again from
 that (src/representative.stet, src/family.stet). Six hundred outlines of 150 corners take 0.1 to 0.5 s,
-and 12,000 from 400 plates 3 to 12 s. These take longer:
+and 12,000 from 400 plates 3 to 12 s. Holes are looked up by their centers (src/locator.stet), so six
+turned copies of a sheet with 80,000 holes take about 5 s. These take longer:
 - Many thousands of pieces that stay listed and have as many corners: 36 s for 50,000 triangles.
-- Round plates that differ only in how a round hole is twisted: 2.5 s for 600.
+- Round plates that differ only in how a round hole is twisted: 2.5 s for 600, but minutes for 12,000
+  from 400 plates.
 - Two pieces with hundreds of different rounded copies each, where every symmetric copy of the earlier is
   near every copy of the later: 14 s for 600, and four times as long for twice as many.
 - Plates with dozens of holes, and an N that's larger than the plates: 6 s for 600.
@@ -237,8 +239,8 @@ out a panic inside a library, or running out of memory or time.
   floats never ruling out too much. The list is compared with slow models that try every pairing, on
   small drawings (src/near_model.tests) and at sizes up to 10^320 (test/near_exact.py). On crowded
   drawings, src/near.tests also checks that only the two exceptions ever keep a better outline from
-  being shown, and that no piece could do better if a later one gave way. test/near_large.py checks the pieces and the time on large drawings.
+  being shown, and that no piece could do better if a later one gave way. test/near_large.py and test/near_holes.py check the pieces and the time on large drawings.
 - That with `--within`, an exact copy of the representative shows its motion, and isn't counted as near.
 - That `--within` never reaches one of the panics in src/family.stet, src/sketch.stet or
-  src/assignment.stet.
+  src/pose.stet.
 - That a ring's real corners are on one line only when all of its drawn points are.

@@ -22,9 +22,13 @@ pub fn owners(links: [List<Link>]) -> List<Int>? {
   proved require are_in_range(links)
   claim if result is some(rows) { is_one_for_one(rows, links.size) }
 
-  var rows = List.filled_by(links.size, column => column)
-  for row in 0..links.size {
-    if not make_room(edit rows, row, links) { return none }
+  // A row that hasn't been placed waits in a free column.
+  var rows = List.filled_by(links.size, column => column), is_free = List.filled(links.size, true)
+  for column in 0..links.size {
+    while is_free[column] {
+      taken = try make_room(edit rows, column, is_free, links)
+      is_free[taken] = false
+    }
   }
 
   rows
@@ -35,14 +39,16 @@ type Move { from: Size?, link: Link }
 
 fn is_cheaper(a: Move, b: Move) -> Bool { a.link.cost < b.link.cost }
 
-// Places `row` by the cheapest chain of moves that ends at a free column. The rows before it have
-// been placed, and a column is free if any other has it.
-fn make_room(edit rows: List<Int>, row: Int, links: [List<Link>]) -> Bool {
-  proved require 0 <= row < links.size and are_in_range(links) and is_one_for_one(rows, links.size)
+// Places the row that's waiting in `start`, by the cheapest chain of moves that ends at a free
+// column. Returns that column.
+fn make_room(edit rows: List<Int>, start: Size, is_free: [Bool], links: [List<Link>]) -> Size? {
+  proved require start < links.size == is_free.size
+  proved require are_in_range(links) and is_one_for_one(rows, links.size)
   claim is_one_for_one(rows, links.size)
+  claim if result is some(taken) { taken < links.size }
 
   var reached_from = Map<Size, Size?>()
-  var moves = Heap.of(links[row].map(link => Move { from: none, link }), is_cheaper)
+  var moves = Heap.of(links[rows[start]].map(link => Move { from: none, link }), is_cheaper)
   loop {
     invariant every waiting in moves.unordered() {
       waiting.link.column < links.size and (waiting.from else 0) < links.size
@@ -50,27 +56,27 @@ fn make_room(edit rows: List<Int>, row: Int, links: [List<Link>]) -> Bool {
 
     invariant every _, from in reached_from { (from else 0) < links.size }
 
-    move = moves.pop(is_cheaper) else return false
+    move = moves.pop(is_cheaper) else return none
     column = move.link.column
     if reached_from.has(column) { continue }
     reached_from[column] = move.from
-    owner = rows[column]
-    if owner >= row {
-      shift_along(edit rows, row, column, reached_from)
-      return true
+    if is_free[column] {
+      shift_along(edit rows, start, column, reached_from)
+      return column
     }
 
-    for link in links[owner] { moves.push(Move { from: column, link }, is_cheaper) }
+    for link in links[rows[column]] { moves.push(Move { from: column, link }, is_cheaper) }
   }
 }
 
-// Puts `row` at the free end of the chain, and swaps it back to the start, which moves the rest on.
-fn shift_along(edit rows: List<Int>, row: Int, free: Size, reached_from: Map<Size, Size?>) {
+// Puts the waiting row at the free end of the chain, and swaps it back along that, which moves the
+// rest on.
+fn shift_along(edit rows: List<Int>, start: Size, free: Size, reached_from: Map<Size, Size?>) {
   proved require free < rows.size and every _, from in reached_from { (from else 0) < rows.size }
-  proved require is_one_for_one(rows, rows.size)
+  proved require start < rows.size and is_one_for_one(rows, rows.size)
   claim is_one_for_one(rows, old rows.size)
 
-  rows.swap(rows.find(row) else panic("every row has a column"), free)
+  rows.swap(start, free)
   var column = free
   while reached_from.get(column) is some(some(previous)) {
     rows.swap(column, previous)

@@ -115,10 +115,9 @@ pub fn Pose.hole_links(self, sketch: Sketch, target: Sketch, limit: F64) -> List
   allowed = (limit + @slack) * (limit + @slack)
   var all = List<List<Link>>()
   for hole in sketch.holes {
-    center = @moved(hole.center)
     var links = List<Link>()
-    for column, other in target.holes {
-      if center.squared_distance(other.center) > allowed { continue }
+    for column in target.centers.around(@moved(hole.center), allowed) {
+      other = target.holes.get(column) else panic("each center is a hole's")
       if @likely_walks(hole.corners, other.corners, limit) is [(cost, _), ..] {
         links.push(Link { column, cost })
       }

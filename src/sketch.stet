@@ -3,6 +3,7 @@
 // A *floor* is a length that a gap can't be less than. Each allows for the floats' rounding, since
 // one that's too low only costs time, but one that's too high would lose a near copy.
 import ./cycle { Walk }
+import ./locator { Locator }
 import ./shape { Shape }
 import ./vector { Vector, total }
 import ./whole { Whole }
@@ -30,7 +31,8 @@ pub type Sketch {
   pub readonly unit: Whole,
   pub readonly outline: List<Point>,
   pub readonly holes: List<Hole>,
-  pub readonly reach: F64,  // the distance to the farthest corner, holes included
+  pub readonly centers: Locator,  // finds holes by their centers
+  pub readonly reach: F64,        // the distance to the farthest corner, holes included
   corners: List<Corner>,
   profile: List<F64>,
 }
@@ -78,11 +80,14 @@ pub fn Sketch.new(shape: Shape, unit: Whole) -> Sketch {
   hole_radii = holes.flat_map(hole => hole.corners.map(point => point.squared_length().sqrt()))
   reach = (radii + hole_radii).max_by(radius => radius) else panic("a ring has corners")
 
+  hole_centers = holes.map(hole => hole.center)
+  centers = Locator(hole_centers)
+  (mean, nearest) = half_spacings(hole_centers, centers)
+
   // If two lists of lengths can be paired within some gap, so can they in sorted order.
-  (nearest, mean) = half_spacings(holes.map(hole => hole.center))
   lengths = [mean, nearest, hole_radii, radii, corners.map(corner => corner.half_chord)]
   profile = lengths.flat_map(list => list.sorted_by(length => length))
-  Sketch { unit, outline, holes, reach, corners, profile }
+  Sketch { unit, outline, holes, centers, reach, corners, profile }
 }
 
 fn centered(corners: [Vector], sum: Vector, count: Whole, unit: Whole) -> List<Point> {
@@ -95,24 +100,20 @@ fn average(points: [Point]) -> Point {
   Point { x: points.sum(point => point.x) / count, y: points.sum(point => point.y) / count }
 }
 
-// Half of each center's least and mean distance to the others. These tell apart plates whose holes
+// Mean distances need every pair. With more holes than this, they'd take longer than all the rest.
+const most_holes_to_pair = 2000
+
+// Half of each center's mean and least distance to the others. These tell apart plates whose holes
 // are all on one circle.
-fn half_spacings(centers: [Point]) -> (List<F64>, List<F64>) {
-  var nearest = List<F64>(), mean = List<F64>()
-  if centers.size < 2 { return (nearest, mean) }
-  for at, center in centers {
-    var least = F64.infinity(), sum = 0.0
-    for other_at, other in centers {
-      distance = center.squared_distance(other).sqrt()
-      if other_at != at and distance < least { least = distance }
-      sum += distance
-    }
+fn half_spacings(centers: [Point], locator: Locator) -> (List<F64>, List<F64>) {
+  if centers.size < 2 { return ([], []) }
+  nearest = locator.spacings().map(distance => distance / 2.0)
+  if centers.size > most_holes_to_pair { return ([], nearest) }
+  mean = centers.map(center => {
+    centers.sum(other => center.squared_distance(other).sqrt()) / F64(centers.size - 1) / 2.0
+  })
 
-    nearest.push(least / 2.0)
-    mean.push(sum / F64(centers.size - 1) / 2.0)
-  }
-
-  (nearest, mean)
+  (mean, nearest)
 }
 
 // More than the relative error of any sum over the corners.
