@@ -122,8 +122,6 @@ fn keep_apart(
   var changed = rivals.filter(at => rank(shown[at].head) != rank(firsts[at].head))
   var set_back = List<Size>()
   for done, later in rivals {
-    invariant shown.size == firsts.size and every at in changed { at < shown.size }
-
     // Two first pieces are known to be apart.
     earlier = if changed.has(later) {
       rivals[..done]
@@ -137,7 +135,6 @@ fn keep_apart(
 
     var waiting: List<Size> = [later]
     while waiting.pop() is some(next) {
-      invariant shown.size == firsts.size
       invariant (every at in changed { at < shown.size })
         and every at in waiting { at < shown.size }
 
@@ -176,15 +173,10 @@ fn take_turns(
 
     is_settled = true
     for at in rivals {
-      invariant stand_for(shown, old shown, shapes, rules, most.value())
-        and sieves.size == shown.size
-
       if not waiting.has(at) { continue }
       moves = best_moves(at, shown, edit sieves, rivals, shapes, rules, most) else continue
       is_settled = false
       for move in moves {
-        invariant stand_for(shown, old shown, shapes, rules, most.value())
-
         waiting.add(move.at)
         shown[move.at] = move.family
       }

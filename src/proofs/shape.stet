@@ -382,8 +382,6 @@ proof fn repeats_are_neighbors(holes: [Ring]) {
   require is_in_order(holes)
   claim every at in 1..holes.size {
     if holes[at] == holes[at - 1] { is_walk_of(holes[at].corners, holes[at - 1].corners) }
-  } by {
-    cycle.is_its_own_walk(holes[at].corners)
   }
 
   claim every later in 0..holes.size {

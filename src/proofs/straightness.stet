@@ -43,8 +43,9 @@ proof fn start_is_nearest(edge: Complex, corner: Complex, spot: Spot) {
     == whole * whole * corner.squared_length()
       - 2 * (done * whole) * along
       + done * done * edge.squared_length()
-  prove (done * whole) * along <= 0
-  prove done * done * edge.squared_length() >= 0
+
+  // So moving away from the start can only add to the distance.
+  prove (done * whole) * along <= 0 and done * done * edge.squared_length() >= 0
   square_cancels(whole, corner.squared_length(), 1)
 }
 
@@ -59,7 +60,6 @@ proof fn end_tells(edge: Complex, corner: Complex) {
     if spot.is_close(edge, corner) { 4 * offset.squared_length() < 9 }
   } by {
     back = Spot { done: spot.whole - spot.done, whole: spot.whole }
-    prove back.miss(edge.scaled(-1), offset) == spot.miss(edge, corner)
     start_is_nearest(edge.scaled(-1), offset, back)
   }
 }
@@ -74,7 +74,6 @@ proof fn foot_tells(edge: Complex, corner: Complex) {
 
   foot = Spot { done: edge.turn_to(corner).x, whole: span }
   prove foot.miss(edge, corner) == across * across * span
-  prove foot.is_close(edge, corner) == (4 * (across * across) < 9 * span)
   prove every spot: Spot {
     if spot.is_close(edge, corner) { 4 * (across * across) < 9 * span }
   } by {
