@@ -121,7 +121,7 @@ These steps settle a clash among any number of pieces, using only outlines that 
 2. In order, a piece whose outline is near an earlier piece's goes back to its first outline, and so does any
    whose outline is then near one that went back.
 3. The pieces take turns, in order, until none can do better. Each takes its best outline for which all that
-   are in the way are later pieces, and can give way. They do that in order, each to its best outline that's
+   are in the way are later pieces, and can give way. Those do so in order, each to its best outline that's
    near no other piece's.
 
 An outline that an allowed motion lands exactly on the representative shows that motion, and any other
@@ -138,8 +138,7 @@ straight corner, holes included, gets a warning:
 
 A real corner is *almost straight* if it's less than 1.5 from the nearest point of the edge that would join
 the real corners on either side of it, whatever N is. **This is only a hint.** A piece that's warned of may
-be counted rightly, and one that isn't may still be split, as when N is too small. The copies that have
-lost the corner get no warning themselves.
+be counted rightly, and one that isn't may still be split, as when N is too small.
 
 ## How it works
 
@@ -239,7 +238,8 @@ out a panic inside a library, or running out of memory or time.
   floats never ruling out too much. The list is compared with slow models that try every pairing, on
   small drawings (src/near_model.tests) and at sizes up to 10^320 (test/near_exact.py). On crowded
   drawings, src/near.tests also checks that only the two exceptions ever keep a better outline from
-  being shown, and that no piece could do better if a later one gave way. test/near_large.py and test/near_holes.py check the pieces and the time on large drawings.
+  being shown, and that no piece could do better if a later one gave way. test/near_large.py and
+  test/near_holes.py check the pieces and the time on large drawings.
 - That with `--within`, an exact copy of the representative shows its motion, and isn't counted as near.
 - That `--within` never reaches one of the panics in src/family.stet, src/sketch.stet or
   src/pose.stet.
