@@ -85,13 +85,10 @@ def expected_rows(polygons, turns, sides, within, bits):
         first = next(twins, min(near)[1] if near else line)
         groups.setdefault(first, []).append(line)
 
-    choices = []
-    for lines in groups.values():
-        ranked = sorted(lines, key=lambda line: -symmetries(line))
-        choices.append([to for to in ranked if all(gaps(line, to) for line in lines)])
+    ranked = [sorted(lines, key=lambda line: -symmetries(line)) for lines in groups.values()]
 
     rows = {}
-    for lines, target in zip(groups.values(), kept_apart(choices, gaps)):
+    for lines, target in zip(groups.values(), kept_apart(ranked, gaps)):
         for line in lines:
             gap, side = gaps(line, target)[0]
             kind = "near copy" if side == 1 else "flipped near copy"
@@ -100,15 +97,18 @@ def expected_rows(polygons, turns, sides, within, bits):
     return rows
 
 
-def kept_apart(choices, is_near):
-    """Settles clashes as README.md says. Each piece's choices are in order, and include its first."""
-    chosen = [lines[0] for lines in choices]
+def kept_apart(ranked, is_near):
+    """Settles clashes as README.md says. Each piece's lines are in order, best first."""
+    def choices(at):
+        return (to for to in ranked[at] if all(is_near(line, to) for line in ranked[at]))
+
+    chosen = [next(choices(at)) for at in range(len(ranked))]
 
     def clashes(at, line):
         return [other for other, shown in enumerate(chosen) if other != at and is_near(line, shown)]
 
     def go_back(at):
-        chosen[at] = min(choices[at])
+        chosen[at] = min(ranked[at])
         while others := clashes(at, chosen[at]):
             go_back(others[0])
 
@@ -123,7 +123,7 @@ def kept_apart(choices, is_near):
         kept = {other: shown for other, shown in enumerate(chosen) if other not in in_the_way}
         kept[at] = line
         for other in in_the_way:
-            clear = [to for to in choices[other] if not any(is_near(to, shown) for shown in kept.values())]
+            clear = [to for to in choices(other) if not any(is_near(to, shown) for shown in kept.values())]
             if not clear:
                 return None
             kept[other] = clear[0]
@@ -132,8 +132,8 @@ def kept_apart(choices, is_near):
     before = None
     while chosen != before:
         before = chosen[:]
-        for at, lines in enumerate(choices):
-            chosen = next(filter(None, (once_shown(at, line) for line in lines)))
+        for at in range(len(ranked)):
+            chosen = next(filter(None, (once_shown(at, line) for line in choices(at))))
     return chosen
 
 
