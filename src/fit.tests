@@ -1,8 +1,7 @@
-import ./helpers { polygon }
+import ./helpers { polygon, turning }
 import ./model
 import ./near_model
-
-const turning = Rules { turns: :any, may_flip: false, may_scale: false }
+import ./random_drawings
 
 fn gap_between(from: Str, to: Str, most: Int) -> Whole? {
   Figure(polygon(from)).best_fit(Figure(polygon(to)), turning, Whole(most)).map(fit => fit.gap)
@@ -11,7 +10,7 @@ fn gap_between(from: Str, to: Str, most: Int) -> Whole? {
 test "the best fit agrees with the model" (seed: u64, turns: Turns, may_flip: Bool) {
   within = [1, 2, 4, 100][Int(seed % 4)]
   rules = Rules { turns, may_flip, may_scale: false }
-  drawn = near_model.random_drawing(seed).map(rings => rings.map(model.needed_corners))
+  drawn = random_drawings.rough(seed).map(rings => rings.map(model.needed_corners))
   target = Figure(model.shape_of(drawn[0]))
   for rings in drawn {
     figure = Figure(model.shape_of(rings))

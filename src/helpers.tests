@@ -1,7 +1,11 @@
-// Short ways to write shapes in tests.
+// Short ways to write shapes and rules in tests.
 import ./motion { Frame, Motion }
+import ./rules { Rules }
 import ./shape { Ring, Shape }
 import ./vector { Vector }
+
+// The rules when no option is given.
+pub const turning = Rules { turns: :any, may_flip: false, may_scale: false }
 
 // Reads points such as "0 0, 4 0, 0 3".
 pub fn points(text: Str) -> List<Vector> {

@@ -3,6 +3,7 @@ import server/scenarios { CommandResult, run_command, start_command }
 import ./containment
 import ./model
 import ./near_model
+import ./random_drawings
 import ./warning_model
 
 const triangle = "POLYGON ((0 0, 4 0, 0 3))\n"
@@ -687,7 +688,7 @@ test "each warning is given just when its rule says, in order, and changes nothi
   may_flip: Bool,
 ) with scenarios {
   (within, rules) = (each(0, 1, 3), Rules { turns: :any, may_flip, may_scale: false })
-  drawn = warning_model.random_drawing(seed)
+  drawn = random_drawings.for_warnings(seed)
   shown =
     near_model.expected_pieces(drawn, rules, within).map(joined => joined.piece.representative)
   stderr = expected_warnings(drawn, if within > 0 { shown } else { [] })

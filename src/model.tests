@@ -109,6 +109,12 @@ fn simplest_match(from: Polygon, to: Polygon, rules: Rules) -> Matrix? {
   simplest.in_lowest_terms()
 }
 
+// The ring from each of its corners, in both directions.
+pub fn readings(ring: [Point]) -> List<List<Point>> {
+  forward = List.filled_by(ring.size, start => ring[start..] + ring[..start])
+  forward + forward.map(reading => reading.reversed())
+}
+
 // Removes one needless point at a time, until there's none.
 pub fn needed_corners(ring: [Point]) -> List<Point> {
   for at, b in ring {

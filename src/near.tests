@@ -1,9 +1,9 @@
-import ./helpers { polygon }
+import ./helpers { polygon, turning }
 import ./model
 import ./near_model
+import ./random_drawings
 import ./rules { Turns }
 
-const turning = Rules { turns: :any, may_flip: false, may_scale: false }
 const flipping = Rules { ..turning, may_flip: true }
 
 // Each representative, with the index, the flip and the gap of each of its near copies.
@@ -30,7 +30,7 @@ test "the pieces and their near copies agree with the model" (
 ) {
   within = [1, 2, 4, 100][Int(seed % 4)]
   rules = Rules { turns, may_flip, may_scale: false }
-  expect_as_in_model(near_model.random_drawing(seed), rules, within)
+  expect_as_in_model(random_drawings.rough(seed), rules, within)
 }
 
 test "the representatives of a crowded drawing agree with the model" (
@@ -39,7 +39,7 @@ test "the representatives of a crowded drawing agree with the model" (
   may_flip: Bool,
 ) {
   rules = Rules { turns, may_flip, may_scale: false }
-  expect_as_in_model(near_model.crowded_drawing(seed), rules, 1 + Int(seed % 2))
+  expect_as_in_model(random_drawings.crowded(seed), rules, 1 + Int(seed % 2))
 }
 
 fn expect_as_in_model(drawn: [model.Polygon], rules: Rules, within: Int) {
@@ -147,7 +147,7 @@ test "no representative is near another, and only a rule keeps a better one from
   may_flip: Bool,
 ) {
   (rules, within) = (Rules { turns, may_flip, may_scale: false }, 1 + Int(seed % 2))
-  drawn = near_model.crowded_drawing(seed)
+  drawn = random_drawings.crowded(seed)
   groups = near_model.expected_groups(drawn, rules, within)
   ranked = groups.map(outlines => near_model.by_symmetry(outlines, drawn, rules))
   shown = listing(drawn.map(model.shape_of), rules, within).map(piece => piece.0)
@@ -170,7 +170,7 @@ test "no piece could have a better outline if a later one gave way" (
   may_flip: Bool,
 ) {
   (rules, within) = (Rules { turns, may_flip, may_scale: false }, 1 + Int(seed % 2))
-  drawn = near_model.crowded_drawing(seed)
+  drawn = random_drawings.crowded(seed)
   groups = near_model.expected_groups(drawn, rules, within)
   shown = listing(drawn.map(model.shape_of), rules, within).map(piece => piece.0)
   for earlier, outlines in groups {

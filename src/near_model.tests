@@ -1,12 +1,7 @@
-// A slow model of `--within`, from the ticket's words. It tries every pairing, and rules none out.
-import random
+// A slow model of `--within`, which follows README.md's rules for near copies and representatives.
+// It tries every pairing, and rules none out.
 import ./model { ModelPiece, Point, Polygon }
 import ./rules { Rules, Turns }
-
-pub fn readings(ring: [Point]) -> List<List<Point>> {
-  forward = List.filled_by(ring.size, start => ring[start..] + ring[..start])
-  forward + forward.map(reading => reading.reversed())
-}
 
 // Measures a ring from the average of the outer corners, times their number to keep it whole.
 fn centered(ring: [Point], outer: [Point], flips: Bool) -> List<Point> {
@@ -52,7 +47,7 @@ fn farthest_hole(from: [List<Point>], to: [List<Point>], angle: F64) -> F64 {
   for at, partner in to {
     if partner.size != hole.size { continue }
     rest = farthest_hole(from[1..], to[..at] + to[at + 1..], angle)
-    for reading in readings(hole) {
+    for reading in model.readings(hole) {
       least = min(least, max(rest, farthest(reading, partner, angle)))
     }
   }
@@ -67,7 +62,7 @@ pub fn least_gap(from: Polygon, to: Polygon, flips: Bool, turns: Turns, within: 
   ours = from.map(ring => centered(ring, from[0], flips))
   theirs = to.map(ring => centered(ring, to[0], false))
   var least = F64.infinity()
-  for reading in readings(ours[0]) {
+  for reading in model.readings(ours[0]) {
     for angle in angles(reading, theirs[0], turns) {
       outer = farthest(reading, theirs[0], angle)
       if outer < least {
@@ -207,72 +202,4 @@ pub fn expected_pieces(drawn: [Polygon], rules: Rules, within: Int) -> List<Join
 
   chosen = kept_apart(choices, drawn, rules, within)
   List.filled_by(groups.size, at => shown_by(chosen[at], groups[at], drawn, rules, within))
-}
-
-pub fn scatter(edit rng: random.Rng, count: Int, around: Point, spread: Int) -> List<Point> {
-  List.filled_by(count, _ => {
-    (around.0 + rng.below(2 * spread + 1) - spread, around.1 + rng.below(2 * spread + 1) - spread)
-  })
-}
-
-// Outlines are often symmetric, and holes are crowded, so that many pairings come close.
-fn random_plate(edit rng: random.Rng) -> Polygon {
-  var outline = scatter(edit rng, 2 + rng.below(2), (0, 0), 20)
-  match rng.below(3) {
-    0 => outline.append(outline.reversed().map(((x, y)) => (-x, y)))
-    1 => outline.append(outline.map(((x, y)) => (-x, -y)))
-    else => outline.push((20, 20))
-  }
-
-  var plate: Polygon = [outline]
-  for _ in 0..rng.below(4) {
-    corners = 3 + rng.below(4) / 3
-    plate.push(scatter(edit rng, corners, (2, 1), 3))
-  }
-
-  plate
-}
-
-// Turns a polygon, nudges some corners, and rounds it to the grid.
-pub fn rough_copy(edit rng: random.Rng, polygon: Polygon) -> Polygon {
-  degrees = if rng.below(3) == 0 { rng.below(360) } else { 90 * rng.below(4) }
-  (cosine, sine) = (F64(degrees).to_radians().cos(), F64(degrees).to_radians().sin())
-  side = if rng.below(3) == 0 { -1 } else { 1 }
-  odds = [2, 6, 1000][rng.below(3)]
-  polygon.map(ring => ring.map(point => {
-    nudge = if rng.below(odds) == 0 { rng.below(5) - 2 } else { 0 }
-    (x, y) = (F64(side * point.0 + nudge), F64(point.1))
-    (rounded(cosine * x - sine * y) + 7, rounded(sine * x + cosine * y))
-  }))
-}
-
-fn rounded(number: F64) -> Int { number.round().to_int() else panic("it's small") }
-
-// Has exact and rough copies of two plates, and copies of those copies.
-pub fn random_drawing(seed: u64) -> List<Polygon> {
-  var rng = random.new(seed), drawing = List<Polygon>()
-  while drawing.size < 10 {
-    polygon = if drawing.size < 2 {
-      random_plate(edit rng)
-    } else {
-      original = drawing[rng.below(drawing.size)]
-      rough_copy(edit rng, original)
-    }
-
-    if polygon.all(ring => model.ring_of(ring) is not none) { drawing.push(polygon) }
-  }
-
-  rng.shuffle(edit drawing)
-  drawing
-}
-
-// Has four-cornered plates that are all nearly square, with every kind of symmetry. Each is near
-// only some of the others, so the most symmetric outline often can't be shown.
-pub fn crowded_drawing(seed: u64) -> List<Polygon> {
-  var rng = random.new(seed)
-  List.filled_by(12, _ => {
-    (width, height) = (30 + rng.below(6), 30 + rng.below(4))
-    (left, right) = if rng.below(3) == 0 { (0, 0) } else { (rng.below(3) - 1, rng.below(3) - 1) }
-    [[(0, 0), (width, 0), (width + right, height), (left, height)]]
-  })
 }

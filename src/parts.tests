@@ -1,6 +1,5 @@
-import ./helpers { edge_motion, polygon }
+import ./helpers { edge_motion, polygon, turning }
 
-const turning = Rules { turns: :any, may_flip: false, may_scale: false }
 const bracket = "0 0, 15 0, 15 5, 5 5, 5 10, 0 10"
 const mirrored_bracket = "0 0, -15 0, -15 5, -5 5, -5 10, 0 10"
 

@@ -2,6 +2,7 @@
 import ./drawing
 import ./model { Matrix, ModelPiece, Point, Polygon }
 import ./near_model
+import ./random_drawings
 import ./rules { Turns }
 
 fn cells(row: Str) -> List<Text> {
@@ -198,7 +199,7 @@ test "every printed count, near copy and gap is the model's" (
   may_flip: Bool,
 ) {
   rules = Rules { turns, may_flip, may_scale: false }
-  drawn = near_model.random_drawing(seed)
+  drawn = random_drawings.rough(seed)
   listed = near_model.expected_pieces(drawn, rules, 2)
   printed = parts_list(drawing.parse(drawn.map(model.wkt).join("\n")), rules, Whole(2))
   var sections = printed.text.split_text("\n\n").list()

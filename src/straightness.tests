@@ -1,6 +1,7 @@
 import random
 import ./helpers { polygon }
 import ./model
+import ./random_drawings
 import ./warning_model
 
 fn has_one(rings: Str) -> Bool { has_almost_straight_corner(polygon(rings)) }
@@ -40,7 +41,7 @@ test "a corner that's a hair under 1.5 from the edge is told from one that's a h
 test "exact copies agree with the model, wherever they are and their rings start" (seed: u64) {
   var rng = random.new(seed)
   far = Vector(Int.max_value(), Int.min_value()).scaled(Whole(rng.below(3)))
-  for plate in warning_model.random_drawing(seed) {
+  for plate in random_drawings.for_warnings(seed) {
     expect has_almost_straight_corner(model.shape_of(plate))
       == warning_model.has_almost_straight_corner(plate)
 
