@@ -2,14 +2,15 @@ import ./helpers { polygon, turning }
 import ./model
 import ./near_model
 import ./random_drawings
+import ./representative { representatives, skewed }
 import ./rules { Turns }
 
 const flipping = Rules { ..turning, may_flip: true }
 
 // Each representative, with the index, the flip and the gap of each of its near copies.
-type Listing = List<(Int, List<(Int, Bool, Whole)>)>
+pub type Listing = List<(Int, List<(Int, Bool, Whole)>)>
 
-fn listing(shapes: [Shape], rules: Rules, within: Int) -> Listing {
+pub fn listing(shapes: [Shape], rules: Rules, within: Int) -> Listing {
   group(shapes, rules, Whole(within)).map(piece => {
     near = piece.near_copies.map(member => {
       (Int(member.index), member.fit.placement.flips, member.fit.gap)
@@ -19,7 +20,7 @@ fn listing(shapes: [Shape], rules: Rules, within: Int) -> Listing {
   })
 }
 
-fn plates(lengths: [Int]) -> List<Shape> {
+pub fn plates(lengths: [Int]) -> List<Shape> {
   lengths.map(length => polygon("0 0, {length} 0, {length} 40, 0 40"))
 }
 
@@ -74,27 +75,6 @@ test "a mirror image needs a flip unless turning alone brings it near" {
   expect listing(shapes[..2], turning, 2) == [(0, [(1, false, Whole(144))])]
   expect listing([shapes[0], shapes[2]], flipping, 1) == [(0, [(1, true, Whole(36))])]
   expect listing([shapes[0], shapes[2]], flipping, 3) == [(0, [(1, false, Whole(180))])]
-}
-
-// A plate whose top right corner is pushed out, so that it has no symmetry.
-fn skewed(length: Int) -> Shape { polygon("0 0, {length} 0, {length + 1} 40, 0 40") }
-
-fn representatives(shapes: [Shape], within: Int) -> List<Int> {
-  listing(shapes, turning, within).map(piece => piece.0)
-}
-
-test "an outline is passed over for the next best if another isn't near it" {
-  expect representatives([skewed(100)] + plates([103, 100]), 2) == [1]
-  expect representatives([skewed(100)] + plates([103, 100, 98]), 2) == [2]
-}
-
-test "a piece keeps its first outline if the others aren't all near a better one" {
-  expect representatives([skewed(100)] + plates([103, 98]), 2) == [0]
-}
-
-test "an outline is chosen if the farthest from it is just N away" {
-  expect listing([skewed(100)] + plates([102, 98]), turning, 2)[0].1.last()
-    == (2, false, Whole(200))
 }
 
 test "an outline is passed over if it's near another piece's representative" {
