@@ -337,98 +337,3 @@ test "the N of --within may be of any size" with scenarios {
       == "2 outlines, 1 piece (any turn, no flipping, no scaling, within {huge})"
   })
 }
-
-test "the later piece gives way if it can" with scenarios {
-  input = """
-    a1: POLYGON ((0 0, 100 0, 101 40, 0 40))
-    a2: POLYGON ((0 0, 103 0, 103 40, 0 40))
-    b1: POLYGON ((0 0, 105 0, 106 40, 0 40))
-    b2: POLYGON ((0 0, 106 0, 106 40, 0 40))
-    b3: POLYGON ((0 0, 108 0, 108 40, 0 40))
-    """
-  stdout = """
-    5 outlines, 2 different pieces (any turn, no flipping, no scaling, within 2)
-
-    Piece  Quantity  Near  Representative  Corners  Holes  Symmetry
-        1         2     1  a2 (line 2)           4      0  half turn, 2 mirror lines
-        2         3     2  b3 (line 5)           4      0  half turn, 2 mirror lines
-
-    Piece 1: a2 (line 2)
-      symmetry     turn 180° around (103/2, 20)  (x, y) -> (-x + 103, -y + 40)
-      symmetry     mirror in the line x = 103/2  (x, y) -> (-x + 103, y)
-      symmetry     mirror in the line y = 20     (x, y) -> (x, -y + 40)
-      a1 (line 1)  near copy                     off by up to 1.72
-
-    Piece 2: b3 (line 5)
-      symmetry     turn 180° around (54, 20)  (x, y) -> (-x + 108, -y + 40)
-      symmetry     mirror in the line x = 54  (x, y) -> (-x + 108, y)
-      symmetry     mirror in the line y = 20  (x, y) -> (x, -y + 40)
-      b1 (line 3)  near copy                  off by up to 1.73
-      b2 (line 4)  near copy                  off by up to 1.00
-
-    """
-  with_tool(() => {
-    expect run_command("--within 2", input: input) == CommandResult { stdout }
-  })
-}
-
-test "the later piece gives way even if it loses symmetries" with scenarios {
-  input = """
-    a1: POLYGON ((0 0, 100 0, 101 40, 0 40))
-    a2: POLYGON ((0 0, 103 0, 103 40, 0 40))
-    b1: POLYGON ((0 0, 105 0, 106 40, 0 40))
-    b2: POLYGON ((0 0, 106 0, 106 40, 0 40))
-    b3: POLYGON ((0 0, 108 0, 109 40, 1 40))
-    """
-  stdout = """
-    5 outlines, 2 different pieces (any turn, no flipping, no scaling, within 2)
-
-    Piece  Quantity  Near  Representative  Corners  Holes  Symmetry
-        1         2     1  a2 (line 2)           4      0  half turn, 2 mirror lines
-        2         3     2  b3 (line 5)           4      0  half turn
-
-    Piece 1: a2 (line 2)
-      symmetry     turn 180° around (103/2, 20)  (x, y) -> (-x + 103, -y + 40)
-      symmetry     mirror in the line x = 103/2  (x, y) -> (-x + 103, y)
-      symmetry     mirror in the line y = 20     (x, y) -> (x, -y + 40)
-      a1 (line 1)  near copy                     off by up to 1.72
-
-    Piece 2: b3 (line 5)
-      symmetry     turn 180° around (109/2, 20)  (x, y) -> (-x + 109, -y + 40)
-      b1 (line 3)  near copy                     off by up to 1.73
-      b2 (line 4)  near copy                     off by up to 1.45
-
-    """
-  with_tool(() => {
-    expect run_command("--within 2", input: input) == CommandResult { stdout }
-  })
-}
-
-test "the earlier piece gives way if the later can't" with scenarios {
-  input = """
-    a1: POLYGON ((0 0, 100 0, 101 40, 0 40))
-    a2: POLYGON ((0 0, 103 0, 103 40, 0 40))
-    b1: POLYGON ((0 0, 105 0, 106 40, 0 40))
-    b2: POLYGON ((0 0, 106 0, 106 40, 0 40))
-    """
-  stdout = """
-    4 outlines, 2 different pieces (any turn, no flipping, no scaling, within 2)
-
-    Piece  Quantity  Near  Representative  Corners  Holes  Symmetry
-        1         2     1  a1 (line 1)           4      0  none
-        2         2     1  b2 (line 4)           4      0  half turn, 2 mirror lines
-
-    Piece 1: a1 (line 1)
-      a2 (line 2)  near copy  off by up to 1.72
-
-    Piece 2: b2 (line 4)
-      symmetry     turn 180° around (53, 20)  (x, y) -> (-x + 106, -y + 40)
-      symmetry     mirror in the line x = 53  (x, y) -> (-x + 106, y)
-      symmetry     mirror in the line y = 20  (x, y) -> (x, -y + 40)
-      b1 (line 3)  near copy                  off by up to 0.73
-
-    """
-  with_tool(() => {
-    expect run_command("--within 2", input: input) == CommandResult { stdout }
-  })
-}

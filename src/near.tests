@@ -2,7 +2,6 @@ import ./helpers { polygon, turning }
 import ./model
 import ./near_model
 import ./random_drawings
-import ./representative { representatives, skewed }
 import ./rules { Turns }
 
 const flipping = Rules { ..turning, may_flip: true }
@@ -34,16 +33,7 @@ test "the pieces and their near copies agree with the model" (
   expect_as_in_model(random_drawings.rough(seed), rules, within)
 }
 
-test "the representatives of a crowded drawing agree with the model" (
-  seed: u64,
-  turns: Turns,
-  may_flip: Bool,
-) {
-  rules = Rules { turns, may_flip, may_scale: false }
-  expect_as_in_model(random_drawings.crowded(seed), rules, 1 + Int(seed % 2))
-}
-
-fn expect_as_in_model(drawn: [model.Polygon], rules: Rules, within: Int) {
+pub fn expect_as_in_model(drawn: [model.Polygon], rules: Rules, within: Int) {
   expected = near_model.expected_pieces(drawn, rules, within).map(joined => {
     near = joined.near_copies.map(((index, flips, gap)) => (index, flips, Whole(gap)))
     (joined.piece.representative, near)
@@ -75,110 +65,4 @@ test "a mirror image needs a flip unless turning alone brings it near" {
   expect listing(shapes[..2], turning, 2) == [(0, [(1, false, Whole(144))])]
   expect listing([shapes[0], shapes[2]], flipping, 1) == [(0, [(1, true, Whole(36))])]
   expect listing([shapes[0], shapes[2]], flipping, 3) == [(0, [(1, false, Whole(180))])]
-}
-
-test "an outline is passed over if it's near another piece's representative" {
-  expect representatives([skewed(100)] + plates([105, 102]), 2) == [0, 1]
-  expect representatives([skewed(100)] + plates([105, 102, 100]), 2) == [3, 1]
-  expect representatives(plates([100]) + [skewed(106)] + plates([104]), 2) == [0, 1]
-}
-
-test "where two new representatives would be near, the earlier piece has its way" {
-  expect representatives([skewed(100), skewed(108)] + plates([102, 106]), 2) == [2, 1]
-  expect representatives([skewed(100), skewed(108)] + plates([102, 106, 108]), 2) == [2, 4]
-}
-
-test "the later piece may give way to an outline that's worse than its first" {
-  expect representatives([skewed(100)] + plates([103, 106]) + [skewed(108)], 2) == [1, 3]
-}
-
-const unturned = Rules { ..turning, turns: :no }
-
-// Each plate is a width, a height, and how far its top right corner is pushed out.
-fn shown_among(sizes: [(Int, Int, Int)]) -> List<Int> {
-  shapes = sizes.map(((x, y, skew)) => polygon("0 0, {x} 0, {x + skew} {y}, 0 {y}"))
-  listing(shapes, unturned, 2).map(piece => piece.0)
-}
-
-test "being near an outline that's no longer shown is no clash" {
-  first = (101, 44, 1)
-  second = (102, 40, 1)
-  for_first = (104, 43, 0)
-  for_second = (100, 41, 0)
-  expect shown_among([first, second, for_first]) == [0, 1]
-  expect shown_among([first, second, for_second]) == [0, 1]
-  expect shown_among([first, second, for_second, for_first]) == [3, 2]
-}
-
-test "a piece that goes back to its first outline can send another back too" {
-  expect shown_among([(105, 40, 1), (109, 43, 1), (103, 43, 0), (104, 40, 0), (107, 43, 0)])
-    == [0, 1, 2]
-}
-
-test "a piece can do better once a later one has made room" {
-  expect shown_among([(107, 40, 1), (105, 41, 0), (102, 41, 1), (105, 40, 0), (101, 41, 0)])
-    == [3, 4]
-}
-
-// This knows nothing of how a clash is settled.
-test "no representative is near another, and only a rule keeps a better one from being shown" (
-  seed: u64,
-  turns: Turns,
-  may_flip: Bool,
-) {
-  (rules, within) = (Rules { turns, may_flip, may_scale: false }, 1 + Int(seed % 2))
-  drawn = random_drawings.crowded(seed)
-  groups = near_model.expected_groups(drawn, rules, within)
-  ranked = groups.map(outlines => near_model.by_symmetry(outlines, drawn, rules))
-  shown = listing(drawn.map(model.shape_of), rules, within).map(piece => piece.0)
-  expect keeps_rules(shown, groups, drawn, rules, within)
-
-  asked = ranked.map(outlines => outlines[0])
-  if keeps_rules(asked, groups, drawn, rules, within) { expect shown == asked }
-  for at, outlines in ranked {
-    place = outlines.find(shown[at]) else panic("a piece is shown by one of its own")
-    for better in outlines[..place] {
-      expect not keeps_rules(shown[..at] + [better] + shown[at + 1..], groups, drawn, rules, within)
-    }
-  }
-}
-
-// Nor does this. It tries every other way of showing each two pieces.
-test "no piece could have a better outline if a later one gave way" (
-  seed: u64,
-  turns: Turns,
-  may_flip: Bool,
-) {
-  (rules, within) = (Rules { turns, may_flip, may_scale: false }, 1 + Int(seed % 2))
-  drawn = random_drawings.crowded(seed)
-  groups = near_model.expected_groups(drawn, rules, within)
-  shown = listing(drawn.map(model.shape_of), rules, within).map(piece => piece.0)
-  for earlier, outlines in groups {
-    for better in near_model.by_symmetry(outlines, drawn, rules) {
-      if better == shown[earlier] { break }
-      for later in earlier + 1..groups.size {
-        for instead in groups[later] {
-          var changed = copy shown
-          changed[earlier] = better
-          changed[later] = instead
-          expect not keeps_rules(changed, groups, drawn, rules, within)
-        }
-      }
-    }
-  }
-}
-
-fn keeps_rules(
-  shown: [Int],
-  groups: [List<Int>],
-  drawn: [model.Polygon],
-  rules: Rules,
-  within: Int,
-) -> Bool {
-  shown.size == groups.size and every at in 0..shown.size {
-    groups[at].all(index => near_model.is_near(drawn[index], drawn[shown[at]], rules, within))
-      and not shown[..at].any(
-        index => near_model.is_near(drawn[shown[at]], drawn[index], rules, within)
-      )
-  }
 }

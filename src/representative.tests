@@ -2,12 +2,16 @@
 import server/scenarios { CommandResult, run_command }
 import ./helpers { polygon, turning }
 import ./main { with_tool }
-import ./near { listing, plates }
+import ./model
+import ./near { expect_as_in_model, listing, plates }
+import ./near_model
+import ./random_drawings
+import ./rules { Turns }
 
 // A plate whose top right corner is pushed out, so that it has no symmetry.
-pub fn skewed(length: Int) -> Shape { polygon("0 0, {length} 0, {length + 1} 40, 0 40") }
+fn skewed(length: Int) -> Shape { polygon("0 0, {length} 0, {length + 1} 40, 0 40") }
 
-pub fn representatives(shapes: [Shape], within: Int) -> List<Int> {
+fn representatives(shapes: [Shape], within: Int) -> List<Int> {
   listing(shapes, turning, within).map(piece => piece.0)
 }
 
@@ -234,4 +238,218 @@ test "a plate says none if its symmetric copy is too far from another" with scen
   with_tool(() => {
     expect run_command("--within 2", input: input) == CommandResult { stdout }
   })
+}
+
+// No two representatives are near each other
+
+test "an outline is passed over if it's near another piece's representative" {
+  expect representatives([skewed(100)] + plates([105, 102]), 2) == [0, 1]
+  expect representatives([skewed(100)] + plates([105, 102, 100]), 2) == [3, 1]
+  expect representatives(plates([100]) + [skewed(106)] + plates([104]), 2) == [0, 1]
+}
+
+test "where two new representatives would be near, the earlier piece has its way" {
+  expect representatives([skewed(100), skewed(108)] + plates([102, 106]), 2) == [2, 1]
+  expect representatives([skewed(100), skewed(108)] + plates([102, 106, 108]), 2) == [2, 4]
+}
+
+test "the later piece gives way if it can" with scenarios {
+  input = """
+    a1: POLYGON ((0 0, 100 0, 101 40, 0 40))
+    a2: POLYGON ((0 0, 103 0, 103 40, 0 40))
+    b1: POLYGON ((0 0, 105 0, 106 40, 0 40))
+    b2: POLYGON ((0 0, 106 0, 106 40, 0 40))
+    b3: POLYGON ((0 0, 108 0, 108 40, 0 40))
+    """
+  stdout = """
+    5 outlines, 2 different pieces (any turn, no flipping, no scaling, within 2)
+
+    Piece  Quantity  Near  Representative  Corners  Holes  Symmetry
+        1         2     1  a2 (line 2)           4      0  half turn, 2 mirror lines
+        2         3     2  b3 (line 5)           4      0  half turn, 2 mirror lines
+
+    Piece 1: a2 (line 2)
+      symmetry     turn 180° around (103/2, 20)  (x, y) -> (-x + 103, -y + 40)
+      symmetry     mirror in the line x = 103/2  (x, y) -> (-x + 103, y)
+      symmetry     mirror in the line y = 20     (x, y) -> (x, -y + 40)
+      a1 (line 1)  near copy                     off by up to 1.72
+
+    Piece 2: b3 (line 5)
+      symmetry     turn 180° around (54, 20)  (x, y) -> (-x + 108, -y + 40)
+      symmetry     mirror in the line x = 54  (x, y) -> (-x + 108, y)
+      symmetry     mirror in the line y = 20  (x, y) -> (x, -y + 40)
+      b1 (line 3)  near copy                  off by up to 1.73
+      b2 (line 4)  near copy                  off by up to 1.00
+
+    """
+  with_tool(() => {
+    expect run_command("--within 2", input: input) == CommandResult { stdout }
+  })
+}
+
+test "the later piece gives way even if it loses symmetries" with scenarios {
+  input = """
+    a1: POLYGON ((0 0, 100 0, 101 40, 0 40))
+    a2: POLYGON ((0 0, 103 0, 103 40, 0 40))
+    b1: POLYGON ((0 0, 105 0, 106 40, 0 40))
+    b2: POLYGON ((0 0, 106 0, 106 40, 0 40))
+    b3: POLYGON ((0 0, 108 0, 109 40, 1 40))
+    """
+  stdout = """
+    5 outlines, 2 different pieces (any turn, no flipping, no scaling, within 2)
+
+    Piece  Quantity  Near  Representative  Corners  Holes  Symmetry
+        1         2     1  a2 (line 2)           4      0  half turn, 2 mirror lines
+        2         3     2  b3 (line 5)           4      0  half turn
+
+    Piece 1: a2 (line 2)
+      symmetry     turn 180° around (103/2, 20)  (x, y) -> (-x + 103, -y + 40)
+      symmetry     mirror in the line x = 103/2  (x, y) -> (-x + 103, y)
+      symmetry     mirror in the line y = 20     (x, y) -> (x, -y + 40)
+      a1 (line 1)  near copy                     off by up to 1.72
+
+    Piece 2: b3 (line 5)
+      symmetry     turn 180° around (109/2, 20)  (x, y) -> (-x + 109, -y + 40)
+      b1 (line 3)  near copy                     off by up to 1.73
+      b2 (line 4)  near copy                     off by up to 1.45
+
+    """
+  with_tool(() => {
+    expect run_command("--within 2", input: input) == CommandResult { stdout }
+  })
+}
+
+test "the later piece may give way to an outline that's worse than its first" {
+  expect representatives([skewed(100)] + plates([103, 106]) + [skewed(108)], 2) == [1, 3]
+}
+
+test "the earlier piece gives way if the later can't" with scenarios {
+  input = """
+    a1: POLYGON ((0 0, 100 0, 101 40, 0 40))
+    a2: POLYGON ((0 0, 103 0, 103 40, 0 40))
+    b1: POLYGON ((0 0, 105 0, 106 40, 0 40))
+    b2: POLYGON ((0 0, 106 0, 106 40, 0 40))
+    """
+  stdout = """
+    4 outlines, 2 different pieces (any turn, no flipping, no scaling, within 2)
+
+    Piece  Quantity  Near  Representative  Corners  Holes  Symmetry
+        1         2     1  a1 (line 1)           4      0  none
+        2         2     1  b2 (line 4)           4      0  half turn, 2 mirror lines
+
+    Piece 1: a1 (line 1)
+      a2 (line 2)  near copy  off by up to 1.72
+
+    Piece 2: b2 (line 4)
+      symmetry     turn 180° around (53, 20)  (x, y) -> (-x + 106, -y + 40)
+      symmetry     mirror in the line x = 53  (x, y) -> (-x + 106, y)
+      symmetry     mirror in the line y = 20  (x, y) -> (x, -y + 40)
+      b1 (line 3)  near copy                  off by up to 0.73
+
+    """
+  with_tool(() => {
+    expect run_command("--within 2", input: input) == CommandResult { stdout }
+  })
+}
+
+const unturned = Rules { ..turning, turns: :no }
+
+// Each plate is a width, a height, and how far its top right corner is pushed out.
+fn shown_among(sizes: [(Int, Int, Int)]) -> List<Int> {
+  shapes = sizes.map(((x, y, skew)) => polygon("0 0, {x} 0, {x + skew} {y}, 0 {y}"))
+  listing(shapes, unturned, 2).map(piece => piece.0)
+}
+
+test "being near an outline that's no longer shown is no clash" {
+  first = (101, 44, 1)
+  second = (102, 40, 1)
+  for_first = (104, 43, 0)
+  for_second = (100, 41, 0)
+  expect shown_among([first, second, for_first]) == [0, 1]
+  expect shown_among([first, second, for_second]) == [0, 1]
+  expect shown_among([first, second, for_second, for_first]) == [3, 2]
+}
+
+test "a piece that goes back to its first outline can send another back too" {
+  expect shown_among([(105, 40, 1), (109, 43, 1), (103, 43, 0), (104, 40, 0), (107, 43, 0)])
+    == [0, 1, 2]
+}
+
+test "a piece can do better once a later one has made room" {
+  expect shown_among([(107, 40, 1), (105, 41, 0), (102, 41, 1), (105, 40, 0), (101, 41, 0)])
+    == [3, 4]
+}
+
+// All of those rules, on generated drawings
+
+test "the representatives of a crowded drawing agree with the model" (
+  seed: u64,
+  turns: Turns,
+  may_flip: Bool,
+) {
+  rules = Rules { turns, may_flip, may_scale: false }
+  expect_as_in_model(random_drawings.crowded(seed), rules, 1 + Int(seed % 2))
+}
+
+// This knows nothing of how a clash is settled.
+test "no representative is near another, and only a rule keeps a better one from being shown" (
+  seed: u64,
+  turns: Turns,
+  may_flip: Bool,
+) {
+  (rules, within) = (Rules { turns, may_flip, may_scale: false }, 1 + Int(seed % 2))
+  drawn = random_drawings.crowded(seed)
+  groups = near_model.expected_groups(drawn, rules, within)
+  ranked = groups.map(outlines => near_model.by_symmetry(outlines, drawn, rules))
+  shown = listing(drawn.map(model.shape_of), rules, within).map(piece => piece.0)
+  expect keeps_rules(shown, groups, drawn, rules, within)
+
+  asked = ranked.map(outlines => outlines[0])
+  if keeps_rules(asked, groups, drawn, rules, within) { expect shown == asked }
+  for at, outlines in ranked {
+    place = outlines.find(shown[at]) else panic("a piece is shown by one of its own")
+    for better in outlines[..place] {
+      expect not keeps_rules(shown[..at] + [better] + shown[at + 1..], groups, drawn, rules, within)
+    }
+  }
+}
+
+// Nor does this. It tries every other way of showing each two pieces.
+test "no piece could have a better outline if a later one gave way" (
+  seed: u64,
+  turns: Turns,
+  may_flip: Bool,
+) {
+  (rules, within) = (Rules { turns, may_flip, may_scale: false }, 1 + Int(seed % 2))
+  drawn = random_drawings.crowded(seed)
+  groups = near_model.expected_groups(drawn, rules, within)
+  shown = listing(drawn.map(model.shape_of), rules, within).map(piece => piece.0)
+  for earlier, outlines in groups {
+    for better in near_model.by_symmetry(outlines, drawn, rules) {
+      if better == shown[earlier] { break }
+      for later in earlier + 1..groups.size {
+        for instead in groups[later] {
+          var changed = copy shown
+          changed[earlier] = better
+          changed[later] = instead
+          expect not keeps_rules(changed, groups, drawn, rules, within)
+        }
+      }
+    }
+  }
+}
+
+fn keeps_rules(
+  shown: [Int],
+  groups: [List<Int>],
+  drawn: [model.Polygon],
+  rules: Rules,
+  within: Int,
+) -> Bool {
+  shown.size == groups.size and every at in 0..shown.size {
+    groups[at].all(index => near_model.is_near(drawn[index], drawn[shown[at]], rules, within))
+      and not shown[..at].any(
+        index => near_model.is_near(drawn[shown[at]], drawn[index], rules, within)
+      )
+  }
 }
