@@ -1,4 +1,6 @@
+import server/scenarios { CommandResult, run_command }
 import ./helpers { polygon }
+import ./main { triangle, with_tool }
 
 test "reads names and holes, and skips comments and blank lines" {
   drawing = """
@@ -94,6 +96,15 @@ test "a mistake is reported with its place" {
   expect mistake([0xff]) == "1:1 the line isn't UTF-8"
 }
 
+test "a mistake in the drawing exits with 1, and prints no list" with scenarios {
+  with_tool(() => {
+    expect run_command("", input: triangle + "POLYGON ((0 0, 0.5 0, 0 1))") == CommandResult {
+      exit_code: 1,
+      stderr: "match-shapes: line 2, column 16: expected a whole number\n",
+    }
+  })
+}
+
 test "a second polygon on a line isn't silently lost" {
   expect parse("POLYGON ((0 0, 1 0, 0 1)) POLYGON ((0 0, 2 0, 0 2))") fails Mistake {
     column: 27,
@@ -169,6 +180,38 @@ test "a polygon after a # is noticed however its beginning is spaced" {
 
 test "a comment with no polygon needs no space" {
   expect parse(each("#", "#title", "####", "#1 polygon (large): see over", "#((0 0))")) == []
+}
+
+test "comments are skipped, and a # inside a name is kept" with scenarios {
+  input = """
+    #title
+    #1 polygon (large): see over
+    # #10 washer: POLYGON ((0 0, 6 0, 6 6, 0 6), (2 2, 4 2, 4 4, 2 4))
+    #\tPOLYGON ((0 0, 2 0, 0 1))
+    #
+    a #10: POLYGON ((0 0, 4 0, 0 3))
+    """
+  stdout = """
+    1 outline, 1 piece (any turn, no flipping, no scaling)
+
+    Piece  Quantity  Representative  Corners  Holes  Symmetry
+        1         1  a #10 (line 6)        3      0  none
+
+    """
+  with_tool(() => {
+    expect run_command("", input: input) == CommandResult { stdout }
+  })
+}
+
+test "a part whose name begins with # stops the run" with scenarios {
+  washer = "#10 washer: POLYGON ((0 0, 6 0, 6 6, 0 6), (2 2, 4 2, 4 4, 2 4))\n"
+  with_tool(() => {
+    expect run_command("", input: "a: {triangle}{washer}") == CommandResult {
+      exit_code: 1,
+      stderr: "match-shapes: line 2, column 1: put a space after the # to leave this outline out, "
+        + "or begin its name with something else\n",
+    }
+  })
 }
 
 test "a name that only resembles a polygon is kept" {

@@ -1,4 +1,5 @@
-// These tests run the real main on a simulated machine.
+// Runs the real main on a simulated machine. So do the tests of each other subject: drawing.tests
+// for reading, near.tests for near copies, representative.tests and warnings.tests.
 import server/scenarios { CommandResult, run_command, start_command }
 
 pub const triangle = "POLYGON ((0 0, 4 0, 0 3))\n"
@@ -6,6 +7,8 @@ pub const triangle = "POLYGON ((0 0, 4 0, 0 3))\n"
 pub fn with_tool(scene: fn()) {
   scenarios.run(main, autostart: false, files: [("in", triangle)], scene)
 }
+
+// Input, output and exit codes
 
 test "reads a file or standard input" with scenarios {
   with_tool(() => {
@@ -15,6 +18,24 @@ test "reads a file or standard input" with scenarios {
     expect run_command("-", input: triangle) == from_file
   })
 }
+
+test "a missing file or a wrong option exits with 2" with scenarios {
+  with_tool(() => {
+    expect run_command("x")
+      == CommandResult { exit_code: 2, stderr: "match-shapes: \"x\": no such file or folder\n" }
+    expect run_command("--spin in").exit_code == 2
+  })
+}
+
+test "a reader that goes away ends the tool with 141" with scenarios {
+  with_tool(() => {
+    process = start_command("in")
+    process.close_output()
+    expect process.wait_for_exit(1m) == 141
+  })
+}
+
+// The list
 
 const shelf: [u8] = embed "../examples/shelf.txt"
 
@@ -44,6 +65,23 @@ test "prints the parts list, with a motion for every copy" with scenarios {
       """
   })
 }
+
+test "an empty drawing has no pieces" with scenarios {
+  with_tool(() => {
+    expect run_command("", input: "") == CommandResult {
+      stdout: "0 outlines, 0 different pieces (any turn, no flipping, no scaling)\n",
+    }
+  })
+}
+
+test "a name can't send commands to the terminal" with scenarios {
+  with_tool(() => {
+    listed = run_command("", input: "a\u{1b}[2J: {triangle}".repeat(2)).stdout
+    expect listed.contains("[2J (line 2)") and not listed.contains("\u{1b}")
+  })
+}
+
+// The options
 
 test "each option changes what matches" with scenarios {
   (options, heading) = each(
@@ -76,78 +114,6 @@ test "a top-to-bottom mirror image needs a half turn as well as a flip" with sce
     expect run_command("--flip --turns no", input: input) == CommandResult { stdout }
     expect run_command("--flip --turns half", input: input).stdout
       .starts_with("3 outlines, 1 piece")
-  })
-}
-
-test "comments are skipped, and a # inside a name is kept" with scenarios {
-  input = """
-    #title
-    #1 polygon (large): see over
-    # #10 washer: POLYGON ((0 0, 6 0, 6 6, 0 6), (2 2, 4 2, 4 4, 2 4))
-    #\tPOLYGON ((0 0, 2 0, 0 1))
-    #
-    a #10: POLYGON ((0 0, 4 0, 0 3))
-    """
-  stdout = """
-    1 outline, 1 piece (any turn, no flipping, no scaling)
-
-    Piece  Quantity  Representative  Corners  Holes  Symmetry
-        1         1  a #10 (line 6)        3      0  none
-
-    """
-  with_tool(() => {
-    expect run_command("", input: input) == CommandResult { stdout }
-  })
-}
-
-test "an empty drawing has no pieces" with scenarios {
-  with_tool(() => {
-    expect run_command("", input: "") == CommandResult {
-      stdout: "0 outlines, 0 different pieces (any turn, no flipping, no scaling)\n",
-    }
-  })
-}
-
-test "a name can't send commands to the terminal" with scenarios {
-  with_tool(() => {
-    listed = run_command("", input: "a\u{1b}[2J: {triangle}".repeat(2)).stdout
-    expect listed.contains("[2J (line 2)") and not listed.contains("\u{1b}")
-  })
-}
-
-test "a mistake in the drawing exits with 1, and prints no list" with scenarios {
-  with_tool(() => {
-    expect run_command("", input: triangle + "POLYGON ((0 0, 0.5 0, 0 1))") == CommandResult {
-      exit_code: 1,
-      stderr: "match-shapes: line 2, column 16: expected a whole number\n",
-    }
-  })
-}
-
-test "a part whose name begins with # stops the run" with scenarios {
-  washer = "#10 washer: POLYGON ((0 0, 6 0, 6 6, 0 6), (2 2, 4 2, 4 4, 2 4))\n"
-  with_tool(() => {
-    expect run_command("", input: "a: {triangle}{washer}") == CommandResult {
-      exit_code: 1,
-      stderr: "match-shapes: line 2, column 1: put a space after the # to leave this outline out, "
-        + "or begin its name with something else\n",
-    }
-  })
-}
-
-test "a missing file or a wrong option exits with 2" with scenarios {
-  with_tool(() => {
-    expect run_command("x")
-      == CommandResult { exit_code: 2, stderr: "match-shapes: \"x\": no such file or folder\n" }
-    expect run_command("--spin in").exit_code == 2
-  })
-}
-
-test "a reader that goes away ends the tool with 141" with scenarios {
-  with_tool(() => {
-    process = start_command("in")
-    process.close_output()
-    expect process.wait_for_exit(1m) == 141
   })
 }
 
