@@ -31,6 +31,25 @@ test "a comment ends at a carriage return" {
     == [Outline { name: "a", line: 2, shape: polygon("0 0, 1 0, 0 1") }]
 }
 
+test "one drawing may mix its line ends, and repeat a name" with scenarios {
+  input = "\u{feff}a: POLYGON ((0 0, 4 0, 0 3))\r\n\r\n"
+    + "b: polygon((10 3, 14 0, 12 0, 10 0, 10 3))\ra: POLYGON ((0 0, 4 0, 0 3))"
+  stdout = """
+    3 outlines, 1 piece (any turn, no flipping, no scaling)
+
+    Piece  Quantity  Representative  Corners  Holes  Symmetry
+        1         3  a (line 1)            3      0  none
+
+    Piece 1: a (line 1)
+      b (line 3)  move by (-10, 0)  (x, y) -> (x - 10, y)
+      a (line 4)  already in place  (x, y) -> (x, y)
+
+    """
+  with_tool(() => {
+    expect run_command("-", input: input) == CommandResult { stdout }
+  })
+}
+
 // A triangle's line gives an outline with that name, and the other lines give none.
 table Line | text: Str                        | triangle: Str? {
   named    | "a: POLYGON ((0 0, 1 0, 0 1))"   | "a"
@@ -101,6 +120,16 @@ test "a mistake in the drawing exits with 1, and prints no list" with scenarios 
     expect run_command("", input: triangle + "POLYGON ((0 0, 0.5 0, 0 1))") == CommandResult {
       exit_code: 1,
       stderr: "match-shapes: line 2, column 16: expected a whole number\n",
+    }
+  })
+}
+
+test "a flat hole stops the run" with scenarios {
+  input = "a: {triangle}b: POLYGON ((0 0, 9 0, 0 9), (1 1, 2 2, 3 3))\n"
+  with_tool(() => {
+    expect run_command("", input: input) == CommandResult {
+      exit_code: 1,
+      stderr: "match-shapes: line 2, column 30: the ring's points are all on one line\n",
     }
   })
 }

@@ -23,6 +23,11 @@ test "a missing file or a wrong option exits with 2" with scenarios {
   with_tool(() => {
     expect run_command("x")
       == CommandResult { exit_code: 2, stderr: "match-shapes: \"x\": no such file or folder\n" }
+    expect run_command("missing.txt") == CommandResult {
+      exit_code: 2,
+      stderr: "match-shapes: \"missing.txt\": no such file or folder\n",
+    }
+
     expect run_command("--spin in").exit_code == 2
   })
 }
@@ -71,6 +76,10 @@ test "an empty drawing has no pieces" with scenarios {
     expect run_command("", input: "") == CommandResult {
       stdout: "0 outlines, 0 different pieces (any turn, no flipping, no scaling)\n",
     }
+
+    expect run_command("--within 2", input: "# nothing to cut\n\n") == CommandResult {
+      stdout: "0 outlines, 0 different pieces (any turn, no flipping, no scaling, within 2)\n",
+    }
   })
 }
 
@@ -94,6 +103,59 @@ test "each option changes what matches" with scenarios {
   )
   with_tool(() => {
     expect shelf_list(options).lines()[0] == "7 outlines, {heading}"
+  })
+}
+
+test "a copy may be scaled by any amount, but its holes have to be too" with scenarios {
+  parts = """
+    POLYGON ((0 0, 12 0, 0 8), (2 2, 4 2, 2 4))
+    POLYGON ((30 0, 54 0, 30 16), (34 4, 38 4, 34 8))
+    POLYGON ((0 20, 12 32, -8 28), (0 24, 2 26, -2 26))
+    POLYGON ((0 0, -36 0, 0 24), (-6 6, -12 6, -6 12))
+    POLYGON ((0 0, 24 0, 0 16), (2 2, 4 2, 2 4))
+    """
+  stdout = """
+    5 outlines, 2 different pieces (any turn, flipping, scaling)
+
+    Piece  Quantity  Representative  Corners  Holes  Symmetry
+        1         4  line 1                3      1  none
+        2         1  line 5                3      1  none
+
+    Piece 1: line 1
+      line 2  scale by 1/2, move by (-15, 0)                     (x, y) -> ((x - 30)/2, (y)/2)
+      line 3  turn -45°, scale by sqrt(1/2), move by (-10, -10)  (x, y) -> ((x + y - 20)/2, (-x + y - 20)/2)
+      line 4  flip, scale by 1/3                                 (x, y) -> ((-x)/3, (y)/3)
+
+    """
+  with_tool(() => {
+    scenarios.write_file("parts.txt", parts)
+    expect run_command("--flip --scale parts.txt") == CommandResult { stdout }
+  })
+}
+
+test "half turns don't match a copy that's turned by a quarter" with scenarios {
+  input = """
+    POLYGON ((0 0, 15 0, 15 5, 5 5, 5 10, 0 10))
+    POLYGON ((40 10, 25 10, 25 5, 35 5, 35 0, 40 0))
+    POLYGON ((60 0, 60 15, 55 15, 55 5, 50 5, 50 0))
+    POLYGON ((70 15, 70 0, 75 0, 75 10, 80 10, 80 15))
+    """
+  stdout = """
+    4 outlines, 2 different pieces (half turns, no flipping, no scaling)
+
+    Piece  Quantity  Representative  Corners  Holes  Symmetry
+        1         2  line 1                6      0  none
+        2         2  line 3                6      0  none
+
+    Piece 1: line 1
+      line 2  turn 180°, move by (40, 10)  (x, y) -> (-x + 40, -y + 10)
+
+    Piece 2: line 3
+      line 4  turn 180°, move by (130, 15)  (x, y) -> (-x + 130, -y + 15)
+
+    """
+  with_tool(() => {
+    expect run_command("--turns half", input: input) == CommandResult { stdout }
   })
 }
 

@@ -380,6 +380,79 @@ test "a piece can do better once a later one has made room" {
     == [3, 4]
 }
 
+test "two of three pieces in a clash go back to their first outlines" with scenarios {
+  input = """
+    POLYGON ((0 0, 105 0, 106 40, 0 40))
+    POLYGON ((0 0, 109 0, 110 43, 0 43))
+    POLYGON ((0 0, 103 0, 103 43, 0 43))
+    POLYGON ((0 0, 104 0, 104 40, 0 40))
+    POLYGON ((0 0, 107 0, 107 43, 0 43))
+    """
+  stdout = """
+    5 outlines, 3 different pieces (no turning, no flipping, no scaling, within 2)
+
+    Piece  Quantity  Near  Representative  Corners  Holes  Symmetry
+        1         2     1  line 1                4      0  none
+        2         2     1  line 2                4      0  none
+        3         1     0  line 3                4      0  half turn, 2 mirror lines
+
+    Piece 1: line 1
+      line 4  near copy  off by up to 1.25
+
+    Piece 2: line 2
+      line 5  near copy  off by up to 1.75
+
+    Piece 3: line 3
+      symmetry  turn 180° around (103/2, 43/2)  (x, y) -> (-x + 103, -y + 43)
+      symmetry  mirror in the line x = 103/2    (x, y) -> (-x + 103, y)
+      symmetry  mirror in the line y = 43/2     (x, y) -> (x, -y + 43)
+
+    """
+  with_tool(() => {
+    expect run_command("--turns no --within 2", input: input) == CommandResult { stdout }
+  })
+}
+
+test "each of three pieces in a clash ends with a later outline" with scenarios {
+  input = """
+    POLYGON ((0 0, 106 0, 107 45, 0 45))
+    POLYGON ((0 0, 106 0, 107 41, 0 41))
+    POLYGON ((0 0, 106 0, 106 44, 0 44))
+    POLYGON ((0 0, 106 0, 106 40, 0 40))
+    POLYGON ((0 0, 107 0, 107 39, 0 39))
+    POLYGON ((0 0, 103 0, 103 44, 0 44))
+    POLYGON ((0 0, 101 0, 102 43, 0 43))
+    """
+  stdout = """
+    7 outlines, 3 different pieces (no turning, no flipping, no scaling, within 2)
+
+    Piece  Quantity  Near  Representative  Corners  Holes  Symmetry
+        1         3     2  line 3                4      0  half turn, 2 mirror lines
+        2         2     1  line 5                4      0  half turn, 2 mirror lines
+        3         2     1  line 7                4      0  none
+
+    Piece 1: line 3
+      symmetry  turn 180° around (53, 22)  (x, y) -> (-x + 106, -y + 44)
+      symmetry  mirror in the line x = 53  (x, y) -> (-x + 106, y)
+      symmetry  mirror in the line y = 22  (x, y) -> (x, -y + 44)
+      line 1    near copy                  off by up to 0.91
+      line 2    near copy                  off by up to 1.68
+
+    Piece 2: line 5
+      symmetry  turn 180° around (107/2, 39/2)  (x, y) -> (-x + 107, -y + 39)
+      symmetry  mirror in the line x = 107/2    (x, y) -> (-x + 107, y)
+      symmetry  mirror in the line y = 39/2     (x, y) -> (x, -y + 39)
+      line 4    near copy                       off by up to 0.71
+
+    Piece 3: line 7
+      line 6  near copy  off by up to 1.35
+
+    """
+  with_tool(() => {
+    expect run_command("--turns no --within 2", input: input) == CommandResult { stdout }
+  })
+}
+
 // All of those rules, on generated drawings
 
 test "the representatives of a crowded drawing agree with the model" (
