@@ -1,12 +1,11 @@
 #!/usr/bin/env python3
 """Runs the built program on large drawings, and applies each formula that it prints."""
 import math
-import os
 import random
 import re
-import subprocess
-import time
 from fractions import Fraction
+
+from helpers import run
 
 rng = random.Random(1)
 
@@ -38,11 +37,6 @@ def placed(polygon, factors, may_flip):
     return rings[:1] + rng.sample(rings[1:], len(rings) - 1)
 
 
-def wkt(polygon):
-    rings = (", ".join(f"{x} {y}" for x, y in ring + ring[:1]) for ring in polygon)
-    return "POLYGON ((" + "), (".join(rings) + "))\n"
-
-
 def coordinate(text):
     """Turns one side of a formula, such as (3x - y + 1)/5, into a function."""
     top, _, divisor = text.partition("/")
@@ -61,23 +55,16 @@ def drawn_lines(polygon):
 
 
 def check(title, polygons, options, quantities, warned=()):
-    started = time.monotonic()
-    run = subprocess.run(
-        [os.environ["PROGRAM"], *options],
-        input="".join(map(wkt, polygons)), capture_output=True, encoding="utf-8",
-    )
-    print(f"{title}: {time.monotonic() - started:.2f} s")
+    """Writes each ring with its first point again at the end. Returns the seconds that it took."""
+    result = run(([ring + ring[:1] for ring in polygon] for polygon in polygons), options)
+    print(f"{title}: {result.seconds:.2f} s")
 
-    assert run.returncode == 0, run.stderr
-    assert run.stderr.splitlines() == [
+    assert result.warnings == [
         f"match-shapes: warning: line {line}: a hole reaches outside its outline" for line in warned
     ], title
-
-    report = run.stdout
-    summary = re.findall(r"^ *\d+ +(\d+)  line (\d+)", report, re.MULTILINE)
-    assert [int(quantity) for quantity, _ in summary] == quantities, title
-    listed = [int(line) for _, line in summary]
-    for row in report.splitlines():
+    assert result.quantities == quantities, title
+    listed = list(result.representatives)
+    for row in result.report.splitlines():
         if found := re.match(r"Piece \d+: line (\d+)", row):
             target = drawn_lines(polygons[int(found[1]) - 1])
         elif found := re.match(r"  line (\d+) .* -> \((.*), (.*)\)$", row):
@@ -86,6 +73,7 @@ def check(title, polygons, options, quantities, warned=()):
             moved = [[(new_x(*p), new_y(*p)) for p in ring] for ring in polygons[listed[-1] - 1]]
             assert drawn_lines(moved) == target, row
     assert sorted(listed) == list(range(1, len(polygons) + 1)), title
+    return result.seconds
 
 
 def drawing(pieces, copies, factors, may_flip):
@@ -118,10 +106,9 @@ def on_circle(radius, count):
 
 def check_holes(title, polygon, stray_hole):
     """Runs a plate without its stray hole and with it. Each run has about two seconds."""
-    started = os.times().children_user
-    check(title, [polygon], [], [1])
-    check(f"{title} and a stray one", [polygon + [stray_hole]], [], [1], warned=[1])
-    assert os.times().children_user - started < 5, title
+    seconds = check(title, [polygon], [], [1])
+    seconds += check(f"{title} and a stray one", [polygon + [stray_hole]], [], [1], warned=[1])
+    assert seconds < 5, title
 
 
 # These would take far too long if each corner of a hole were tried against most of the edges.

@@ -3,10 +3,10 @@
 import functools
 import itertools
 import math
-import os
 import random
 import re
-import subprocess
+
+from helpers import run
 
 rng = random.Random(1)
 FIXED_TURNS = {"no": [(1, 0)], "half": [(1, 0), (-1, 0)]}
@@ -137,21 +137,11 @@ def kept_apart(ranked, is_near):
     return chosen
 
 
-def wkt(polygon):
-    rings = (", ".join(f"{x} {y}" for x, y in ring) for ring in polygon)
-    return "POLYGON ((" + "), (".join(rings) + "))\n"
-
-
 def printed_rows(polygons, options):
-    text = "".join(map(wkt, polygons))
-    report = subprocess.run(
-        [os.environ["PROGRAM"], *options], input=text, capture_output=True, text=True, check=True
-    ).stdout
-    rows = {}
-    for row in report.splitlines():
-        if found := re.match(r" +\d+ +\d+ +\d+  line (\d+)", row):
-            rows[int(found[1])] = (int(found[1]), None)
-        elif found := re.match(r"Piece \d+: line (\d+)", row):
+    result = run(polygons, options)
+    rows = {line: (line, None) for line in result.representatives}
+    for row in result.report.splitlines():
+        if found := re.match(r"Piece \d+: line (\d+)", row):
             target = int(found[1])
         elif found := re.match(r"  line (\d+) +(?:(.*near copy) +off by up to (.*))?", row):
             assert int(found[1]) not in rows, row

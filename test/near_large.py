@@ -1,11 +1,11 @@
 #!/usr/bin/env python3
-"""Runs --within on the ticket's largest drawings, with plates that are hard to tell apart."""
+"""Runs --within on drawings of up to 12,000 outlines, with plates that are hard to tell apart."""
 import cmath
 import math
-import os
 import random
 import re
-import subprocess
+
+from helpers import cut, run_in_time
 
 rng = random.Random(1)
 
@@ -52,29 +52,12 @@ def rotor(number):
     return [outline] + [circle(40, 4, center) for center in circle(1000 + number, 10)]
 
 
-def cut(plate, may_flip, is_upright):
-    """A copy that's turned, moved and rounded to the grid. An upright one is only rounded."""
-    turn = cmath.rect(1, rng.uniform(0, 2 * math.pi))
+def random_cut(plate, may_flip, is_upright):
+    """A rounded copy, at any angle and place. An upright one is neither turned nor moved."""
+    angle = rng.uniform(0, 2 * math.pi)
     shift = complex(rng.uniform(0, 10**6), rng.uniform(0, 10**6))
-    if is_upright:
-        turn, shift = 1, 0
     flips = may_flip and rng.random() < 0.5
-    rings = []
-    for ring in plate:
-        points = ((point.conjugate() if flips else point) * turn + shift for point in ring)
-        rings.append(", ".join(f"{round(point.real)} {round(point.imag)}" for point in points))
-    return "POLYGON ((" + "), (".join(rings) + "))\n"
-
-
-def timed_report(title, text, options, seconds):
-    started = os.times().children_user
-    report = subprocess.run(
-        [os.environ["PROGRAM"], *options], input=text, capture_output=True, text=True, check=True
-    ).stdout
-    took = os.times().children_user - started
-    print(f"{title}: {took:.2f} s")
-    assert took < seconds, title
-    return report
+    return cut(plate, flips=flips) if is_upright else cut(plate, angle, shift, flips)
 
 
 def check(kind, plate_count, copies, options, seconds, ends_upright=False):
@@ -82,17 +65,16 @@ def check(kind, plate_count, copies, options, seconds, ends_upright=False):
     plates = [kind(number) for number in range(plate_count)]
     numbers = rng.sample(list(range(plate_count)) * copies, plate_count * copies)
     upright = {number: at for at, number in enumerate(numbers) if ends_upright}
-    text = "".join(
-        cut(plates[number], "--flip" in options, upright.get(number) == at)
+    drawing = (
+        random_cut(plates[number], "--flip" in options, upright.get(number) == at)
         for at, number in enumerate(numbers)
     )
     title = f"{len(numbers)} {kind.__name__} outlines, {' '.join(options)}"
-    report = timed_report(title, text, options, seconds)
+    result = run_in_time(title, drawing, options, seconds)
 
-    quantities = re.findall(r"^ *\d+ +(\d+) +\d+  line", report, re.MULTILINE)
-    assert quantities == [str(copies)] * plate_count, title
-    assert not (ends_upright and " none\n" in report), title
-    for section in report.split("\n\n")[2:]:
+    assert result.quantities == [copies] * plate_count, title
+    assert not (ends_upright and " none\n" in result.report), title
+    for section in result.report.split("\n\n")[2:]:
         lines = re.findall(r"line (\d+)", section)
         assert len(lines) == copies and len({numbers[int(line) - 1] for line in lines}) == 1, title
 
@@ -101,14 +83,15 @@ def check_outlier(copies, seconds):
     """Every copy but the first and the last is symmetric, and only the last rules each of them out."""
     outline, *holes = rotor(0)
     bent = [[[outline[0] + offset] + outline[1:]] + holes for offset in (5, 10)]
-    turns = (cmath.rect(1, rng.uniform(0, 2 * math.pi)) for _ in range(copies))
-    turned = [[[point * turn for point in ring] for ring in [outline] + holes] for turn in turns]
-    text = "".join(cut(plate, False, is_upright=True) for plate in [bent[0], *turned, bent[1]])
-    report = timed_report(f"{copies} symmetric copies and an outlier", text, ["--within", "7"], seconds)
-    assert re.search(rf"^ +1 +{copies + 2} +{copies + 1}  line 1 .* none$", report, re.MULTILINE)
+    turned = [cut([outline] + holes, angle=rng.uniform(0, 2 * math.pi)) for _ in range(copies)]
+    drawing = [cut(bent[0]), *turned, cut(bent[1])]
+    result = run_in_time(f"{copies} symmetric copies and an outlier", drawing, ["--within", "7"], seconds)
+    row = rf"^ +1 +{copies + 2} +{copies + 1}  line 1 .* none$"
+    assert re.search(row, result.report, re.MULTILINE)
 
 
-# The ticket asks for about a second, and about twenty. These limits leave room for a busy machine.
+# 600 outlines should take no more than about a second, and 12,000 about twenty. These limits leave
+# room for a busy machine.
 for kind in [jagged, disc, flange, gear, panel]:
     check(kind, 40, 15, ["--within", "3"], seconds=2)
     check(kind, 40, 15, ["--within", "3", "--flip"], seconds=2)
