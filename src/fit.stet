@@ -73,7 +73,7 @@ pub fn Figure.best_fit(self, target: Figure, rules: Rules, most: Whole) -> Fit? 
   }
 
   var best: Fit? = none, bound = copy most, limit = @sketch.length_of(most)
-  if @sketch.floor(target.sketch, limit) is none { return none }
+  if not @sketch.might_fit(target.sketch, limit) { return none }
   walks = @sketch.likely_walks(target.sketch, limit)
   for flips in [false, true] {
     invariant bound.value() <= most.value()

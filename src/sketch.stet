@@ -127,18 +127,15 @@ pub fn Sketch.length_of(self, gap: Whole) -> F64 {
   gap.ratio(@unit.times(Whole(100))) else F64.infinity()
 }
 
-// A floor for every fit to the target, or none if no fit is within the limit.
-pub fn Sketch.floor(self, target: Sketch, limit: F64) -> F64? {
-  if @profile.size != target.profile.size { return none }
-  slack = @slack(target)
-  var widest = 0.0
+// False if no fit to the target can be within the limit.
+pub fn Sketch.might_fit(self, target: Sketch, limit: F64) -> Bool {
+  if @profile.size != target.profile.size { return false }
+  widest = limit + @slack(target)
   for at, length in @profile {
-    difference = (length - target.profile[at]).abs()
-    if difference > limit + slack { return none }
-    if difference > widest { widest = difference }
+    if (length - target.profile[at]).abs() > widest { return false }
   }
 
-  widest - slack
+  true
 }
 
 // The walks around the outline that might pair it with the target's within the limit.

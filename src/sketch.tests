@@ -4,15 +4,16 @@ fn sketched(text: Str) -> Sketch { Sketch(polygon(text), Whole(1)) }
 
 const bracket = "0 0, 150 0, 150 50, 50 50, 50 100, 0 100"
 
-test "a turned copy's floor is under its gap, and just one walk is likely" {
+test "a turned copy might fit within its gap but not exactly, and just one walk is likely" {
   turned = sketched("300 0, 430 75, 405 118, 318 68, 293 112, 250 87")
-  expect turned.floor(sketched(bracket), 0.43) is some(floor) and 0.0 < floor <= 0.43
+  expect turned.might_fit(sketched(bracket), 0.43)
+  expect not turned.might_fit(sketched(bracket), 0.0)
   expect turned.likely_walks(sketched(bracket), 0.43).size == 1
 }
 
 test "a hole in another place rules a shape out" {
   (plate, other) = (sketched("{bracket} / 1 1, 9 1, 1 9"), sketched("{bracket} / 41 1, 49 1, 41 9"))
-  expect plate.floor(other, 2.0) is none
+  expect not plate.might_fit(other, 2.0)
 }
 
 test "a gap that's just the limit isn't ruled out by rounding" {
@@ -21,7 +22,7 @@ test "a gap that's just the limit isn't ruled out by rounding" {
     sketched("0 0, {6 * times} 0, {6 * times} {8 * times}, 0 {8 * times}")
   }) else panic("there are two")
 
-  expect small.floor(large, 5.0) is not none
+  expect small.might_fit(large, 5.0)
   expect small.likely_walks(large, 5.0).size == 8
 }
 
