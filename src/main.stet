@@ -4,7 +4,9 @@ must only panic explicitly
 import cli
 import io
 import system
-import ./drawing
+import ./drawing { Outline }
+import ./near
+import ./parts { Piece }
 import ./report
 import ./rules { Rules, Turns }
 import ./warnings
@@ -46,6 +48,16 @@ fn read_input(file: cli.FileOrDash?) -> List<u8> {
   reader.read_all()
 }
 
+fn find_pieces(outlines: [Outline], rules: Rules, within: Whole?) -> List<Piece> {
+  claim every piece in result { piece.fits(outlines.size) }
+
+  shapes = outlines.map(outline => outline.shape)
+  match within {
+    some(units) => near.group(shapes, rules, units)
+    none => parts.group(shapes, rules)
+  }
+}
+
 fn main() -> u8 {
   options = cli.read<Options>("match-shapes") catch e { return cli.report(e) }
   input = read_input(options.file) catch e { return io.report(2, "match-shapes: {e}") }
@@ -55,12 +67,14 @@ fn main() -> u8 {
   }
 
   rules = Rules { turns: options.turns, may_flip: options.flip, may_scale: options.scale }
-  list = report.parts_list(outlines, rules, options.within?.units)
-  io.with_stdout(add => add(list.text)) catch e {
+  within = options.within?.units
+  pieces = find_pieces(outlines, rules, within)
+  list = report.parts_list(outlines, pieces, rules, within)
+  io.with_stdout(add => add(list)) catch e {
     return io.report(3, "match-shapes: the output is incomplete: {e}")
   }
 
-  for warning in warnings.find(outlines, list.pieces, options.within is not none) {
+  for warning in warnings.find(outlines, pieces, within is not none) {
     io.print_error("match-shapes: warning: line {warning.line}: {warning.concern.message}")
   }
 

@@ -1,11 +1,18 @@
 // Runs the real main on a simulated machine. So do the tests of each other subject: drawing.tests
 // for reading, near.tests for near copies, representative.tests and warnings.tests.
 import server/scenarios { CommandResult, run_command, start_command }
+import ./model
 
 pub const triangle = "POLYGON ((0 0, 4 0, 0 3))\n"
 
 pub fn with_tool(scene: fn()) {
   scenarios.run(main, autostart: false, files: [("in", triangle)], scene)
+}
+
+// The list that main prints for a drawing.
+pub fn list_for(drawn: [model.Polygon], rules: Rules, within: Whole? = none) -> Text {
+  outlines = drawing.parse(drawn.map(model.wkt).join("\n"))
+  report.parts_list(outlines, find_pieces(outlines, rules, within), rules, within)
 }
 
 // Input, output and exit codes

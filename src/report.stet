@@ -2,21 +2,13 @@
 import printf
 import unicode
 import ./drawing { Outline }
-import ./near
 import ./parts { Piece }
 import ./rules { Rules, Turns }
 import ./whole { Whole }
 import ./wording
 
-// The list as it's printed, and the pieces that are in it.
-pub data PartsList { text: Text, pieces: List<Piece> }
-
-pub fn parts_list(outlines: [Outline], rules: Rules, within: Whole? = none) -> PartsList {
-  shapes = outlines.map(outline => outline.shape)
-  pieces = match within {
-    some(units) => near.group(shapes, rules, units)
-    none => parts.group(shapes, rules)
-  }
+pub fn parts_list(outlines: [Outline], pieces: [Piece], rules: Rules, within: Whole?) -> Text {
+  proved require every piece in pieces { piece.fits(outlines.size) }
 
   var text = heading(outlines.size, pieces.size, rules, within)
   if not pieces.is_empty() {
@@ -24,7 +16,7 @@ pub fn parts_list(outlines: [Outline], rules: Rules, within: Whole? = none) -> P
   }
 
   for at, piece in pieces { text.add(details(at + 1, piece, outlines)) }
-  PartsList { text, pieces }
+  text
 }
 
 fn heading(outline_count: Int, piece_count: Int, rules: Rules, within: Whole?) -> Text {

@@ -1,5 +1,5 @@
 // Reads a printed parts list as its user would, and checks all that it says against the slow model.
-import ./drawing
+import ./main { list_for }
 import ./model { Matrix, ModelPiece, Point, Polygon }
 import ./near_model
 import ./random_drawings
@@ -178,8 +178,7 @@ test "every printed step, center, mirror line and formula is the model's motion"
 ) {
   drawn = model.random_drawing(seed)
   pieces = model.expected_pieces(drawn, rules)
-  printed = parts_list(drawing.parse(drawn.map(polygon => model.wkt(polygon)).join("\n")), rules)
-  var sections = printed.text.split_text("\n\n").list()
+  var sections = list_for(drawn, rules).split_text("\n\n").list()
   expect sections.remove(0).starts_with("{drawn.size} outlines, {pieces.size} ")
 
   rows = sections.remove(0).lines()
@@ -201,8 +200,7 @@ test "every printed count, near copy and gap is the model's" (
   rules = Rules { turns, may_flip, may_scale: false }
   drawn = random_drawings.rough(seed)
   listed = near_model.expected_pieces(drawn, rules, 2)
-  printed = parts_list(drawing.parse(drawn.map(model.wkt).join("\n")), rules, Whole(2))
-  var sections = printed.text.split_text("\n\n").list()
+  var sections = list_for(drawn, rules, Whole(2)).split_text("\n\n").list()
   expect sections.remove(0).starts_with("{drawn.size} outlines, {listed.size} ")
 
   rows = sections.remove(0).lines()

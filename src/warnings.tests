@@ -1,10 +1,9 @@
 // What the real main warns of. The geometry behind each warning is tested beside its own code.
 import server/scenarios { CommandResult, run_command }
-import ./main { triangle, with_tool }
+import ./main { list_for, triangle, with_tool }
 import ./model
 import ./near_model
 import ./random_drawings
-import ./report
 import ./rules { Rules }
 import ./warning_model
 import ./whole { Whole }
@@ -203,8 +202,7 @@ fn expected_warnings(drawn: [model.Polygon], representatives: [Int]) -> Text {
 test "a warning never changes the parts list" (seed: u64) with scenarios {
   drawn = model.random_drawing(seed)
   input = drawn.map(model.wkt).join("\n")
-  outlines = drawing.parse(input)
-  stdout = report.parts_list(outlines, Rules { turns: :any, may_flip: true, may_scale: true }).text
+  stdout = list_for(drawn, Rules { turns: :any, may_flip: true, may_scale: true })
   stderr = expected_warnings(drawn, [])
   with_tool(() => {
     expect run_command("--flip --scale", input: input) == CommandResult { stdout, stderr }
@@ -222,7 +220,7 @@ test "each warning is given just when its rule says, in order, and changes nothi
   stderr = expected_warnings(drawn, if within > 0 { shown } else { [] })
   input = drawn.map(model.wkt).join("\n")
   units: Whole? = if within > 0 { Whole(within) } else { none }
-  stdout = report.parts_list(drawing.parse(input), rules, units).text
+  stdout = list_for(drawn, rules, units)
   options = (if may_flip { "--flip " } else { "" })
     + if within > 0 { "--within {within}" } else { "" }
   with_tool(() => {
