@@ -26,7 +26,7 @@ pub spec fn Family.is_right(self, shapes: [Shape], rules: Rules, most: Int) -> B
 }
 
 // It has just the other's shapes, each as often.
-pub spec fn Family.lists_same(self, other: Family) -> Bool {
+pub spec fn Family.has_same_shapes(self, other: Family) -> Bool {
   opaque
   @quantity() == other.quantity()
     and every index: Int { @times_listed(index) == other.times_listed(index) }
@@ -34,7 +34,7 @@ pub spec fn Family.lists_same(self, other: Family) -> Bool {
 
 pub spec fn Joiner.is_right(self, target: Shape, shapes: [Shape], rules: Rules, most: Int) -> Bool {
   is_exact(@piece, shapes, rules)
-    and is_near(@fit, shapes[@piece.representative], target, rules, most)
+    and is_good_fit(@fit, shapes[@piece.representative], target, rules, most)
 }
 
 pub spec fn is_exact(piece: Piece, shapes: [Shape], rules: Rules) -> Bool {
@@ -42,12 +42,12 @@ pub spec fn is_exact(piece: Piece, shapes: [Shape], rules: Rules) -> Bool {
 }
 
 pub spec fn has_right_fits(piece: Piece, shapes: [Shape], rules: Rules, most: Int) -> Bool {
-  piece.fits(shapes.size) and every member in piece.near_copies {
-    is_near(member.fit, shapes[member.index], shapes[piece.representative], rules, most)
+  piece.is_well_formed(shapes.size) and every member in piece.near_copies {
+    is_good_fit(member.fit, shapes[member.index], shapes[piece.representative], rules, most)
   }
 }
 
-pub spec fn is_near(fit: Fit, shape: Shape, target: Shape, rules: Rules, most: Int) -> Bool {
+pub spec fn is_good_fit(fit: Fit, shape: Shape, target: Shape, rules: Rules, most: Int) -> Bool {
   opaque
   fit.is_right(shape, target, rules) and fit.gap.value() <= most
 }
@@ -77,7 +77,7 @@ pub fn Family.headed_by(
   proved require figure.shape == shapes[@joiners[at].piece.representative]
   claim if succeeds {
     result.is_right(shapes, rules, most.value())
-      and result.lists_same(self)
+      and result.has_same_shapes(self)
       and result.head == @joiners[at].piece
   }
 
@@ -123,12 +123,12 @@ fn as_near_copies(
   rules: Rules,
   most: Whole,
 ) -> List<NearCopy> {
-  proved require piece.fits(shapes.size) and piece.near_copies.is_empty()
-  proved require is_near(fit, shapes[piece.representative], target.shape, rules, most.value())
+  proved require piece.is_well_formed(shapes.size) and piece.near_copies.is_empty()
+  proved require is_good_fit(fit, shapes[piece.representative], target.shape, rules, most.value())
   claim result.size == piece.quantity()
   claim every member in result {
     member.index < shapes.size
-      and is_near(member.fit, shapes[member.index], target.shape, rules, most.value())
+      and is_good_fit(member.fit, shapes[member.index], target.shape, rules, most.value())
   }
 
   claim every index: Int {
@@ -145,7 +145,7 @@ fn as_near_copies(
 fn near_copy(index: Size, shapes: [Shape], target: Figure, rules: Rules, most: Whole) -> NearCopy {
   proved require index < shapes.size
   claim result.index == index
-  claim is_near(result.fit, shapes[index], target.shape, rules, most.value())
+  claim is_good_fit(result.fit, shapes[index], target.shape, rules, most.value())
 
   figure = Figure(shapes[index])
   best = figure.best_fit(target, rules, most) else panic("an exact copy has the same least gap")
@@ -154,8 +154,8 @@ fn near_copy(index: Size, shapes: [Shape], target: Figure, rules: Rules, most: W
 
 // A fit without a flip is shown if any is near enough, even if the best one flips.
 pub fn fit_to_show(figure: Figure, target: Figure, best: Fit, rules: Rules, most: Whole) -> Fit {
-  proved require is_near(best, figure.shape, target.shape, rules, most.value())
-  claim is_near(result, figure.shape, target.shape, rules, most.value())
+  proved require is_good_fit(best, figure.shape, target.shape, rules, most.value())
+  claim is_good_fit(result, figure.shape, target.shape, rules, most.value())
 
   if not best.placement.flips { return best }
   figure.best_fit(target, Rules { ..rules, may_flip: false }, most) else best

@@ -10,7 +10,7 @@ import ./sketch { Sketch, unit_for }
 import ./vector { Vector }
 import ./whole { Whole }
 
-// The gap is in hundredths.
+// Every gap is in hundredths, and so is every limit on one.
 pub data Fit { placement: Placement, gap: Whole }
 
 // The placement is one that the rules allow, and it brings every corner, holes included, within the
@@ -56,32 +56,32 @@ pub fn ring_sizes(shape: Shape) -> List<Int> {
   [shape.outline.corners.size] + shape.holes.map(hole => hole.corners.size).sorted()
 }
 
-// The allowed fit with the least gap, if that's no more than `most`. It only flips if that does
+// The allowed fit with the least gap, if that's no more than `max_gap`. It only flips if that does
 // better.
-pub fn Figure.best_fit(self, target: Figure, rules: Rules, most: Whole) -> Fit? {
+pub fn Figure.best_fit(self, target: Figure, rules: Rules, max_gap: Whole) -> Fit? {
   claim if result is some(found) {
-    found.is_right(@shape, target.shape, rules) and found.gap.value() <= most.value()
+    found.is_right(@shape, target.shape, rules) and found.gap.value() <= max_gap.value()
   }
 
   if not @has_counts_of(target) { return none }
   if @sketch.unit.is_less(target.sketch.unit) {
-    return @in_unit_of(target).best_fit(target, rules, most)
+    return @in_unit_of(target).best_fit(target, rules, max_gap)
   }
 
   if target.sketch.unit.is_less(@sketch.unit) {
-    return @best_fit(target.in_unit_of(self), rules, most)
+    return @best_fit(target.in_unit_of(self), rules, max_gap)
   }
 
-  var best: Fit? = none, bound = copy most, limit = @sketch.length_of(most)
+  var best: Fit? = none, bound = copy max_gap, limit = @sketch.length_of(max_gap)
   if not @sketch.might_fit(target.sketch, limit) { return none }
   walks = @sketch.likely_walks(target.sketch, limit)
   for flips in [false, true] {
-    invariant bound.value() <= most.value()
+    invariant bound.value() <= max_gap.value()
 
     if flips and not rules.may_flip { continue }
     for trial in trials(@sketch, target.sketch, walks, flips, rules.turns, limit) {
       invariant if best is some(found) {
-        found.is_right(@shape, target.shape, rules) and found.gap.value() <= most.value()
+        found.is_right(@shape, target.shape, rules) and found.gap.value() <= max_gap.value()
       }
 
       if trial.floor > limit { break }
@@ -95,8 +95,8 @@ pub fn Figure.best_fit(self, target: Figure, rules: Rules, most: Whole) -> Fit? 
   best
 }
 
-pub fn Figure.is_near(self, target: Figure, rules: Rules, most: Whole) -> Bool {
-  @best_fit(target, rules, most) is not none
+pub fn Figure.is_near(self, target: Figure, rules: Rules, max_gap: Whole) -> Bool {
+  @best_fit(target, rules, max_gap) is not none
 }
 
 fn Figure.has_counts_of(self, other: Figure) -> Bool {
@@ -154,31 +154,32 @@ fn turns_to_try(turns: Turns) -> List<Vector?> {
   }
 }
 
-spec fn Fit.follows(self, trial: Trial, shape: Shape, target: Shape, most: Whole) -> Bool {
+spec fn Fit.follows(self, trial: Trial, shape: Shape, target: Shape, max_gap: Whole) -> Bool {
   @placement.flips == trial.flips
     and (trial.turn is none or trial.turn == @placement.turn)
     and @brings(shape, target)
-    and @gap.value() <= most.value()
+    and @gap.value() <= max_gap.value()
 }
 
-// The trial's exact fit, with the holes paired in the best way, if its gap is no more than `most`.
-fn Figure.measure(self, target: Figure, trial: Trial, most: Whole) -> Fit? {
+// The trial's exact fit, with the holes paired in the best way, if its gap is no more than
+// `max_gap`.
+fn Figure.measure(self, target: Figure, trial: Trial, max_gap: Whole) -> Fit? {
   proved require @has_counts_of(target)
-  claim if result is some(found) { found.follows(trial, @shape, target.shape, most) }
+  claim if result is some(found) { found.follows(trial, @shape, target.shape, max_gap) }
 
-  var links = try trial.pose.hole_links(@sketch, target.sketch, @sketch.length_of(most))
+  var links = try trial.pose.hole_links(@sketch, target.sketch, @sketch.length_of(max_gap))
   var owners = try assignment.owners(links)
   (from, to) = (trial.walk.over(@shape.outline.corners), target.shape.outline.corners)
   turn = trial.turn else placement.best_turn(from, to, trial.flips)
   placed = try Placement.between(from, to, trial.flips, turn)
-  outer_gap = try placed.gap(from, to, Whole(0), most)
+  outer_gap = try placed.gap(from, to, Whole(0), max_gap)
 
   // The links' costs are only floors. So each round either finds a smaller gap, or drops the links
   // that turn out to be too long for one.
-  var best: Fit? = none, bound = copy most
+  var best: Fit? = none, bound = copy max_gap
   loop {
-    invariant outer_gap.value() <= bound.value() <= most.value()
-    invariant if best is some(found) { found.follows(trial, @shape, target.shape, most) }
+    invariant outer_gap.value() <= bound.value() <= max_gap.value()
+    invariant if best is some(found) { found.follows(trial, @shape, target.shape, max_gap) }
 
     if @holes_gap(target, owners, edit links, trial.pose, placed, outer_gap, bound) is some(gap) {
       fit = Fit { placement: placed, gap }
@@ -194,8 +195,8 @@ fn Figure.measure(self, target: Figure, trial: Trial, most: Whole) -> Fit? {
   }
 }
 
-// The least gap from `least` to `most` for this pairing of the holes. If there's none, the pairs
-// that are too far apart lose their links.
+// The least gap from `min_gap` to `max_gap` for this pairing of the holes. If there's none, the
+// pairs that are too far apart lose their links.
 fn Figure.holes_gap(
   self,
   target: Figure,
@@ -203,19 +204,19 @@ fn Figure.holes_gap(
   edit links: List<List<Link>>,
   pose: Pose,
   placed: Placement,
-  least: Whole,
-  most: Whole,
+  min_gap: Whole,
+  max_gap: Whole,
 ) -> Whole? {
-  proved require @has_counts_of(target) and 0 <= least.value() <= most.value()
+  proved require @has_counts_of(target) and 0 <= min_gap.value() <= max_gap.value()
   proved require links.size == @shape.holes.size and assignment.are_in_range(links)
   proved require assignment.is_one_for_one(owners, links.size)
   claim links.size == @shape.holes.size and assignment.are_in_range(links)
   claim if result is some(found) {
-    least.value() <= found.value() <= most.value()
+    min_gap.value() <= found.value() <= max_gap.value()
       and Fit { placement: placed, gap: found }.pairs_holes(@shape, target.shape, owners)
   }
 
-  var gap = copy least, is_paired = true
+  var gap = copy min_gap, is_paired = true
   for column, row in owners {
     invariant if is_paired {
       every at in 0..column {
@@ -227,7 +228,7 @@ fn Figure.holes_gap(
       }
     }
 
-    if @hole_gap(target, (row, column), pose, placed, gap, most) is some(wider) {
+    if @hole_gap(target, (row, column), pose, placed, gap, max_gap) is some(wider) {
       prove every at in 0..column {
         if is_paired {
           placed.brings_ring(
@@ -255,7 +256,7 @@ fn Figure.holes_gap(
   if is_paired { gap } else { none }
 }
 
-// The least gap from `least` to `most` within which one of the holes pairs with one of the
+// The least gap from `min_gap` to `max_gap` within which one of the holes pairs with one of the
 // target's.
 fn Figure.hole_gap(
   self,
@@ -263,13 +264,13 @@ fn Figure.hole_gap(
   holes: (Int, Int),
   pose: Pose,
   placed: Placement,
-  least: Whole,
-  most: Whole,
+  min_gap: Whole,
+  max_gap: Whole,
 ) -> Whole? {
   proved require 0 <= holes.0 < @shape.holes.size and 0 <= holes.1 < target.shape.holes.size
-  proved require least.value() >= 0
+  proved require min_gap.value() >= 0
   claim if result is some(found) {
-    least.value() <= found.value() <= most.value()
+    min_gap.value() <= found.value() <= max_gap.value()
       and placed.brings_ring(
         @shape.holes[holes.0].corners,
         target.shape.holes[holes.1].corners,
@@ -279,12 +280,12 @@ fn Figure.hole_gap(
 
   (from, to) = (@shape.holes[holes.0].corners, target.shape.holes[holes.1].corners)
   (ours, theirs) = (@sketch.holes[holes.0].corners, target.sketch.holes[holes.1].corners)
-  var best: Whole? = none, bound = copy most
-  for (floor, walk) in pose.likely_walks(ours, theirs, @sketch.length_of(most)) {
-    invariant bound.value() <= most.value()
+  var best: Whole? = none, bound = copy max_gap
+  for (floor, walk) in pose.likely_walks(ours, theirs, @sketch.length_of(max_gap)) {
+    invariant bound.value() <= max_gap.value()
 
-    if best is not none and (bound.is_less(least) or floor > @sketch.length_of(bound)) { break }
-    gap = placed.gap(walk.over(from), to, least, bound) else continue
+    if best is not none and (bound.is_less(min_gap) or floor > @sketch.length_of(bound)) { break }
+    gap = placed.gap(walk.over(from), to, min_gap, bound) else continue
     bound = gap.minus(Whole(1))
     best = gap
   }

@@ -3,8 +3,8 @@ import ./model
 import ./near_model
 import ./random_drawings
 
-fn gap_between(from: Str, to: Str, most: Int) -> Whole? {
-  Figure(polygon(from)).best_fit(Figure(polygon(to)), turning, Whole(most)).map(fit => fit.gap)
+fn gap_between(from: Str, to: Str, max_gap: Int) -> Whole? {
+  Figure(polygon(from)).best_fit(Figure(polygon(to)), turning, Whole(max_gap)).map(fit => fit.gap)
 }
 
 test "the best fit agrees with the model" (seed: u64, turns: Turns, may_flip: Bool) {

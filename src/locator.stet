@@ -54,27 +54,27 @@ fn split(entries: [Entry], place: Point) -> Split {
   Split { middle, near, far, squared_gap: offset * offset }
 }
 
-// The positions of the points whose squared distance from `place` is no more than `most`.
-pub fn Locator.around(self, place: Point, most: F64) -> List<Size> {
+// The positions of the points that are in a circle around `place`, or on it.
+pub fn Locator.around(self, place: Point, squared_radius: F64) -> List<Size> {
   var found = List<Size>()
-  gather(@entries, place, most, edit found)
+  gather(@entries, place, squared_radius, edit found)
   found
 }
 
-fn gather(entries: [Entry], place: Point, most: F64, edit found: List<Size>) {
+fn gather(entries: [Entry], place: Point, squared_radius: F64, edit found: List<Size>) {
   if entries.size <= few {
     for entry in entries {
-      if place.squared_distance(entry.point) <= most { found.push(entry.at) }
+      if place.squared_distance(entry.point) <= squared_radius { found.push(entry.at) }
     }
 
     return
   }
 
   Split { middle, near, far, squared_gap } = split(entries, place)
-  gather(near, place, most, edit found)
-  if squared_gap <= most {
-    gather([middle], place, most, edit found)
-    gather(far, place, most, edit found)
+  gather(near, place, squared_radius, edit found)
+  if squared_gap <= squared_radius {
+    gather([middle], place, squared_radius, edit found)
+    gather(far, place, squared_radius, edit found)
   }
 }
 

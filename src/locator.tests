@@ -11,9 +11,9 @@ test "a locator finds what trying every point does" (seed: u64) {
   (locator, positions) = (Locator(points), List.filled_by(points.size, at => at))
   for at, point in points.first_items(20) {
     place = Point { x: point.x + F64(rng.below(3)) / 6.0, y: point.y }
-    for most in [0.0, 0.5, place.squared_distance(points[at / 2]), F64.infinity()] {
-      expect locator.around(place, most).map(found => Int(found)).sorted()
-        == positions.filter(other => place.squared_distance(points[other]) <= most)
+    for squared_radius in [0.0, 0.5, place.squared_distance(points[at / 2]), F64.infinity()] {
+      expect locator.around(place, squared_radius).map(found => Int(found)).sorted()
+        == positions.filter(other => place.squared_distance(points[other]) <= squared_radius)
     }
   }
 

@@ -49,7 +49,7 @@ fn read_input(file: cli.FileOrDash?) -> List<u8> {
 }
 
 fn find_pieces(outlines: [Outline], rules: Rules, within: Whole?) -> List<Piece> {
-  claim every piece in result { piece.fits(outlines.size) }
+  claim every piece in result { piece.is_well_formed(outlines.size) }
 
   shapes = outlines.map(outline => outline.shape)
   match within {

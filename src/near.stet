@@ -1,5 +1,5 @@
 // Joins each piece to an earlier one that it's near, for `--within`.
-import ./family { Family, Joiner, fit_to_show, has_right_fits, is_complete, is_exact, is_near }
+import ./family { Family, Joiner, fit_to_show, has_right_fits, is_complete, is_exact, is_good_fit }
 import ./fit { Figure, Fit, ring_sizes }
 import ./parts { Piece, can_be_matched }
 import ./representative
@@ -40,13 +40,14 @@ fn as_pieces(firsts: [Family], shapes: [Shape], rules: Rules, most: Whole) -> Li
   proved require every first in firsts { first.is_right(shapes, rules, most.value()) }
   claim every piece in result { piece.is_right(shapes, rules) and is_complete(piece, shapes) }
   claim every piece in result { has_right_fits(piece, shapes, rules, most.value()) }
-  claim list_same(result, firsts)
+  claim are_pieces_of(result, firsts)
 
   families = representative.choose(firsts, shapes, rules, most)
   families.map(joined => joined.as_piece(shapes, rules, most))
 }
 
-spec fn list_same(pieces: [Piece], families: [Family]) -> Bool {
+// Each piece has just the shapes of the family that's in its place, each as often.
+spec fn are_pieces_of(pieces: [Piece], families: [Family]) -> Bool {
   pieces.size == families.size and every at in 0..pieces.size {
     pieces[at].quantity() == families[at].quantity() and every index: Int {
       pieces[at].times_listed(index) == families[at].times_listed(index)
@@ -55,7 +56,7 @@ spec fn list_same(pieces: [Piece], families: [Family]) -> Bool {
 }
 
 proof fn counts_carry_over(pieces: [Piece], families: [Family], exact: [Piece]) {
-  require list_same(pieces, families)
+  require are_pieces_of(pieces, families)
   require every whole in exact {
     any joined in families { holds_all_of(joined, whole) }
   }
@@ -153,7 +154,7 @@ fn nearest(
   proved require every at in rivals { at < families.size }
   claim if result is some((at, best)) {
     at < families.size
-      and is_near(best, figure.shape, families[at].figure.shape, rules, most.value())
+      and is_good_fit(best, figure.shape, families[at].figure.shape, rules, most.value())
   }
 
   var found: (Size, Fit)? = none, bound = copy most

@@ -35,7 +35,7 @@ pub spec fn Piece.times_listed(self, index: Int) -> Int {
 }
 
 // It names only shapes of the drawing, and has at least one symmetry.
-pub spec fn Piece.fits(self, shape_count: Int) -> Bool {
+pub spec fn Piece.is_well_formed(self, shape_count: Int) -> Bool {
   @representative < shape_count
     and @symmetries.size > 0
     and (every member in @copies { member.index < shape_count })
@@ -44,7 +44,7 @@ pub spec fn Piece.fits(self, shape_count: Int) -> Bool {
 
 // Every copy lands on the representative by an allowed motion, and every symmetry is a real one.
 pub spec fn Piece.is_right(self, shapes: [Shape], rules: Rules) -> Bool {
-  @fits(shapes.size)
+  @is_well_formed(shapes.size)
     and (every member in @copies {
       member.motion.value().takes_shape(shapes[member.index], shapes[@representative])
         and rules.permits(member.motion.value())

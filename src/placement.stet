@@ -98,26 +98,28 @@ pub fn best_turn(from: [Vector], to: [Vector], flips: Bool) -> Vector {
   total(turns).scaled(Whole(from.size)).minus(total(from).flipped_if(flips).turn_to(total(to)))
 }
 
-// The least gap from `least` to `most` that has each corner within it of its partner, if any does.
-pub fn Placement.gap(self, from: [Vector], to: [Vector], least: Whole, most: Whole) -> Whole? {
+// The least gap from `min_gap` to `max_gap` that has each corner within it of its partner, if any
+// does.
+pub fn Placement.gap(self, from: [Vector], to: [Vector], min_gap: Whole, max_gap: Whole) -> Whole? {
   require from.size == to.size
-  proved require least.value() >= 0
+  proved require min_gap.value() >= 0
   claim if result is some(found) {
-    least.value() <= found.value() <= most.value() and @brings_all(from, to, found.value())
+    min_gap.value() <= found.value() <= max_gap.value() and @brings_all(from, to, found.value())
   }
 
   claim every other: Whole {
-    if least.value() <= other.value() <= most.value() and @brings_all(from, to, other.value()) {
+    if min_gap.value() <= other.value() <= max_gap.value()
+        and @brings_all(from, to, other.value()) {
       result is some(found) and found.value() <= other.value()
     }
   }
 
-  var gap = copy least
+  var gap = copy min_gap
   for at, corner in from {
     // The gap holds the corners so far, and no smaller one could hold them all.
     invariant every done in 0..at { @brings(from[done].value(), to[done].value(), gap.value()) }
     invariant every other: Whole {
-      if other.value() >= least.value() and @brings_all(from, to, other.value()) {
+      if other.value() >= min_gap.value() and @brings_all(from, to, other.value()) {
         gap.value() <= other.value()
       }
     }
@@ -127,11 +129,11 @@ pub fn Placement.gap(self, from: [Vector], to: [Vector], least: Whole, most: Who
       @wider_gap_will_do(from[done].value(), to[done].value(), gap.value(), wider.value())
     }
 
-    if most.is_less(wider) { return none }
+    if max_gap.is_less(wider) { return none }
     gap = wider
   }
 
-  if most.is_less(gap) { none } else { gap }
+  if max_gap.is_less(gap) { none } else { gap }
 }
 
 // The least gap that has one corner within it of its partner, or none if `gap` already does.

@@ -2,9 +2,9 @@ import ./helpers { points }
 
 const plate = "0 0, 100 0, 100 40, 0 40"
 
-fn best_gap(from: [Vector], to: [Vector], flips: Bool = false, most: Int = 1000) -> Whole? {
+fn best_gap(from: [Vector], to: [Vector], flips: Bool = false, max_gap: Int = 1000) -> Whole? {
   placement = try Placement.between(from, to, flips, best_turn(from, to, flips))
-  placement.gap(from, to, Whole(0), Whole(most))
+  placement.gap(from, to, Whole(0), Whole(max_gap))
 }
 
 test "a copy that was turned and rounded is a little off" {
@@ -20,8 +20,8 @@ test "an exact copy has no gap" {
 
 test "a gap may reach the limit, but not pass it" {
   longer = points("0 0, 106 0, 106 40, 0 40")
-  expect best_gap(longer, points(plate), most: 300) == Whole(300)
-  expect best_gap(longer, points(plate), most: 299) is none
+  expect best_gap(longer, points(plate), max_gap: 300) == Whole(300)
+  expect best_gap(longer, points(plate), max_gap: 299) is none
 }
 
 test "a corner may land on the far side of the center" {

@@ -17,12 +17,14 @@ test "a floor is never above the exact gap" (seed: u64, flips: Bool) {
 fn expect_floors_hold(shape: Shape, target: Shape, flips: Bool) {
   (corners, rough) = (target.outline.corners, Sketch(target, Whole(1)))
   ours = Sketch(shape, Whole(1))
-  most = Whole(Int.max_value()).times(Whole(1000))
+  max_gap = Whole(Int.max_value()).times(Whole(1000))
   for walk in cycle.every_walk(corners.size) {
     walked = walk.over(shape.outline.corners)
     turn = placement.best_turn(walked, corners, flips)
     exact = Placement.between(walked, corners, flips, turn) else continue
-    gap = rough.length_of(exact.gap(walked, corners, Whole(0), most) else panic("any gap will do"))
+    gap = rough.length_of(
+      exact.gap(walked, corners, Whole(0), max_gap) else panic("any gap will do")
+    )
     expect Pose.best(ours, rough, flips, walk, gap) is some(pose)
       and pose.floor(ours.outline, rough.outline, walk, gap) is some(floor)
       and floor <= gap

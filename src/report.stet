@@ -8,7 +8,7 @@ import ./whole { Whole }
 import ./wording
 
 pub fn parts_list(outlines: [Outline], pieces: [Piece], rules: Rules, within: Whole?) -> Text {
-  proved require every piece in pieces { piece.fits(outlines.size) }
+  proved require every piece in pieces { piece.is_well_formed(outlines.size) }
 
   var text = heading(outlines.size, pieces.size, rules, within)
   if not pieces.is_empty() {
@@ -37,12 +37,12 @@ table turning(turns: Turns) -> Str {
 
 const near_column = 2
 
-fn summary(pieces: [Piece], outlines: [Outline], shows_near: Bool) -> Text {
-  proved require every piece in pieces { piece.fits(outlines.size) }
+fn summary(pieces: [Piece], outlines: [Outline], uses_within: Bool) -> Text {
+  proved require every piece in pieces { piece.is_well_formed(outlines.size) }
 
   var titles: List<Text> = ["Piece", "Quantity", "Representative", "Corners", "Holes", "Symmetry"]
   var alignments: List<unicode.Align> = [:right, :right, :left, :right, :right]
-  if shows_near {
+  if uses_within {
     titles.insert(near_column, "Near")
     alignments.insert(near_column, :right)
   }
@@ -58,7 +58,7 @@ fn summary(pieces: [Piece], outlines: [Outline], shows_near: Bool) -> Text {
       "{outline.shape.holes.size}",
       wording.symmetry_summary(piece.symmetries),
     ]
-    if shows_near { row.insert(near_column, "{piece.near_copies.size}") }
+    if uses_within { row.insert(near_column, "{piece.near_copies.size}") }
     rows.push(row)
   }
 
@@ -67,7 +67,7 @@ fn summary(pieces: [Piece], outlines: [Outline], shows_near: Bool) -> Text {
 
 // This is empty if the summary has said all that there is to say.
 fn details(number: Int, piece: Piece, outlines: [Outline]) -> Text {
-  proved require piece.fits(outlines.size)
+  proved require piece.is_well_formed(outlines.size)
 
   var rows = List<List<Text>>()
   for motion in piece.symmetries[1..] {

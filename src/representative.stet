@@ -13,11 +13,12 @@ import ./whole { Whole }
 // one that's only near a head that's being replaced is in nobody's way.
 pub fn choose(firsts: [Family], shapes: [Shape], rules: Rules, most: Whole) -> List<Family> {
   proved require every first in firsts { first.is_right(shapes, rules, most.value()) }
-  claim stand_for(result, firsts, shapes, rules, most.value())
+  claim keep_their_places(result, firsts, shapes, rules, most.value())
 
   var shown = List<Family>(), sieves = List<Sieve>()
   for done, first in firsts {
-    invariant stand_for(shown, firsts[..done], shapes, rules, most.value()) and sieves.size == done
+    invariant keep_their_places(shown, firsts[..done], shapes, rules, most.value())
+      and sieves.size == done
 
     var sieve = Sieve()
     best = reheaded(first, better_joiners(first), edit sieve, shapes, rules, most, _ => true)
@@ -31,12 +32,13 @@ pub fn choose(firsts: [Family], shapes: [Shape], rules: Rules, most: Whole) -> L
   }
 
   for _, rivals in by_sizes {
-    invariant stand_for(shown, firsts, shapes, rules, most.value()) and sieves.size == shown.size
+    invariant keep_their_places(shown, firsts, shapes, rules, most.value())
+      and sieves.size == shown.size
 
     set_back = keep_apart(edit shown, firsts, rivals, rules, most)
 
     // A family that was set back stands for itself.
-    prove stand_for(shown, firsts, shapes, rules, most.value())
+    prove keep_their_places(shown, firsts, shapes, rules, most.value())
     take_turns(edit shown, edit sieves, set_back, rivals, shapes, rules, most)
   }
 
@@ -44,7 +46,7 @@ pub fn choose(firsts: [Family], shapes: [Shape], rules: Rules, most: Whole) -> L
 }
 
 // Each place in the list has the same shapes.
-pub spec fn stand_for(
+pub spec fn keep_their_places(
   shown: [Family],
   firsts: [Family],
   shapes: [Shape],
@@ -52,17 +54,17 @@ pub spec fn stand_for(
   most: Int,
 ) -> Bool {
   shown.size == firsts.size
-    and every at in 0..shown.size { stands_for(shown[at], firsts[at], shapes, rules, most) }
+    and every at in 0..shown.size { is_reheading(shown[at], firsts[at], shapes, rules, most) }
 }
 
-pub spec fn stands_for(
+pub spec fn is_reheading(
   shown: Family,
   first: Family,
   shapes: [Shape],
   rules: Rules,
   most: Int,
 ) -> Bool {
-  shown.is_right(shapes, rules, most) and shown.lists_same(first)
+  shown.is_right(shapes, rules, most) and shown.has_same_shapes(first)
 }
 
 // The most symmetries come first, and then the earliest. Exact copies have as many as each other.
@@ -93,7 +95,7 @@ fn reheaded(
 ) -> Family? {
   proved require joined.is_right(shapes, rules, most.value())
   proved require every at in choices { 0 <= at < joined.joiners.size }
-  claim if result is some(found) { stands_for(found, joined, shapes, rules, most.value()) }
+  claim if result is some(found) { is_reheading(found, joined, shapes, rules, most.value()) }
 
   for at in choices {
     figure = sieve.sift(joined.joiners[at].piece.representative, shapes, rules, most) else continue
@@ -165,11 +167,12 @@ fn take_turns(
 ) {
   proved require sieves.size == shown.size and every at in rivals { at < shown.size }
   proved require every joined in shown { joined.is_right(shapes, rules, most.value()) }
-  claim stand_for(shown, old shown, shapes, rules, most.value()) and sieves.size == shown.size
+  claim keep_their_places(shown, old shown, shapes, rules, most.value())
+    and sieves.size == shown.size
 
   var waiting = Set.of(set_back), is_settled = false
   while not is_settled {
-    invariant stand_for(shown, old shown, shapes, rules, most.value())
+    invariant keep_their_places(shown, old shown, shapes, rules, most.value())
 
     is_settled = true
     for at in rivals {
@@ -195,7 +198,7 @@ spec fn are_right(
   most: Int,
 ) -> Bool {
   every move in moves {
-    move.at < shown.size and stands_for(move.family, shown[move.at], shapes, rules, most)
+    move.at < shown.size and is_reheading(move.family, shown[move.at], shapes, rules, most)
   }
 }
 

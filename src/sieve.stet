@@ -43,7 +43,7 @@ pub fn Sieve.try_head(
   proved require joined.is_right(shapes, rules, most.value()) and 0 <= at < joined.joiners.size
   proved require figure.shape == shapes[joined.joiners[at].piece.representative]
   claim if result is some(found) {
-    found.is_right(shapes, rules, most.value()) and found.lists_same(joined)
+    found.is_right(shapes, rules, most.value()) and found.has_same_shapes(joined)
   }
 
   joined.headed_by(at, figure, shapes, rules, most) catch TooFar(e) {

@@ -12,15 +12,17 @@ pub table Concern | message: Str {
 
 pub data Warning { line: Int, concern: Concern }
 
-// Returns the warnings in the order in which they're printed. `is_rough` is true with `--within`.
-pub fn find(outlines: [Outline], pieces: [Piece], is_rough: Bool) -> List<Warning> {
+// Returns the warnings in the order in which they're printed.
+pub fn find(outlines: [Outline], pieces: [Piece], uses_within: Bool) -> List<Warning> {
   representatives = Set.of(pieces.map(piece => piece.representative))
   var found = List<Warning>()
   for index, outline in outlines {
     Outline { line, shape, .. } = outline
     if containment.has_stray_hole(shape) { found.push(Warning { line, concern: :stray_hole }) }
     if shape.has_repeated_hole() { found.push(Warning { line, concern: :repeated_hole }) }
-    if is_rough and representatives.has(index) and straightness.has_almost_straight_corner(shape) {
+    if uses_within
+        and representatives.has(index)
+        and straightness.has_almost_straight_corner(shape) {
       found.push(Warning { line, concern: :almost_straight })
     }
   }
