@@ -95,10 +95,6 @@ pub fn Figure.best_fit(self, target: Figure, rules: Rules, max_gap: Whole) -> Fi
   best
 }
 
-pub fn Figure.is_near(self, target: Figure, rules: Rules, max_gap: Whole) -> Bool {
-  @best_fit(target, rules, max_gap) is not none
-}
-
 fn Figure.has_counts_of(self, other: Figure) -> Bool {
   @shape.outline.corners.size == other.shape.outline.corners.size
     and @shape.holes.size == other.shape.holes.size

@@ -1,6 +1,7 @@
 // Joins each piece to an earlier one that it's near, for `--within`.
-import ./family { Family, Joiner, fit_to_show, has_right_fits, is_complete, is_exact, is_good_fit }
+import ./family { Family, Joiner, has_right_fits, has_right_motions, is_complete, is_exact }
 import ./fit { Figure, Fit, ring_sizes }
+import ./nearness { Nearness }
 import ./parts { Piece, can_be_matched }
 import ./representative
 import ./rules { Rules }
@@ -16,7 +17,12 @@ pub fn group(shapes: [Shape], rules: Rules, within: Whole) -> List<Piece> {
   claim result.sum(piece => piece.quantity()) == shapes.size
 
   // An allowed motion brings each near copy within its gap, and that's no more than `within`.
-  claim every piece in result { has_right_fits(piece, shapes, rules, 100 * within.value()) }
+  claim every piece in result {
+    every member in piece.near_copies {
+      member.fit.is_right(shapes[member.index], shapes[piece.representative], rules)
+        and member.fit.gap.value() <= 100 * within.value()
+    }
+  }
 
   // Shapes that match exactly are never parted.
   claim every a in 0..shapes.size {
@@ -27,23 +33,23 @@ pub fn group(shapes: [Shape], rules: Rules, within: Whole) -> List<Piece> {
     }
   }
 
-  most = within.times(Whole(100))
+  nearness = Nearness { shapes, rules, max_gap: within.times(Whole(100)) }
   exact = parts.group(shapes, rules)
-  firsts = join(exact, shapes, rules, most)
-  pieces = as_pieces(firsts, shapes, rules, most)
+  firsts = join(exact, nearness)
+  pieces = as_pieces(firsts, nearness)
   proof counts_carry_over(pieces, firsts, exact)
   pieces
 }
 
 // Choosing the representatives moves no shape to another piece, and no piece to another place.
-fn as_pieces(firsts: [Family], shapes: [Shape], rules: Rules, most: Whole) -> List<Piece> {
-  proved require every first in firsts { first.is_right(shapes, rules, most.value()) }
-  claim every piece in result { piece.is_right(shapes, rules) and is_complete(piece, shapes) }
-  claim every piece in result { has_right_fits(piece, shapes, rules, most.value()) }
+fn as_pieces(firsts: [Family], nearness: Nearness) -> List<Piece> {
+  proved require every first in firsts { first.is_right(nearness) }
+  claim every piece in result { has_right_motions(piece, nearness) }
+  claim every piece in result { has_right_fits(piece, nearness) }
   claim are_pieces_of(result, firsts)
 
-  families = representative.choose(firsts, shapes, rules, most)
-  families.map(joined => joined.as_piece(shapes, rules, most))
+  families = representative.choose(firsts, nearness)
+  families.map(joined => joined.as_piece(nearness))
 }
 
 // Each piece has just the shapes of the family that's in its place, each as often.
@@ -83,10 +89,10 @@ spec fn holds_all_of(joined: Family, piece: Piece) -> Bool {
 }
 
 // Each family is headed by its first piece.
-fn join(exact: [Piece], shapes: [Shape], rules: Rules, most: Whole) -> List<Family> {
-  proved require every piece in exact { is_exact(piece, shapes, rules) }
-  claim every joined in result { joined.is_right(shapes, rules, most.value()) }
-  claim every index in 0..shapes.size {
+fn join(exact: [Piece], nearness: Nearness) -> List<Family> {
+  proved require every piece in exact { is_exact(piece, nearness) }
+  claim every joined in result { joined.is_right(nearness) }
+  claim every index in 0..nearness.shapes.size {
     result.sum(joined => joined.times_listed(index))
       == exact.sum(piece => piece.times_listed(index))
   }
@@ -99,8 +105,8 @@ fn join(exact: [Piece], shapes: [Shape], rules: Rules, most: Whole) -> List<Fami
   spec var homes = List<Size>()
   var families = List<Family>(), by_sizes = Map<List<Int>, List<Size>>()
   for done, next in exact {
-    invariant every joined in families { joined.is_right(shapes, rules, most.value()) }
-    invariant every index in 0..shapes.size {
+    invariant every joined in families { joined.is_right(nearness) }
+    invariant every index in 0..nearness.shapes.size {
       families.sum(joined => joined.times_listed(index))
         == exact[..done].sum(piece => piece.times_listed(index))
     }
@@ -115,10 +121,10 @@ fn join(exact: [Piece], shapes: [Shape], rules: Rules, most: Whole) -> List<Fami
       every position in rivals { position < families.size }
     }
 
-    figure = Figure(shapes[next.representative])
+    figure = nearness.figure(next.representative)
     edit rivals = by_sizes.get_or_insert(ring_sizes(figure.shape), [])
-    if nearest(figure, rivals, families, rules, most) is some((position, best)) {
-      fit = fit_to_show(figure, families[position].figure, best, rules, most)
+    if nearest(figure, rivals, families, nearness) is some((position, best)) {
+      fit = nearness.fit_to_show(figure, families[position].figure, best)
       spec before = families[position]
       families[position].joiners.push(Joiner { piece: next, fit })
       prove every index: Int {
@@ -144,24 +150,17 @@ fn join(exact: [Piece], shapes: [Shape], rules: Rules, most: Whole) -> List<Fami
 
 // The rival with the least gap, or the earliest of those that tie, and the best fit to it. A rival
 // is a position in `families`.
-fn nearest(
-  figure: Figure,
-  rivals: [Size],
-  families: [Family],
-  rules: Rules,
-  most: Whole,
-) -> (Size, Fit)? {
+fn nearest(figure: Figure, rivals: [Size], families: [Family], nearness: Nearness) -> (Size, Fit)? {
   proved require every at in rivals { at < families.size }
   claim if result is some((at, best)) {
-    at < families.size
-      and is_good_fit(best, figure.shape, families[at].figure.shape, rules, most.value())
+    at < families.size and nearness.accepts(best, figure.shape, families[at].figure.shape)
   }
 
-  var found: (Size, Fit)? = none, bound = copy most
+  var found: (Size, Fit)? = none, bound = copy nearness.max_gap
   for at in rivals {
-    invariant bound.value() <= most.value()
+    invariant bound.value() <= nearness.max_gap.value()
 
-    fit = figure.best_fit(families[at].figure, rules, bound) else continue
+    fit = figure.best_fit(families[at].figure, nearness.rules, bound) else continue
     bound = fit.gap.minus(Whole(1))
     found = (at, fit)
   }

@@ -3,25 +3,22 @@
 // README.md gives the steps that settle a clash.
 import ./family { Family }
 import ./fit { Figure, ring_sizes }
+import ./nearness { Nearness }
 import ./parts { Piece }
-import ./rules { Rules }
-import ./shape { Shape }
 import ./sieve { Sieve }
-import ./whole { Whole }
 
 // `firsts` are headed by their first pieces. All change heads before any two are compared, since
 // one that's only near a head that's being replaced is in nobody's way.
-pub fn choose(firsts: [Family], shapes: [Shape], rules: Rules, most: Whole) -> List<Family> {
-  proved require every first in firsts { first.is_right(shapes, rules, most.value()) }
-  claim keep_their_places(result, firsts, shapes, rules, most.value())
+pub fn choose(firsts: [Family], nearness: Nearness) -> List<Family> {
+  proved require every first in firsts { first.is_right(nearness) }
+  claim keep_their_places(result, firsts, nearness)
 
   var shown = List<Family>(), sieves = List<Sieve>()
   for done, first in firsts {
-    invariant keep_their_places(shown, firsts[..done], shapes, rules, most.value())
-      and sieves.size == done
+    invariant keep_their_places(shown, firsts[..done], nearness) and sieves.size == done
 
     var sieve = Sieve()
-    best = reheaded(first, better_joiners(first), edit sieve, shapes, rules, most, _ => true)
+    best = reheaded(first, better_joiners(first), edit sieve, nearness, _ => true)
     shown.push(best else first)
     sieves.push(sieve)
   }
@@ -32,39 +29,26 @@ pub fn choose(firsts: [Family], shapes: [Shape], rules: Rules, most: Whole) -> L
   }
 
   for _, rivals in by_sizes {
-    invariant keep_their_places(shown, firsts, shapes, rules, most.value())
-      and sieves.size == shown.size
+    invariant keep_their_places(shown, firsts, nearness) and sieves.size == shown.size
 
-    set_back = keep_apart(edit shown, firsts, rivals, rules, most)
+    set_back = keep_apart(edit shown, firsts, rivals, nearness)
 
     // A family that was set back stands for itself.
-    prove keep_their_places(shown, firsts, shapes, rules, most.value())
-    take_turns(edit shown, edit sieves, set_back, rivals, shapes, rules, most)
+    prove keep_their_places(shown, firsts, nearness)
+    take_turns(edit shown, edit sieves, set_back, rivals, nearness)
   }
 
   shown
 }
 
 // Each place in the list has the same shapes.
-pub spec fn keep_their_places(
-  shown: [Family],
-  firsts: [Family],
-  shapes: [Shape],
-  rules: Rules,
-  most: Int,
-) -> Bool {
+pub spec fn keep_their_places(shown: [Family], firsts: [Family], nearness: Nearness) -> Bool {
   shown.size == firsts.size
-    and every at in 0..shown.size { is_reheading(shown[at], firsts[at], shapes, rules, most) }
+    and every at in 0..shown.size { is_reheading(shown[at], firsts[at], nearness) }
 }
 
-pub spec fn is_reheading(
-  shown: Family,
-  first: Family,
-  shapes: [Shape],
-  rules: Rules,
-  most: Int,
-) -> Bool {
-  shown.is_right(shapes, rules, most) and shown.has_same_shapes(first)
+pub spec fn is_reheading(shown: Family, first: Family, nearness: Nearness) -> Bool {
+  shown.is_right(nearness) and shown.has_same_shapes(first)
 }
 
 // The most symmetries come first, and then the earliest. Exact copies have as many as each other.
@@ -88,19 +72,17 @@ fn reheaded(
   joined: Family,
   choices: [Int],
   edit sieve: Sieve,
-  shapes: [Shape],
-  rules: Rules,
-  most: Whole,
+  nearness: Nearness,
   is_clear: fn(Figure) -> Bool,
 ) -> Family? {
-  proved require joined.is_right(shapes, rules, most.value())
+  proved require joined.is_right(nearness)
   proved require every at in choices { 0 <= at < joined.joiners.size }
-  claim if result is some(found) { is_reheading(found, joined, shapes, rules, most.value()) }
+  claim if result is some(found) { is_reheading(found, joined, nearness) }
 
   for at in choices {
-    figure = sieve.sift(joined.joiners[at].piece.representative, shapes, rules, most) else continue
+    figure = sieve.sift(joined.joiners[at].piece.representative, nearness) else continue
     if not is_clear(figure) { continue }
-    return sieve.try_head(joined, at, figure, shapes, rules, most) else continue
+    return sieve.try_head(joined, at, figure, nearness) else continue
   }
 
   none
@@ -112,8 +94,7 @@ fn keep_apart(
   edit shown: List<Family>,
   firsts: [Family],
   rivals: [Size],
-  rules: Rules,
-  most: Whole,
+  nearness: Nearness,
 ) -> List<Size> {
   proved require shown.size == firsts.size and every at in rivals { at < firsts.size }
   claim shown.size == firsts.size
@@ -131,9 +112,7 @@ fn keep_apart(
       changed[..changed.partition_point(at => at < later)]
     }
 
-    if not earlier.any(at => shown[later].figure.is_near(shown[at].figure, rules, most)) {
-      continue
-    }
+    if not earlier.any(at => nearness.is_near(shown[later].figure, shown[at].figure)) { continue }
 
     var waiting: List<Size> = [later]
     while waiting.pop() is some(next) {
@@ -146,7 +125,7 @@ fn keep_apart(
         set_back.push(next)
       }
 
-      waiting += changed.filter(at => shown[at].figure.is_near(shown[next].figure, rules, most))
+      waiting += changed.filter(at => nearness.is_near(shown[at].figure, shown[next].figure))
     }
   }
 
@@ -161,23 +140,20 @@ fn take_turns(
   edit sieves: List<Sieve>,
   set_back: [Size],
   rivals: [Size],
-  shapes: [Shape],
-  rules: Rules,
-  most: Whole,
+  nearness: Nearness,
 ) {
   proved require sieves.size == shown.size and every at in rivals { at < shown.size }
-  proved require every joined in shown { joined.is_right(shapes, rules, most.value()) }
-  claim keep_their_places(shown, old shown, shapes, rules, most.value())
-    and sieves.size == shown.size
+  proved require every joined in shown { joined.is_right(nearness) }
+  claim keep_their_places(shown, old shown, nearness) and sieves.size == shown.size
 
   var waiting = Set.of(set_back), is_settled = false
   while not is_settled {
-    invariant keep_their_places(shown, old shown, shapes, rules, most.value())
+    invariant keep_their_places(shown, old shown, nearness)
 
     is_settled = true
     for at in rivals {
       if not waiting.has(at) { continue }
-      moves = best_moves(at, shown, edit sieves, rivals, shapes, rules, most) else continue
+      moves = best_moves(at, shown, edit sieves, rivals, nearness) else continue
       is_settled = false
       for move in moves {
         waiting.add(move.at)
@@ -190,15 +166,9 @@ fn take_turns(
 // The family at `at`, under a new head.
 data Move { at: Size, family: Family }
 
-spec fn are_right(
-  moves: [Move],
-  shown: [Family],
-  shapes: [Shape],
-  rules: Rules,
-  most: Int,
-) -> Bool {
+spec fn are_right(moves: [Move], shown: [Family], nearness: Nearness) -> Bool {
   every move in moves {
-    move.at < shown.size and is_reheading(move.family, shown[move.at], shapes, rules, most)
+    move.at < shown.size and is_reheading(move.family, shown[move.at], nearness)
   }
 }
 
@@ -208,21 +178,19 @@ fn best_moves(
   shown: [Family],
   edit sieves: List<Sieve>,
   rivals: [Size],
-  shapes: [Shape],
-  rules: Rules,
-  most: Whole,
+  nearness: Nearness,
 ) -> List<Move>? {
   proved require at < shown.size == sieves.size and every other in rivals { other < shown.size }
-  proved require every joined in shown { joined.is_right(shapes, rules, most.value()) }
+  proved require every joined in shown { joined.is_right(nearness) }
   claim sieves.size == shown.size
-  claim if result is some(moves) { are_right(moves, shown, shapes, rules, most.value()) }
+  claim if result is some(moves) { are_right(moves, shown, nearness) }
 
   joined = shown[at]
   for choice in better_joiners(joined) {
     index = joined.joiners[choice].piece.representative
-    figure = sieves[at].sift(index, shapes, rules, most) else continue
-    var moves = room_for(figure, at, shown, edit sieves, rivals, shapes, rules, most) else continue
-    family = sieves[at].try_head(joined, choice, figure, shapes, rules, most) else continue
+    figure = sieves[at].sift(index, nearness) else continue
+    var moves = room_for(figure, at, shown, edit sieves, rivals, nearness) else continue
+    family = sieves[at].try_head(joined, choice, figure, nearness) else continue
     moves.push(Move { at, family })
     return moves
   }
@@ -238,19 +206,17 @@ fn room_for(
   shown: [Family],
   edit sieves: List<Sieve>,
   rivals: [Size],
-  shapes: [Shape],
-  rules: Rules,
-  most: Whole,
+  nearness: Nearness,
 ) -> List<Move>? {
   proved require sieves.size == shown.size and every other in rivals { other < shown.size }
-  proved require every joined in shown { joined.is_right(shapes, rules, most.value()) }
+  proved require every joined in shown { joined.is_right(nearness) }
   claim sieves.size == shown.size
-  claim if result is some(moves) { are_right(moves, shown, shapes, rules, most.value()) }
+  claim if result is some(moves) { are_right(moves, shown, nearness) }
 
   var in_the_way = List<Size>(), staying = List<Size>()
   for other in rivals {
     if other == at { continue }
-    if not figure.is_near(shown[other].figure, rules, most) {
+    if not nearness.is_near(figure, shown[other].figure) {
       staying.push(other)
     } else if other > at {
       in_the_way.push(other)
@@ -262,10 +228,10 @@ fn room_for(
   var moves = List<Move>()
   for later in in_the_way {
     (joined, choices) = (shown[later], ranked_joiners(shown[later]))
-    family = try reheaded(joined, choices, edit sieves[later], shapes, rules, most, theirs => {
-      not theirs.is_near(figure, rules, most)
-        and not moves.any(move => theirs.is_near(move.family.figure, rules, most))
-        and not staying.any(other => theirs.is_near(shown[other].figure, rules, most))
+    family = try reheaded(joined, choices, edit sieves[later], nearness, theirs => {
+      not nearness.is_near(theirs, figure)
+        and not moves.any(move => nearness.is_near(theirs, move.family.figure))
+        and not staying.any(other => nearness.is_near(theirs, shown[other].figure))
     })
 
     moves.push(Move { at: later, family })

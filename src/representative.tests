@@ -6,7 +6,9 @@ import ./model
 import ./near { expect_as_in_model, listing, plates }
 import ./near_model
 import ./random_drawings
-import ./rules { Turns }
+import ./rules { Rules, Turns }
+import ./shape { Shape }
+import ./whole { Whole }
 
 // A plate whose top right corner is pushed out, so that it has no symmetry.
 fn skewed(length: Int) -> Shape { polygon("0 0, {length} 0, {length + 1} 40, 0 40") }

@@ -2,9 +2,7 @@
 // in a clash is asked for new heads many times.
 import ./family { Family, TooFar }
 import ./fit { Figure }
-import ./rules { Rules }
-import ./shape { Shape }
-import ./whole { Whole }
+import ./nearness { Nearness }
 
 // An outlier was too far from one shape, so it's likely to be too far from the next. `passed` has
 // the number of outliers that a shape is known to be near.
@@ -14,14 +12,14 @@ pub type Sieve { outliers: List<Figure>, passed: Map<Size, Size>, ruled_out: Set
 pub fn Sieve.new() -> Sieve { Sieve { outliers: [], passed: Map(), ruled_out: Set() } }
 
 // The figure of the shape at `index`, unless an outlier isn't near it.
-pub fn Sieve.sift(edit self, index: Size, shapes: [Shape], rules: Rules, most: Whole) -> Figure? {
-  proved require index < shapes.size
-  claim if result is some(figure) { figure.shape == shapes[index] }
+pub fn Sieve.sift(edit self, index: Size, nearness: Nearness) -> Figure? {
+  proved require index < nearness.shapes.size
+  claim if result is some(figure) { figure.shape == nearness.shapes[index] }
 
   if @ruled_out.has(index) { return none }
-  figure = Figure(shapes[index])
+  figure = nearness.figure(index)
   untried = @outliers[(@passed.get(index) else 0)..]
-  if not untried.all(outlier => outlier.is_near(figure, rules, most)) {
+  if not untried.all(outlier => nearness.is_near(outlier, figure)) {
     @ruled_out.add(index)
     return none
   }
@@ -36,18 +34,14 @@ pub fn Sieve.try_head(
   joined: Family,
   at: Int,
   take figure: Figure,
-  shapes: [Shape],
-  rules: Rules,
-  most: Whole,
+  nearness: Nearness,
 ) -> Family? {
-  proved require joined.is_right(shapes, rules, most.value()) and 0 <= at < joined.joiners.size
-  proved require figure.shape == shapes[joined.joiners[at].piece.representative]
-  claim if result is some(found) {
-    found.is_right(shapes, rules, most.value()) and found.has_same_shapes(joined)
-  }
+  proved require joined.is_right(nearness) and 0 <= at < joined.joiners.size
+  proved require figure.shape == nearness.shapes[joined.joiners[at].piece.representative]
+  claim if result is some(found) { found.is_right(nearness) and found.has_same_shapes(joined) }
 
-  joined.headed_by(at, figure, shapes, rules, most) catch TooFar(e) {
-    @outliers.push(Figure(shapes[e.index]))
+  joined.headed_by(at, figure, nearness) catch TooFar(e) {
+    @outliers.push(nearness.figure(e.index))
     return none
   }
 }
