@@ -10,6 +10,16 @@ pub data Joiner { piece: Piece, fit: Fit }
 // The family is shown by its head's representative, and `figure` is that shape.
 pub data Family { head: Piece, figure: Figure, joiners: List<Joiner> }
 
+// The places in the list, in order, of the families whose rings have the same sizes. A shape can
+// only be near another of its own rivalry.
+pub type Rivalry = List<Size>
+
+pub spec fn are_in_range(rivalries: [Rivalry], family_count: Int) -> Bool {
+  every places in rivalries {
+    every place in places { place < family_count }
+  }
+}
+
 pub spec fn Family.times_listed(self, index: Int) -> Int {
   @head.times_listed(index) + @joiners.sum(joiner => joiner.piece.times_listed(index))
 }

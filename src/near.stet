@@ -1,5 +1,7 @@
 // Joins each piece to an earlier one that it's near, for `--within`.
-import ./family { Family, Joiner, has_right_fits, has_right_motions, is_complete, is_exact }
+import ./family {
+  Family, Joiner, Rivalry, are_in_range, has_right_fits, has_right_motions, is_complete, is_exact,
+}
 import ./fit { Figure, Fit, ring_sizes }
 import ./nearness { Nearness }
 import ./parts { Piece, can_be_matched }
@@ -35,20 +37,21 @@ pub fn group(shapes: [Shape], rules: Rules, within: Whole) -> List<Piece> {
 
   nearness = Nearness { shapes, rules, max_gap: within.times(Whole(100)) }
   exact = parts.group(shapes, rules)
-  firsts = join(exact, nearness)
-  pieces = as_pieces(firsts, nearness)
+  (firsts, rivalries) = join(exact, nearness)
+  pieces = as_pieces(firsts, rivalries, nearness)
   proof counts_carry_over(pieces, firsts, exact)
   pieces
 }
 
 // Choosing the representatives moves no shape to another piece, and no piece to another place.
-fn as_pieces(firsts: [Family], nearness: Nearness) -> List<Piece> {
+fn as_pieces(firsts: [Family], rivalries: [Rivalry], nearness: Nearness) -> List<Piece> {
+  proved require are_in_range(rivalries, firsts.size)
   proved require every first in firsts { first.is_right(nearness) }
   claim every piece in result { has_right_motions(piece, nearness) }
   claim every piece in result { has_right_fits(piece, nearness) }
   claim are_pieces_of(result, firsts)
 
-  families = representative.choose(firsts, nearness)
+  families = representative.choose(firsts, rivalries, nearness)
   families.map(joined => joined.as_piece(nearness))
 }
 
@@ -89,21 +92,22 @@ spec fn holds_all_of(joined: Family, piece: Piece) -> Bool {
 }
 
 // Each family is headed by its first piece.
-fn join(exact: [Piece], nearness: Nearness) -> List<Family> {
+fn join(exact: [Piece], nearness: Nearness) -> (List<Family>, List<Rivalry>) {
   proved require every piece in exact { is_exact(piece, nearness) }
-  claim every joined in result { joined.is_right(nearness) }
+  claim are_in_range(result.1, result.0.size)
+  claim every joined in result.0 { joined.is_right(nearness) }
   claim every index in 0..nearness.shapes.size {
-    result.sum(joined => joined.times_listed(index))
+    result.0.sum(joined => joined.times_listed(index))
       == exact.sum(piece => piece.times_listed(index))
   }
 
-  claim result.sum(joined => joined.quantity()) == exact.sum(piece => piece.quantity())
+  claim result.0.sum(joined => joined.quantity()) == exact.sum(piece => piece.quantity())
   claim every piece in exact {
-    any joined in result { holds_all_of(joined, piece) }
+    any joined in result.0 { holds_all_of(joined, piece) }
   }
 
   spec var homes = List<Size>()
-  var families = List<Family>(), by_sizes = Map<List<Int>, List<Size>>()
+  var families = List<Family>(), by_sizes = Map<List<Int>, Rivalry>()
   for done, next in exact {
     invariant every joined in families { joined.is_right(nearness) }
     invariant every index in 0..nearness.shapes.size {
@@ -145,7 +149,7 @@ fn join(exact: [Piece], nearness: Nearness) -> List<Family> {
     }
   }
 
-  families
+  (families, by_sizes.values())
 }
 
 // The rival with the least gap, or the earliest of those that tie, and the best fit to it. A rival

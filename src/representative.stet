@@ -1,15 +1,16 @@
 // Chooses which of a family's pieces it's shown by. That's the most symmetric, unless another of
 // them isn't near it, or it's near another family's head. Under first pieces, neither ever happens.
 // README.md gives the steps that settle a clash.
-import ./family { Family }
-import ./fit { Figure, ring_sizes }
+import ./family { Family, Rivalry, are_in_range }
+import ./fit { Figure }
 import ./nearness { Nearness }
-import ./parts { Piece }
+import ./ranking { better_joiners, rank, ranked_joiners }
 import ./sieve { Sieve }
 
 // `firsts` are headed by their first pieces. All change heads before any two are compared, since
 // one that's only near a head that's being replaced is in nobody's way.
-pub fn choose(firsts: [Family], nearness: Nearness) -> List<Family> {
+pub fn choose(firsts: [Family], rivalries: [Rivalry], nearness: Nearness) -> List<Family> {
+  proved require are_in_range(rivalries, firsts.size)
   proved require every first in firsts { first.is_right(nearness) }
   claim keep_their_places(result, firsts, nearness)
 
@@ -23,12 +24,7 @@ pub fn choose(firsts: [Family], nearness: Nearness) -> List<Family> {
     sieves.push(sieve)
   }
 
-  var by_sizes = Map<List<Int>, List<Size>>()
-  for at, first in firsts {
-    by_sizes.get_or_insert(ring_sizes(first.figure.shape), []).push(at)
-  }
-
-  for _, rivals in by_sizes {
+  for rivals in rivalries {
     invariant keep_their_places(shown, firsts, nearness) and sieves.size == shown.size
 
     set_back = keep_apart(edit shown, firsts, rivals, nearness)
@@ -49,22 +45,6 @@ pub spec fn keep_their_places(shown: [Family], firsts: [Family], nearness: Nearn
 
 pub spec fn is_reheading(shown: Family, first: Family, nearness: Nearness) -> Bool {
   shown.is_right(nearness) and shown.has_same_shapes(first)
-}
-
-// The most symmetries come first, and then the earliest. Exact copies have as many as each other.
-fn rank(piece: Piece) -> (Int, Int) { (-piece.symmetries.size, piece.representative) }
-
-// The positions of a family's joiners, best first.
-fn ranked_joiners(joined: Family) -> List<Int> {
-  claim every at in result { 0 <= at < joined.joiners.size }
-
-  List.filled_by(joined.joiners.size, at => at).sorted_by(at => rank(joined.joiners[at].piece))
-}
-
-fn better_joiners(joined: Family) -> List<Int> {
-  claim every at in result { 0 <= at < joined.joiners.size }
-
-  ranked_joiners(joined).filter(at => rank(joined.joiners[at].piece) < rank(joined.head))
 }
 
 // The family under the first of these joiners that's clear, and has all of the others near it.
