@@ -41,6 +41,11 @@ pub spec fn Family.has_same_shapes(self, other: Family) -> Bool {
     and every index: Int { @times_listed(index) == other.times_listed(index) }
 }
 
+// It's the other family still, whichever piece heads it now.
+pub spec fn Family.is_reheading_of(self, other: Family, nearness: Nearness) -> Bool {
+  @is_right(nearness) and @has_same_shapes(other)
+}
+
 pub spec fn Joiner.is_right(self, target: Shape, nearness: Nearness) -> Bool {
   is_exact(@piece, nearness)
     and nearness.accepts(@fit, nearness.shapes[@piece.representative], target)
@@ -82,7 +87,7 @@ pub fn Family.headed_by(self, at: Int, take figure: Figure, nearness: Nearness) 
   proved require @is_right(nearness) and 0 <= at < @joiners.size
   proved require figure.shape == nearness.shapes[@joiners[at].piece.representative]
   claim if succeeds {
-    result.is_right(nearness) and result.has_same_shapes(self) and result.head == @joiners[at].piece
+    result.is_reheading_of(self, nearness) and result.head == @joiners[at].piece
   }
 
   claim if fails TooFar(e) { e.index < nearness.shapes.size }

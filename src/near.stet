@@ -38,18 +38,19 @@ pub fn group(shapes: [Shape], rules: Rules, within: Whole) -> List<Piece> {
   nearness = Nearness { shapes, rules, max_gap: within.times(Whole(100)) }
   exact = parts.group(shapes, rules)
   (firsts, rivalries) = join(exact, nearness)
+  spec joined = firsts
   pieces = as_pieces(firsts, rivalries, nearness)
-  proof counts_carry_over(pieces, firsts, exact)
+  proof counts_carry_over(pieces, joined, exact)
   pieces
 }
 
 // Choosing the representatives moves no shape to another piece, and no piece to another place.
-fn as_pieces(firsts: [Family], rivalries: [Rivalry], nearness: Nearness) -> List<Piece> {
+fn as_pieces(take firsts: List<Family>, rivalries: [Rivalry], nearness: Nearness) -> List<Piece> {
   proved require are_in_range(rivalries, firsts.size)
   proved require every first in firsts { first.is_right(nearness) }
   claim every piece in result { has_right_motions(piece, nearness) }
   claim every piece in result { has_right_fits(piece, nearness) }
-  claim are_pieces_of(result, firsts)
+  claim are_pieces_of(result, old firsts)
 
   families = representative.choose(firsts, rivalries, nearness)
   families.map(joined => joined.as_piece(nearness))

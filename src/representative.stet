@@ -1,220 +1,194 @@
 // Chooses which of a family's pieces it's shown by. That's the most symmetric, unless another of
 // them isn't near it, or it's near another family's head. Under first pieces, neither ever happens.
-// README.md gives the steps that settle a clash.
+// The three steps are those in README.md, under "Which outline represents a piece".
 import ./family { Family, Rivalry, are_in_range }
 import ./fit { Figure }
 import ./nearness { Nearness }
-import ./ranking { better_joiners, rank, ranked_joiners }
+import ./ranking { better_joiners, ranked_joiners }
+import ./rival { Rival, are_still }
 import ./sieve { Sieve }
 
-// `firsts` are headed by their first pieces. All change heads before any two are compared, since
-// one that's only near a head that's being replaced is in nobody's way.
-pub fn choose(firsts: [Family], rivalries: [Rivalry], nearness: Nearness) -> List<Family> {
-  proved require are_in_range(rivalries, firsts.size)
-  proved require every first in firsts { first.is_right(nearness) }
-  claim keep_their_places(result, firsts, nearness)
+// The families come in headed by their first pieces, and each keeps its place.
+pub fn choose(
+  take families: List<Family>,
+  rivalries: [Rivalry],
+  nearness: Nearness,
+) -> List<Family> {
+  proved require are_in_range(rivalries, families.size)
+  proved require every first in families { first.is_right(nearness) }
+  claim keep_their_places(result, old families, nearness)
 
-  var shown = List<Family>(), sieves = List<Sieve>()
-  for done, first in firsts {
-    invariant keep_their_places(shown, firsts[..done], nearness) and sieves.size == done
+  for places in rivalries {
+    invariant keep_their_places(families, old families, nearness)
 
-    var sieve = Sieve()
-    best = reheaded(first, better_joiners(first), edit sieve, nearness, _ => true)
-    shown.push(best else first)
-    sieves.push(sieve)
+    chosen = settle(places, families, nearness)
+    for at, shown in take chosen {
+      invariant keep_their_places(families, old families, nearness)
+
+      families[places[at]] = shown
+    }
   }
 
-  for rivals in rivalries {
-    invariant keep_their_places(shown, firsts, nearness) and sieves.size == shown.size
-
-    set_back = keep_apart(edit shown, firsts, rivals, nearness)
-
-    // A family that was set back stands for itself.
-    prove keep_their_places(shown, firsts, nearness)
-    take_turns(edit shown, edit sieves, set_back, rivals, nearness)
-  }
-
-  shown
+  families
 }
 
-// Each place in the list has the same shapes.
 pub spec fn keep_their_places(shown: [Family], firsts: [Family], nearness: Nearness) -> Bool {
   shown.size == firsts.size
-    and every at in 0..shown.size { is_reheading(shown[at], firsts[at], nearness) }
+    and every at in 0..shown.size { shown[at].is_reheading_of(firsts[at], nearness) }
 }
 
-pub spec fn is_reheading(shown: Family, first: Family, nearness: Nearness) -> Bool {
-  shown.is_right(nearness) and shown.has_same_shapes(first)
+// The families of one rivalry, under the heads that they're shown by.
+fn settle(places: Rivalry, firsts: [Family], nearness: Nearness) -> List<Family> {
+  proved require every place in places { place < firsts.size and firsts[place].is_right(nearness) }
+  claim result.size == places.size
+  claim every at in 0..places.size { result[at].is_reheading_of(firsts[places[at]], nearness) }
+
+  var rivals = places.map(place => start_with_best(firsts[place], nearness))
+  go_back_where_near(edit rivals)
+  take_turns(edit rivals)
+
+  var chosen = List<Family>()
+  for rival in take rivals { chosen.push(rival.shown) }
+  chosen
 }
 
-// The family under the first of these joiners that's clear, and has all of the others near it.
-fn reheaded(
-  joined: Family,
-  choices: [Int],
-  edit sieve: Sieve,
-  nearness: Nearness,
-  is_clear: fn(Figure) -> Bool,
-) -> Family? {
-  proved require joined.is_right(nearness)
-  proved require every at in choices { 0 <= at < joined.joiners.size }
-  claim if result is some(found) { is_reheading(found, joined, nearness) }
+// Step 1. Each family starts with its best head. None is compared with another yet, since one
+// that's only near a head that's being replaced is in nobody's way.
+fn start_with_best(first: Family, nearness: Nearness) -> Rival {
+  proved require first.is_right(nearness)
+  claim identical(result.first, first) and identical(result.nearness, nearness)
 
-  for at in choices {
-    figure = sieve.sift(joined.joiners[at].piece.representative, nearness) else continue
-    if not is_clear(figure) { continue }
-    return sieve.try_head(joined, at, figure, nearness) else continue
-  }
-
-  none
+  var sieve = Sieve()
+  best = sieve.reheaded(first, better_joiners(first), nearness, _ => true)
+  Rival(first, best else first, sieve, nearness)
 }
 
-// Where two rivals' heads are near, the later goes back to its first piece, and so does any whose
-// head is near that. Returns those that were set back.
-fn keep_apart(
-  edit shown: List<Family>,
-  firsts: [Family],
-  rivals: [Size],
-  nearness: Nearness,
-) -> List<Size> {
-  proved require shown.size == firsts.size and every at in rivals { at < firsts.size }
-  claim shown.size == firsts.size
-  claim every at in 0..shown.size {
-    identical(shown[at], (old shown)[at]) or identical(shown[at], firsts[at])
-  }
+// Step 2. Where two heads are near, the later family goes back to its first piece, and so does any
+// whose head is near that.
+fn go_back_where_near(edit rivals: [Rival]) {
+  claim are_still(rivals, old rivals)
 
-  var changed = rivals.filter(at => rank(shown[at].head) != rank(firsts[at].head))
-  var set_back = List<Size>()
-  for done, later in rivals {
-    // Two first pieces are known to be apart.
-    earlier = if changed.has(later) {
-      rivals[..done]
+  // Two first pieces are known to be apart, so only these can clash with one.
+  var changed = List.filled_by(rivals.size, at => at).filter(at => rivals[at].has_new_head())
+  for later in 0..rivals.size {
+    invariant are_still(rivals, old rivals)
+    invariant every at in changed { 0 <= at < rivals.size }
+
+    clashes = if rivals[later].has_new_head() {
+      rivals[..later].any(earlier => earlier.is_in_the_way(rivals[later].shown.figure))
     } else {
-      changed[..changed.partition_point(at => at < later)]
+      changed[..changed.partition_point(at => at < later)].any(at => {
+        rivals[at].is_in_the_way(rivals[later].shown.figure)
+      })
     }
 
-    if not earlier.any(at => nearness.is_near(shown[later].figure, shown[at].figure)) { continue }
-
-    var waiting: List<Size> = [later]
-    while waiting.pop() is some(next) {
-      invariant (every at in changed { at < shown.size })
-        and every at in waiting { at < shown.size }
-
-      if changed.has(next) {
-        changed.retain(at => at != next)
-        shown[next] = firsts[next]
-        set_back.push(next)
-      }
-
-      waiting += changed.filter(at => nearness.is_near(shown[at].figure, shown[next].figure))
-    }
+    if clashes { go_back(later, edit rivals, edit changed) }
   }
-
-  set_back
 }
 
-// Gives each family that was set back the best head that there's room for. That may set back a
-// later one, or make room for an earlier one, so they take turns until none can do better. This
-// ends, since a family only does worse when an earlier one does better.
-fn take_turns(
-  edit shown: List<Family>,
-  edit sieves: List<Sieve>,
-  set_back: [Size],
-  rivals: [Size],
-  nearness: Nearness,
-) {
-  proved require sieves.size == shown.size and every at in rivals { at < shown.size }
-  proved require every joined in shown { joined.is_right(nearness) }
-  claim keep_their_places(shown, old shown, nearness) and sieves.size == shown.size
+// Sends one rival back to its first piece, and then each of `changed` that's near one that went
+// back.
+fn go_back(start: Size, edit rivals: [Rival], edit changed: List<Int>) {
+  proved require start < rivals.size and every at in changed { 0 <= at < rivals.size }
+  claim are_still(rivals, old rivals)
+  claim every at in changed { 0 <= at < rivals.size }
 
-  var waiting = Set.of(set_back), is_settled = false
+  var waiting: List<Int> = [start]
+  while waiting.pop() is some(next) {
+    invariant are_still(rivals, old rivals)
+    invariant every at in changed { 0 <= at < rivals.size }
+    invariant every at in waiting { 0 <= at < rivals.size }
+
+    if rivals[next].has_new_head() {
+      changed.retain(at => at != next)
+      rivals[next].set_back(rivals[next].first)
+    }
+
+    waiting += changed.filter(at => rivals[next].is_in_the_way(rivals[at].shown.figure))
+  }
+}
+
+// Step 3. The families take turns until none can do better, since one's turn may set back a later
+// one, or make room for an earlier one. This ends, since a family only does worse when an earlier
+// one does better.
+fn take_turns(edit rivals: [Rival]) {
+  claim are_still(rivals, old rivals)
+
+  var is_settled = false
   while not is_settled {
-    invariant keep_their_places(shown, old shown, nearness)
+    invariant are_still(rivals, old rivals)
 
     is_settled = true
-    for at in rivals {
-      if not waiting.has(at) { continue }
-      moves = best_moves(at, shown, edit sieves, rivals, nearness) else continue
-      is_settled = false
-      for move in moves {
-        waiting.add(move.at)
-        shown[move.at] = move.family
-      }
+    for at in 0..rivals.size {
+      invariant are_still(rivals, old rivals)
+
+      if not rivals[at].was_set_back { continue }
+      if do_better(rivals[..at], edit rivals[at], edit rivals[at + 1..]) { is_settled = false }
     }
   }
 }
 
-// The family at `at`, under a new head.
+// Gives `ours` the best head that outranks its own and that there's room for, and has the later
+// rivals give way to it. Returns false if there's no such head.
+fn do_better(earlier: [Rival], edit ours: Rival, edit later: [Rival]) -> Bool {
+  claim ours.is_still(old ours)
+  claim are_still(later, old later)
+
+  var moves = List<Move>()
+  better = ours.sieve.reheaded(ours.shown, better_joiners(ours.shown), ours.nearness, figure => {
+    invariant are_still(later, old later) and are_moves_of(moves, old later)
+
+    moves = room_for(figure, earlier, edit later) else return false
+    true
+  })
+
+  ours.move_up(better else return false)
+  for move in take moves { later[move.at].set_back(move.family) }
+  true
+}
+
+// The later rival at `at` would give way, and be shown as `family`.
 data Move { at: Size, family: Family }
 
-spec fn are_right(moves: [Move], shown: [Family], nearness: Nearness) -> Bool {
+spec fn are_moves_of(moves: [Move], later: [Rival]) -> Bool {
   every move in moves {
-    move.at < shown.size and is_reheading(move.family, shown[move.at], nearness)
+    move.at < later.size
+      and move.family.is_reheading_of(later[move.at].first, later[move.at].nearness)
   }
 }
 
-// Gives the family at `at` the best head that outranks its own and that there's room for.
-fn best_moves(
-  at: Size,
-  shown: [Family],
-  edit sieves: List<Sieve>,
-  rivals: [Size],
-  nearness: Nearness,
-) -> List<Move>? {
-  proved require at < shown.size == sieves.size and every other in rivals { other < shown.size }
-  proved require every joined in shown { joined.is_right(nearness) }
-  claim sieves.size == shown.size
-  claim if result is some(moves) { are_right(moves, shown, nearness) }
+// The moves that would make room for `figure`. Each later rival that's in the way takes its best
+// head that's near no other. Returns none if one can't, or if an earlier rival is in the way.
+fn room_for(figure: Figure, earlier: [Rival], edit later: [Rival]) -> List<Move>? {
+  claim are_still(later, old later)
+  claim if result is some(moves) { are_moves_of(moves, old later) }
 
-  joined = shown[at]
-  for choice in better_joiners(joined) {
-    index = joined.joiners[choice].piece.representative
-    figure = sieves[at].sift(index, nearness) else continue
-    var moves = room_for(figure, at, shown, edit sieves, rivals, nearness) else continue
-    family = sieves[at].try_head(joined, choice, figure, nearness) else continue
-    moves.push(Move { at, family })
-    return moves
-  }
-
-  none
-}
-
-// The moves that would let the family at `at` be shown by `figure`. Each later rival that's in the
-// way takes its best head that's near no other. Returns none if one can't, or is earlier.
-fn room_for(
-  figure: Figure,
-  at: Size,
-  shown: [Family],
-  edit sieves: List<Sieve>,
-  rivals: [Size],
-  nearness: Nearness,
-) -> List<Move>? {
-  proved require sieves.size == shown.size and every other in rivals { other < shown.size }
-  proved require every joined in shown { joined.is_right(nearness) }
-  claim sieves.size == shown.size
-  claim if result is some(moves) { are_right(moves, shown, nearness) }
-
+  if earlier.any(rival => rival.is_in_the_way(figure)) { return none }
   var in_the_way = List<Size>(), staying = List<Size>()
-  for other in rivals {
-    if other == at { continue }
-    if not nearness.is_near(figure, shown[other].figure) {
-      staying.push(other)
-    } else if other > at {
-      in_the_way.push(other)
-    } else {
-      return none
-    }
+  for at, rival in later {
+    invariant every other in in_the_way { other < later.size }
+    invariant every other in staying { other < later.size }
+
+    if rival.is_in_the_way(figure) { in_the_way.push(at) } else { staying.push(at) }
   }
 
   var moves = List<Move>()
-  for later in in_the_way {
-    (joined, choices) = (shown[later], ranked_joiners(shown[later]))
-    family = try reheaded(joined, choices, edit sieves[later], nearness, theirs => {
+  for at in in_the_way {
+    invariant are_still(later, old later) and are_moves_of(moves, old later)
+
+    nearness = later[at].nearness
+
+    // The sieve is taken out while it works, so that the other rivals can be read.
+    var sieve = replace(edit later[at].sieve, Sieve())
+    instead = sieve.reheaded(later[at].shown, ranked_joiners(later[at].shown), nearness, theirs => {
       not nearness.is_near(theirs, figure)
         and not moves.any(move => nearness.is_near(theirs, move.family.figure))
-        and not staying.any(other => nearness.is_near(theirs, shown[other].figure))
+        and not earlier.any(rival => rival.is_in_the_way(theirs))
+        and not staying.any(other => later[other].is_in_the_way(theirs))
     })
 
-    moves.push(Move { at: later, family })
+    later[at].sieve = sieve
+    moves.push(Move { at, family: try instead })
   }
 
   moves

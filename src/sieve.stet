@@ -1,5 +1,5 @@
-// Remembers which shapes can't head a family, since another of it isn't near them. A family that's
-// in a clash is asked for new heads many times.
+// Finds a new head for a family. One that's in a clash is asked many times, so its sieve remembers
+// which shapes can't head it, since another of it isn't near them.
 import ./family { Family, TooFar }
 import ./fit { Figure }
 import ./nearness { Nearness }
@@ -11,8 +11,33 @@ pub type Sieve { outliers: List<Figure>, passed: Map<Size, Size>, ruled_out: Set
 
 pub fn Sieve.new() -> Sieve { Sieve { outliers: [], passed: Map(), ruled_out: Set() } }
 
+// The family under the first of these joiners that there's room for, and that has all of the others
+// near it.
+pub fn Sieve.reheaded(
+  edit self,
+  joined: Family,
+  choices: [Int],
+  nearness: Nearness,
+  has_room: fn(Figure) -> Bool,
+) -> Family? {
+  proved require joined.is_right(nearness)
+  proved require every at in choices { 0 <= at < joined.joiners.size }
+  claim if result is some(found) { found.is_reheading_of(joined, nearness) }
+
+  for at in choices {
+    figure = @sift(joined.joiners[at].piece.representative, nearness) else continue
+    if not has_room(figure) { continue }
+    return joined.headed_by(at, figure, nearness) catch TooFar(e) {
+      @outliers.push(nearness.figure(e.index))
+      continue
+    }
+  }
+
+  none
+}
+
 // The figure of the shape at `index`, unless an outlier isn't near it.
-pub fn Sieve.sift(edit self, index: Size, nearness: Nearness) -> Figure? {
+fn Sieve.sift(edit self, index: Size, nearness: Nearness) -> Figure? {
   proved require index < nearness.shapes.size
   claim if result is some(figure) { figure.shape == nearness.shapes[index] }
 
@@ -26,22 +51,4 @@ pub fn Sieve.sift(edit self, index: Size, nearness: Nearness) -> Figure? {
 
   @passed[index] = @outliers.size
   figure
-}
-
-// The family with the joiner at `at` as its head, unless that shows up a new outlier.
-pub fn Sieve.try_head(
-  edit self,
-  joined: Family,
-  at: Int,
-  take figure: Figure,
-  nearness: Nearness,
-) -> Family? {
-  proved require joined.is_right(nearness) and 0 <= at < joined.joiners.size
-  proved require figure.shape == nearness.shapes[joined.joiners[at].piece.representative]
-  claim if result is some(found) { found.is_right(nearness) and found.has_same_shapes(joined) }
-
-  joined.headed_by(at, figure, nearness) catch TooFar(e) {
-    @outliers.push(nearness.figure(e.index))
-    return none
-  }
 }
