@@ -22,8 +22,10 @@ pub proof fn copies_agree(motion: Similarity, shape: Shape, moved: Shape) {
 
   ray.corner_stays_outside(motion, shape, moved)
 
-  // The motion can be undone, so the same holds on the way back.
+  // The motion can be undone.
   motion.shape_goes_back(shape, moved)
+
+  // So the same holds on the way back.
   ray.corner_stays_outside(motion.undone(), moved, shape)
 }
 

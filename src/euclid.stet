@@ -46,8 +46,6 @@ fn first_steps(first: Leading, second: Leading) -> ((Int, Int), (Int, Int)) {
 
   var x: Int = first, y: Int = second, upper = (1, 0), lower = (0, 1)
   while y >= 1 << 32 {
-    invariant x >= 0 and y >= 0 and min(upper.0, upper.1) >= 0 and min(lower.0, lower.1) >= 0
-
     // The weights also lead back to the first two numbers, so none is larger than those.
     invariant lower.1 * x + upper.1 * y == first and lower.0 * x + upper.0 * y == second
 

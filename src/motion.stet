@@ -153,11 +153,7 @@ fn Motion.moved_holes(self, shape: Shape) -> List<List<Vector>>? {
   }
 
   var holes = List<List<Vector>>()
-  for at, hole in shape.holes {
-    invariant holes.size == at and every moved in holes { is_standard(moved) }
-
-    holes.push(try @moved_corners(hole))
-  }
+  for hole in shape.holes { holes.push(try @moved_corners(hole)) }
 
   spec unsorted = holes
   sorted = sorted_holes(holes)

@@ -116,8 +116,10 @@ pub fn Placement.gap(self, from: [Vector], to: [Vector], min_gap: Whole, max_gap
 
   var gap = copy min_gap
   for at, corner in from {
-    // The gap holds the corners so far, and no smaller one could hold them all.
+    // The gap holds the corners so far.
     invariant every done in 0..at { @brings(from[done].value(), to[done].value(), gap.value()) }
+
+    // No smaller one could hold them all.
     invariant every other: Whole {
       if other.value() >= min_gap.value() and @brings_all(from, to, other.value()) {
         gap.value() <= other.value()

@@ -151,8 +151,6 @@ pub proof fn Ratio.is_one(self, from: Int, to: Int) {
 pub proof fn Ratio.keeps_quotient(self, number: Int, common: Int, quotient: Int) {
   require one_over(common).takes(number, quotient)
   claim one_over(common).times(self).keeps_whole(number) == @keeps_whole(quotient)
-
-  if @top > 0 and @bottom > 0 { prove number == quotient * common and common > 0 }
 }
 
 pub proof fn direction_has_one_reduced_form(a: Complex, b: Complex) {
@@ -161,7 +159,6 @@ pub proof fn direction_has_one_reduced_form(a: Complex, b: Complex) {
 
   scale = Ratio { top: a.turn_to(b).x, bottom: a.squared_length() }
   scale.is_one(a.x, b.x)
-  scale.is_one(a.y, b.y)
 }
 
 // Two scalings of one number differ by the quotient of their fractions.
@@ -172,6 +169,5 @@ pub proof fn Ratio.differs_from(self, other: Ratio, number: Int, ours: Int, thei
   claim scale.keeps_whole(ours) and scale.inverse().keeps_whole(theirs)
   claim if scale.keeps_whole(1) and scale.inverse().keeps_whole(1) { ours == theirs }
 
-  @goes_back(number, ours)
   scale.goes_back(ours, theirs)
 }

@@ -22,11 +22,7 @@ pub fn choose(
     invariant keep_their_places(families, old families, nearness)
 
     chosen = settle(places, families, nearness)
-    for at, shown in take chosen {
-      invariant keep_their_places(families, old families, nearness)
-
-      families[places[at]] = shown
-    }
+    for at, shown in take chosen { families[places[at]] = shown }
   }
 
   families
@@ -71,9 +67,6 @@ fn go_back_where_near(edit rivals: [Rival]) {
   // Two first pieces are known to be apart, so only these can clash with one.
   var changed = List.filled_by(rivals.size, at => at).filter(at => rivals[at].has_new_head())
   for later in 0..rivals.size {
-    invariant are_still(rivals, old rivals)
-    invariant every at in changed { 0 <= at < rivals.size }
-
     clashes = if rivals[later].has_new_head() {
       rivals[..later].any(earlier => earlier.is_in_the_way(rivals[later].shown.figure))
     } else {
@@ -116,12 +109,8 @@ fn take_turns(edit rivals: [Rival]) {
 
   var is_settled = false
   while not is_settled {
-    invariant are_still(rivals, old rivals)
-
     is_settled = true
     for at in 0..rivals.size {
-      invariant are_still(rivals, old rivals)
-
       if not rivals[at].was_set_back { continue }
       if do_better(rivals[..at], edit rivals[at], edit rivals[at + 1..]) { is_settled = false }
     }
@@ -136,8 +125,6 @@ fn do_better(earlier: [Rival], edit ours: Rival, edit later: [Rival]) -> Bool {
 
   var moves = List<Move>()
   better = ours.sieve.reheaded(ours.shown, better_joiners(ours.shown), ours.nearness, figure => {
-    invariant are_still(later, old later) and are_moves_of(moves, old later)
-
     moves = room_for(figure, earlier, edit later) else return false
     true
   })
@@ -166,9 +153,6 @@ fn room_for(figure: Figure, earlier: [Rival], edit later: [Rival]) -> List<Move>
   if earlier.any(rival => rival.is_in_the_way(figure)) { return none }
   var in_the_way = List<Size>(), staying = List<Size>()
   for at, rival in later {
-    invariant every other in in_the_way { other < later.size }
-    invariant every other in staying { other < later.size }
-
     if rival.is_in_the_way(figure) { in_the_way.push(at) } else { staying.push(at) }
   }
 

@@ -266,11 +266,7 @@ fn shared_with(corners: [Vector], factor: Whole) -> Whole {
   }
 
   var common = copy factor
-  for corner in corners {
-    invariant common.value() > 0
-
-    common = common.gcd(corner.x).gcd(corner.y)
-  }
+  for corner in corners { common = common.gcd(corner.x).gcd(corner.y) }
 
   common
 }

@@ -152,7 +152,6 @@ pub fn Whole.gcd(self, other: Whole) -> Whole {
     scale.keeps_whole(result.value())
       == (scale.keeps_whole(@value()) and scale.keeps_whole(other.value()))
   } by {
-    prove result.value() == greatest_divisor(a, b)
     scale.keeps_greatest_divisor(a, b)
   }
 
@@ -202,8 +201,10 @@ pub proof fn signed_root_tells(number: Int, root: Int, top: Int, divisor: Int) {
   require is_signed_root(root, top, divisor)
   claim (number <= root) == (signed_square_of(number) * divisor <= top)
 
-  // A number is either at most the root, or at least the one after it.
+  // Either the number is at most the root.
   signed_squares_keep_order(number, root, divisor)
+
+  // Or it's at least the one after it.
   signed_squares_keep_order(root + 1, number, divisor)
 }
 

@@ -98,9 +98,6 @@ proof fn edge_is_laid_flat(frame: Frame, common: Int, end: Complex) {
 
   spec view = measuring(frame).then(shrinking(common))
   claim view.takes(frame.start.value(), origin()) and view.takes(frame.end.value(), end)
-
-  measured_end = Complex { x: frame.way().squared_length(), y: 0 }
-  measuring(frame).points_join(shrinking(common), frame.end.value(), measured_end, end)
 }
 
 proof fn HoleLayout.has_no_factor_left(
@@ -179,7 +176,6 @@ proof fn HoleLayout.divides(
 
   stretch = ours.undone().then(theirs)
   scale = Ratio { top: other.edge_length.value(), bottom: @edge_length.value() }
-  ours.points_fork(theirs, frame.start.value(), origin(), origin())
   ours.holes_fork(theirs, shape.hole_corners(), @holes, other.holes)
   stretching_stays_on_grid(stretch, scale)
   corners_stay_whole(stretch, @holes, other.holes, scale)

@@ -86,14 +86,6 @@ spec fn squared(a: Complex) -> Complex {
 proof fn Turns.hides(self, turn: Complex) {
   require not turn.is_zero()
   claim (@direction(turn).y == 0 and @direction(turn).x > 0) == @permits(turn)
-
-  doubling_hides_half_turns(turn)
-}
-
-proof fn doubling_hides_half_turns(turn: Complex) {
-  require not turn.is_zero()
-  claim (squared(turn).y == 0) == (turn.x == 0 or turn.y == 0)
-  claim (squared(turn).y == 0 and squared(turn).x > 0) == (turn.y == 0)
 }
 
 proof fn Turns.heading_tells(

@@ -84,7 +84,6 @@ pub proof fn Similarity.keeps_triangle(
     == (to.minus(new_edge.0).times(edge.1.minus(edge.0).flipped_if(@flips))
       == from.minus(edge.0).flipped_if(@flips).times(new_edge.1.minus(new_edge.0)))
 
-  @moves_edge(edge.0, edge.1, new_edge.0, new_edge.1)
   (side, new_side) = (from.minus(edge.0).flipped_if(@flips), to.minus(new_edge.0))
   complex.same_quotient(
     @factor,
@@ -339,7 +338,6 @@ pub proof fn Similarity.common_factor_cancels(self, reduced: Similarity, common:
   claim every from: Complex, to: Complex {
     if @takes(from, to) { reduced.takes(from, to) }
   } by {
-    prove reduced.numerator(from).scaled(common) == to.scaled(reduced.divisor).scaled(common)
     complex.factor_cancels(reduced.numerator(from), to.scaled(reduced.divisor), Complex {
       x: common,
       y: 0,
@@ -370,7 +368,6 @@ pub proof fn Similarity.points_fork(
   require @takes(from, ours), other.takes(from, theirs)
   claim @undone().then(other).takes(ours, theirs)
 
-  @point_goes_back(from, ours)
   @undone().points_join(other, ours, from, theirs)
 }
 

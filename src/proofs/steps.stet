@@ -84,8 +84,6 @@ proof fn factor_is_taken_out(edges: [Complex], exact: [Step], common: Int, reduc
   prove every scale: Ratio {
     if every step in reduced { step.stays_whole(scale) } { scale.keeps_whole(1) }
   } by {
-    prove every at in 0..exact.size { exact[at].stays_whole(one_over(common).times(scale)) }
-
     scale.keeps_quotient(common, common, 1)
   }
 }
@@ -233,7 +231,6 @@ proof fn turn_is_scaled(
 
   // Turning two edges alike only scales the turn between them.
   prove from.0.turn_to(from.1).scaled(back.bottom) == turn.times(from.0).turn_to(turn.times(from.1))
-  prove back.top > 0 and back.bottom > 0
 }
 
 proof fn steps_survive(

@@ -46,7 +46,6 @@ proof fn start_is_nearest(edge: Complex, corner: Complex, spot: Spot) {
 
   // So moving away from the start can only add to the distance.
   prove (done * whole) * along <= 0 and done * done * edge.squared_length() >= 0
-  square_cancels(whole, corner.squared_length(), 1)
 }
 
 // Seen from the other end, it's the start.
