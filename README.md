@@ -1,11 +1,17 @@
 # Matching Shape Finder
 
-`match-shapes` groups the polygons in a drawing that are the same piece turned, flipped or scaled.
-It prints a parts list with quantities, each piece's symmetries, and the motion that takes every copy
-onto its representative. Coordinates are whole numbers of any size, and there is no tolerance unless
-you ask for one.
+A parts drawing may have six hundred outlines but only forty different pieces. `match-shapes` finds the
+outlines that are the same piece, although they're turned, flipped or scaled. It prints a parts list with
+the quantity of each piece, its symmetries, and the motion that takes each copy onto it.
 
-## Running it
+## Making a parts list
+
+A drawing is a text file with one polygon on each line, in well-known text (WKT). A name and a colon may
+come first. Then comes the outline, and then any holes. Coordinates are whole numbers of any size.
+
+    plate: POLYGON ((0 20, 8 20, 8 26, 0 26), (2 22, 6 22, 6 24, 2 24))
+
+Build the program, and run it on the sample drawing. With no file, or with `-`, it reads standard input.
 
     stet release -o out/match-shapes
     out/match-shapes --flip --scale examples/shelf.txt
@@ -30,55 +36,27 @@ Piece 2: plate (line 6)
   large (line 8)  scale by 1/2, move by (-10, 10)  (x, y) -> ((x - 20)/2, (y + 20)/2)
 ```
 
-| Option | What counts as the same piece |
+The table has a row for each piece. One outline of each piece is its *representative*, and the corners,
+holes and symmetries in the row are that outline's.
+
+Below the table, each piece lists its symmetries and its other copies. A copy's row says how to move it onto
+the representative, first in steps and then as a formula. So `upright` lands on `bracket` if you turn it a
+quarter clockwise and then move it up by 30.
+
+The options say what counts as the same piece.
+
+| Option | What it matches |
 |-|-|
-| `--turns no`, `half`, `quarter` or `any` | Copies that are turned that way. The default is `any`. |
-| `--flip` | Mirror images too. |
-| `--scale` | Larger and smaller copies too. |
-| `--within N` | Near copies too, whose corners are off by N or less. It can't be used with `--scale`. |
+| `--turns no`, `half`, `quarter` or `any` | It matches copies that are turned that way. The default is `any`. |
+| `--flip` | It matches mirror images too. |
+| `--scale` | It matches larger and smaller copies too. |
+| `--within N` | It matches near copies too, whose corners are off by N or less. It can't be used with `--scale`. |
 
-A flip is left to right, so a top-to-bottom mirror image needs half turns too: `--flip --turns no`
-doesn't match it.
+### When to use `--within`
 
-With no file, or with `-`, it reads standard input. Each line holds a polygon in well-known text
-(WKT): the outline, and then any holes. A name and a colon may come first. Blank lines are skipped, and
-so are comments, which begin with `#`. To leave an outline out, put `#` and a space or a tab before it.
-Without that space, as in `#10 washer: POLYGON ((...))`, the line is a mistake, so a name can't begin
-with `#`. The text has to be UTF-8, even in comments.
-
-    echo 'washer: POLYGON ((0 0, 6 0, 6 6, 0 6), (2 2, 4 2, 4 4, 2 4))' | out/match-shapes
-
-A copy's steps are done in the order shown. A flip swaps left and right (x becomes -x), turning and
-scaling are around (0, 0), and a positive turn is counterclockwise when y points up. Only an angle
-marked "about" is rounded. The formula beside it is always exact.
-
-After the list, each outline that has a hole with a real corner outside it gets a warning on standard
-error. One cause is a hole that was written before its outline.
-
-    match-shapes: warning: line 2: a hole reaches outside its outline
-
-A corner on the outline isn't outside. Any other is outside if a ray from it crosses the outline an even
-number of times. Only corners are checked, so there's no warning for a hole whose edge passes outside
-between two corners, as across a notch.
-
-A hole that's written twice counts as two, so its outline isn't the same piece as one that has it once. Each
-outline in which two holes have the same real corners in order, from any start and in either direction, gets
-a warning. Holes that only overlap, or lie inside each other, get none.
-
-    match-shapes: warning: line 2: a hole is written twice
-
-`--within` has a third warning, which is described below. Warnings are in the drawing's order, and for one
-line they're in the order in which they're given here.
-
-It exits with 0 on success, even with warnings, 1 for a mistake in the drawing, 2 for a wrong option or
-a file that can't be read, and 3 if the output couldn't be written. A closed pipe ends it quietly with
-141.
-
-## Near copies
-
-A copy that was turned by 30° has its corners rounded to the grid, so it matches nothing exactly.
-`--within N` counts it anyway. N is a whole number, 1 or more, in the drawing's units. Two copies that
-were both rounded are often more than 1 apart, so start with 2 or 3.
+Use `--within N` if the drawing's corners were rounded. For example, a copy that was turned by 30° and
+rounded to the grid matches nothing exactly, so it would be listed as another piece. N is a whole number,
+1 or more, in the drawing's units. Two rounded copies are often more than 1 apart, so start with 2 or 3.
 
     out/match-shapes --flip --within 2 examples/rounded.txt
 
@@ -94,153 +72,167 @@ Piece 1: bracket (line 2)
   mirrored (line 5)  flipped near copy  off by up to 0.04
 ```
 
-To fit one outline to another, it's flipped or not, as `--flip` allows, and the real corners of
-the two outer rings are paired in order. The averages of those corners are put together, and it's turned
-around that point: in each way that `--turns` allows or, for `any`, so that the sum of squared distances
-is least. Then the holes are paired, without moving it again. The fit's *gap* is the greatest distance
-between paired corners, rounded up to hundredths, and the outline is *near* if some gap is N or less.
+Quantity includes the near copies, and Near counts them. No motion lands a near copy exactly, so its row
+shows its *gap*, which is how far its corners are off. An exact copy of the representative still shows its
+motion.
 
-The exact pieces are taken in order. If a piece's first outline is near the first outline of an earlier
-piece that's still listed, all of its outlines join the one with the least gap, or the earliest on a
-tie. Being near any other outline counts for nothing. Pieces stay in the order of their first outlines.
+## The finer rules
 
-Then each piece's *representative* is its outline with the most exact symmetries, or the earliest on a
-tie. Holes are included, whatever the options allow, and each turn and each mirror line counts as one.
-(Without `--within`, all of a piece's outlines have as many, so it's the first.) There are two
-exceptions, where the next best outline is shown:
-- **No gap is ever more than N,** so an outline is passed over if another of its piece isn't near it.
-- **No two representatives are near each other,** so an outline is passed over if it's near another
-  piece's. If two pieces are in each other's way, the earlier gets its best outline for which the later has
-  any that keeps both rules. The later then gets the best of those, even if it loses symmetries.
+### Reading the drawing
 
-Both are most likely when N is barely large enough. So if a plate says `none` although it has a symmetric
-copy, a larger N may help.
+The text has to be UTF-8, even in comments. Blank lines are skipped, and so are comments, which begin with
+`#`. To leave an outline out, put `#` and a space or a tab before it. Without that space, as in
+`#10 washer: POLYGON ((...))`, the line is a mistake, so a name can't begin with `#`.
 
-These steps settle a clash among any number of pieces, using only outlines that keep the first rule:
+The outline and each hole are *rings*. A ring may start anywhere and run either way, and it needn't repeat
+its first point. Only its *real corners* count, which are those where the line turns or doubles back. Two
+rings match if their real corners do, in order. A ring whose points are all on one line is a mistake.
+
+The first mistake stops the run, and no list is printed. The exit code is 0 on success, 1 for a mistake in
+the drawing, 2 for a wrong option or a file that can't be read, and 3 if the output couldn't be written. A
+closed pipe ends the program quietly with 141.
+
+### Motions and symmetries
+
+A copy's steps are done in the order shown. Turning and scaling are around (0, 0), and a positive turn is
+counterclockwise when y points up. Only an angle marked "about" is rounded, and the formula is always exact.
+
+A flip swaps left and right, so x becomes -x. A top-to-bottom mirror image needs a half turn as well, so
+`--flip --turns no` doesn't match it.
+
+A piece's symmetries take its holes into account, and they're listed whatever the options allow.
+
+### What counts as near
+
+To fit one outline to another, the program flips it or not, as `--flip` allows, and pairs the real corners
+of the two outer rings in order. It puts the averages of those corners together, and turns the outline
+around that point in each way that `--turns` allows. For `any`, it takes the turn that makes the sum of
+squared distances least. Then it pairs the holes, without moving the outline again.
+
+The fit's gap is the greatest distance between paired corners, rounded up to hundredths. The outline is
+*near* the other if some fit has a gap of N or less. A near copy's row shows its least gap from the
+representative without a flip. If no such fit is within N, it shows the least with a flip.
+
+The exact pieces are found first, and taken in order. If a piece's first outline is near the first outline
+of an earlier piece that's still listed, all of its outlines join that piece. Where there's a choice, they
+join the one with the least gap, flipped or not, or the earliest on a tie. Being near any other outline
+counts for nothing.
+
+### Which outline represents a piece
+
+Pieces are listed in the order of their first outlines. A piece's representative is its best outline, which
+is the one with the most exact symmetries, or the earliest on a tie. Each turn and each mirror line counts
+as one. Without `--within`, that's always the first outline. With it, two rules can pass an outline over for
+the next best:
+
+- **No gap is ever more than N.** An outline is passed over if another of its piece isn't near it.
+- **No two representatives are near each other.** If two pieces are in each other's way, the earlier gets
+  its best outline for which the later has any that keeps both rules. The later then gets the best of
+  those, even if it loses symmetries.
+
+Three steps settle such a clash among any number of pieces. They use only outlines that keep the first rule.
+
 1. Each piece starts with its best outline.
-2. In order, a piece whose outline is near an earlier piece's goes back to its first outline, and so does any
-   whose outline is then near one that went back.
+2. In order, a piece whose outline is near an earlier piece's goes back to its first outline. So does any
+   piece whose outline is then near one that went back.
 3. The pieces take turns, in order, until none can do better. Each takes its best outline for which all that
    are in the way are later pieces, and can give way. Those do so in order, each to its best outline that's
    near no other piece's.
 
-An outline that an allowed motion lands exactly on the representative shows that motion, and any other
-is a near copy. Quantity includes the near copies, and Near counts them. A near copy's row has no motion,
-since none is exact. It shows the least gap from the representative without a flip, or if no such fit is
-within N, the least with one.
+### Warnings
 
-**Rings with different numbers of real corners are never near.** Rounding can add or remove a real
-corner, as on a finely divided arc, or at a point along a straight edge. Such a copy is listed as a
-different piece, however large N is. So with `--within`, each piece whose representative has an almost
-straight corner, holes included, gets a warning:
+Warnings go to standard error after the list, and they change neither the list nor the exit code. They're
+in the drawing's order, and one line's warnings are in this order:
 
+    match-shapes: warning: line 2: a hole reaches outside its outline
+    match-shapes: warning: line 2: a hole is written twice
     match-shapes: warning: line 2: a corner is almost straight, so rounded copies may be listed as other pieces
 
-A real corner is *almost straight* if it's less than 1.5 from the nearest point of the edge that would join
-the real corners on either side of it, whatever N is. **This is only a hint.** A piece that's warned of may
-be counted rightly, and one that isn't may still be split, as when N is too small.
+1. **A hole reaches outside** if one of its real corners is outside the outline. One cause is a hole that
+   was written before its outline. A corner on the outline isn't outside. Any other is outside if a ray from
+   it crosses the outline an even number of times.
+2. **A hole is written twice** if two holes have the same real corners in order, from any start and in
+   either direction. They count as two holes, so the outline won't match one that has the hole once.
+3. **A corner is almost straight** if it's a real corner that's less than 1.5 from the edge that would join
+   the real corners on either side of it, whatever N is. This warning is only given with `--within`, for a
+   representative or its holes. It's only a hint: a piece that's warned of may be counted rightly, and one
+   that isn't may still be split, as when N is too small.
 
-## How it works
+## Known limits
 
-Each ring loses its needless corners (src/shape.stet). An outline is then described by its cycle of
-squared edge lengths and exact turns, read from the corner where that's least, and its holes are
-measured from that edge (src/signature.stet). Shapes are looked up by that signature, and by whatever
-the options don't let a motion change (src/rules.stet, src/parts.stet), so they're never compared in
-pairs. Six hundred outlines take about 0.03 s, and 100,000 take about 2 s.
+- **Rounding can split one piece into several.** Rings with different numbers of real corners are never
+  near, however large N is. Rounding can add or remove a real corner on a finely divided arc, such as a
+  small round hole, or at a point along a straight edge. The third warning is there for this.
+- **A piece can say `none` although it has a symmetric copy,** because that copy was passed over. There's no
+  warning. It's most likely when N is barely large enough, so a larger N may help.
+- **Rings are matched as they're drawn,** and not by the area that they enclose. There's no warning for a
+  ring that crosses or retraces itself, for holes that only overlap, or for a hole whose edge passes outside
+  between two corners. A ring inside a hole counts as one more hole, also with no warning.
+- **A comment can hide an outline.** If you join two files, and the first ends in a comment such as `# end`
+  with no line end, the second's first line becomes part of that comment. A line that begins with `#` is
+  also skipped if its polygon is miswritten, as in `#10 washer: POLYGON (0 0, 4 0, 0 3)`.
 
-With `--within`, each piece is tried against the listed ones that have rings of the same sizes
-(src/near.stet). Floats rule out the fits that can't be near enough, allowing for their own rounding
-(src/sketch.stet, src/pose.stet), and the rest are measured in whole numbers (src/fit.stet,
-src/placement.stet). If a piece is then shown by a later outline, its others are measured again from
-that (src/representative.stet, src/family.stet). Six hundred outlines of 150 corners take 0.1 to 0.5 s,
-and 12,000 from 400 plates 3 to 12 s. Holes are looked up by their centers (src/locator.stet), so six
-turned copies of a sheet with 80,000 holes take about 5 s. These take longer:
-- Many thousands of pieces that stay listed and have as many corners: 36 s for 50,000 triangles.
-- Round plates that differ only in how a round hole is twisted: 2.5 s for 600, but minutes for 12,000
-  from 400 plates.
-- Two pieces with hundreds of different rounded copies each, where every symmetric copy of the earlier is
-  near every copy of the later: 14 s for 600, and four times as long for twice as many.
-- Plates with dozens of holes, and an N that's larger than the plates: 6 s for 600.
-- Round plates that are 10^12 or more across, where floats can't choose among the turns: 20 s for 600.
+Most drawings are quick: 100,000 outlines take about 2 s. With `--within`, 600 outlines of 150 corners take
+up to 0.5 s, and 12,000 take 3 to 12 s. It's slower in these cases:
 
-To check the holes, an outline is halved again and again, and each half is only tried against the
-corners that are near it (src/containment.stet, src/bounds.stet). A round plate of 5,000 corners with
-20,000 square holes takes about 0.4 s in all. It's slower if much of the outline surrounds each hole: at
-that size, a spiral of 50 turns takes about 3 s, and a scribble that crosses itself everywhere 13 s.
+- Thousands of pieces stay listed and have as many corners, as when N is too small. 50,000 triangles take 36 s.
+- Round plates differ only in how a round hole is twisted. 12,000 take about eight minutes.
+- Two pieces have hundreds of different rounded copies, and every symmetric copy of the earlier is near every
+  copy of the later. 600 take 14 s, and twice as many take four times as long.
+- Plates have dozens of holes and are smaller than N, or are round and 10^12 across. 600 take 6 to 20 s.
 
-## What's proved, checked and tested
+With any options, an outline that winds around 20,000 holes, such as a spiral or a scribble, takes 3 to 13 s.
 
-The proofs run from a ring's list of points to the pieces, their exact motions and their gaps, and to
-what an outline could be warned of, for coordinates of any size. Reading the text before that, and printing
-after it, are only tested. src/similarity.stet says what it means to land, src/placement.stet what it
-means to be within a gap, and src/ray.stet what it means to be outside. The longer arguments are in
-src/proofs/.
+## What's proved, and what's only tested
 
-The proofs are about rings as they're drawn, and not the area that they enclose. A real corner is one
-where the line turns or doubles back, and two rings match if their real corners do, in order. Nothing
-checks that a ring doesn't cross or retrace itself, or that a hole's edges stay inside its outline.
+The proofs run from a ring's list of points to the pieces, their motions and their gaps, for coordinates of
+any size. They rely on the claims of Stet's libraries, such as its big-number arithmetic. They don't rule
+out a panic inside a library, or running out of memory or time.
 
-**Proved**
-- A ring has all of the real corners that were drawn, in their order, and no others. It's refused just
+### Proved
+
+- A ring keeps all of the real corners that were drawn, in their order, and no others. It's refused just
   when those are all on one line (`Ring.through`).
 - A ring's starting corner, its direction, a repeated point, a point along an edge and the order of the
   holes make no difference to the pieces or their motions (src/shape.stet).
-- Each exact copy's motion is one that the options allow. That motion, and each symmetry, lands every
-  corner and every hole exactly on the representative's, one for one (`parts.group`, `near.group`).
-- Two outlines that an allowed motion matches are always in the same piece, and none of a
-  representative's symmetries is missed (`parts.group`, `near.group`).
-- Every outline is in exactly one piece, once, and the quantities add up to the number of outlines
-  (`parts.group`, `near.group`).
-- A near copy is never further off than its gap says, and no gap is more than N. That is, a motion that
-  the options allow brings each of its corners, holes included, that close to its partner on the
-  representative (`near.group`). That the gap is no larger than it need be, and that no near copy is
-  missed, are only tested.
-- Choosing the representatives moves no outline to another piece, and no piece to another place in the
-  list (`near.as_pieces`). Which outline is chosen is only tested.
+- Every outline is in exactly one piece, once, and the quantities add up to the number of outlines. Two
+  outlines that an allowed motion matches are always in the same piece (`parts.group`, `near.group`).
+- Each exact copy's motion is one that the options allow. That motion, and each symmetry, lands every corner
+  and every hole exactly on the representative's. No symmetry is missed (`parts.group`, `near.group`).
 - An exact motion never mirrors a piece without `--flip`, never changes a distance without `--scale`, and
   only turns a piece as `--turns` permits (src/rules.stet).
-- An outline is found to have a stray hole just when a hole has a real corner outside it
-  (`containment.has_stray_hole`). A ray in any direction gives the same answer (`ray.any_ray_will_do`),
-  and so does any copy, however it's turned, flipped or scaled, and wherever its rings start
+- An allowed motion brings every corner of a near copy, holes included, within its gap of its partner on the
+  representative. No gap is more than N (`near.group`).
+- Choosing the representatives moves no outline to another piece, and no piece to another place in the list
+  (`near.as_pieces`).
+- The check behind each warning finds an outline just when that warning's rule applies to it
+  (`containment.has_stray_hole`, `Shape.has_repeated_hole`, src/straightness.stet). Whether a hole reaches
+  outside is the same for a ray in any direction (`ray.any_ray_will_do`), and for any exact copy
   (`containment.copies_agree`).
-- An outline is found to have a hole that's written twice just when two of its holes have the same real
-  corners in order, from any start and in either direction (`Shape.has_repeated_hole`).
-- An outline is found to have an almost straight corner just when one of its rings has a real corner that's
-  less than 1.5 from some point of the edge between its neighbors (src/straightness.stet).
-- No drawing reaches a panic in the code that finds the exact pieces, and no index in this program is out of range.
+- No drawing reaches a panic in the code that finds the exact pieces, and no index in this program is out of
+  range.
 
-The proofs rely on the claims of Stet's libraries, such as its big-number arithmetic. They don't rule
-out a panic inside a library, or running out of memory or time.
+Two things are also checked on every run. Each exact motion is applied to every corner before it's listed,
+and that check is proved never to fail. Each square root behind a gap is checked, since the library's isn't
+proved, and a wrong one would stop the run.
 
-**Also checked on every run**
-- Each exact motion is applied to every corner and compared with the representative before it's listed.
-  That check is proved never to fail.
-- Each square root behind a gap is checked, since the library's isn't proved. A wrong one would stop the
-  run.
+### Only tested
 
-**Only tested**
-- Reading the drawing and the options. For generated files, src/drawing.tests checks that just the
-  outlines that were written are read, that a line with two polygons is refused, and that only a `#`
-  and a space or a tab leave a polygon out.
-- That each warning is printed just for the outlines that it applies to, once, in order and after the list,
-  and that this changes neither the list nor the exit code. Also that an exactly turned or flipped copy has
-  an almost straight corner just when its original does.
-- What's printed. For generated drawings, src/report.tests reads back every count and formula, and
-  carries out every step, turn around a center and mirror line as it's worded. Each has to agree with
-  a slow model that tries every way of laying one outline on another (src/model.tests).
-  test/large.py applies each copy's formula to large drawings and large coordinates.
-- That printing never reaches one of the panics in src/wording.stet.
-- Against the same model: which of several fitting motions is shown, which outline is the
-  representative, the order of the pieces, and that each symmetry is printed once, apart from the one
-  that does nothing.
-- That `--within` centers and turns as described above, finds the least gap, joins the right pieces and
-  chooses their representatives as described, so that none is near an earlier one. These rely on the
-  floats never ruling out too much. The list is compared with slow models that try every pairing, on
-  small drawings (src/near_model.tests) and at sizes up to 10^320 (test/near_exact.py). On crowded
-  drawings, src/near.tests also checks that only the two exceptions ever keep a better outline from
-  being shown, and that no piece could do better if a later one gave way. test/near_large.py and
-  test/near_holes.py check the pieces and the time on large drawings.
-- That with `--within`, an exact copy of the representative shows its motion, and isn't counted as near.
-- That `--within` never reaches one of the panics in src/family.stet, src/sketch.stet or
+- Reading the drawing and the options is only tested. So is the rule that a ring's real corners are on one
+  line only when all of its drawn points are.
+- Printing is only tested. src/report.tests reads back every count and formula, carries out every step as
+  it's worded, and compares them with a slow model (src/model.tests). That also checks which motion is
+  shown, the order of the pieces, and that each symmetry is printed once.
+- It's only tested that `--within` fits outlines as described, finds the least gap, misses no near copy,
+  joins the right pieces and never counts an exact copy of the representative as near. The list is compared
+  with slow models that try every pairing (src/near_model.tests, test/near_exact.py).
+- Which outline represents a piece is only tested, and so is the rule that no two representatives are near
+  each other (src/representative.tests).
+- It's only tested that each warning is printed for just the right lines, in order, and changes nothing else
+  (src/warnings.tests), and that exact copies agree on an almost straight corner.
+- It's only tested that no drawing reaches a panic in src/wording.stet, src/family.stet, src/sketch.stet or
   src/pose.stet.
-- That a ring's real corners are on one line only when all of its drawn points are.
+- The scripts in test/ check the pieces, the formulas and the time on large drawings.
+
+To check all of this, run `stet prove --thorough` and then `stet test --thorough --scripts`. AGENTS.md has a
+map of the code.
