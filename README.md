@@ -205,10 +205,10 @@ out a panic inside a library, or running out of memory or time.
   representative. No gap is more than N (`near.group`).
 - Choosing the representatives moves no outline to another piece, and no piece to another place in the list
   (`near.as_pieces`).
-- The check behind each warning finds an outline just when that warning's rule applies to it
-  (`containment.has_stray_hole`, `Shape.has_repeated_hole`, src/straightness.stet). Whether a hole reaches
-  outside is the same for a ray in any direction (`ray.any_ray_will_do`), and for any exact copy
-  (`containment.copies_agree`).
+- A hole that reaches outside, a hole that's written twice and an almost straight corner are each found just
+  when an outline has one (`containment.has_stray_hole`, `Shape.has_repeated_hole`, src/straightness.stet).
+  Whether a hole reaches outside is the same for a ray in any direction (`ray.any_ray_will_do`), and for any
+  exact copy (`containment.copies_agree`).
 - No drawing reaches a panic in the code that finds the exact pieces, and no index in this program is out of
   range.
 
